@@ -1,0 +1,36 @@
+// Helpers for tests that run the real server on a simulated network, disk and clock. A scene begins
+// on Monday 2027-03-01.
+import json
+import server/scenarios { Reply, TestClient, anonymous, as_user }
+import ./main
+
+pub fn with_server(scene: fn()) {
+  settings = ["MANAGER_NAME=meg", "MANAGER_PASSWORD=meg password"]
+  scenarios.run(main.main, settings: settings, scene)
+}
+
+pub fn log_in(name: Str) -> TestClient {
+  as_user(name)
+    .with_login(anonymous().post("/login", "name={name}&password={name}+password", :form))
+}
+
+pub fn manager() -> TestClient { log_in("meg") }
+
+// By default, the roll has 600 mm between its margins.
+pub fn roll(
+  id: Str,
+  color: Str = "red",
+  batch: Str = "A",
+  width: Int = 620,
+  margin: Int = 10,
+  length: Int = 5000,
+) -> Text {
+  json.object()
+    .put("id", id)
+    .put("color", color)
+    .put("batch", batch)
+    .put("width_mm", width)
+    .put("margin_mm", margin)
+    .put("length_mm", length)
+    .finish()
+}

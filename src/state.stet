@@ -1,0 +1,26 @@
+// The stored data, and the rules that every change to it follows.
+import server/saved_state { Tx }
+import server/store
+import ./vinyl { Roll }
+
+pub type State { pub rolls: store.Table<Text, Roll> = store.Table() }
+pub State is store.Tables
+
+pub const database = saved_state.Database<State>.new()
+
+pub State is saved_state.Stored {
+  keeps_members = true
+
+  // This runs after every change, whichever route made it. If a rule is broken, nothing is saved.
+  fn rules(before: State, after: State, edit tx: Tx) {
+    // A new table won't compile until it's listed here.
+    State { rolls } = after
+
+    tx.guard_rule("a roll stays the same vinyl", rolls.all_changes(before.rolls, is_same_vinyl))
+  }
+}
+
+fn is_same_vinyl(_id: Text, old_roll: Roll?, new_roll: Roll?) -> Bool {
+  was = old_roll else return true
+  new_roll is some(roll) and roll == Roll { ..was, used: roll.used }
+}

@@ -1,0 +1,39 @@
+// A check of the built server, for what a simulation can't show: real sockets and files. It's run
+// in an empty folder, with the program's path in PROGRAM, a free port in PORT and its address in
+// URL.
+import exec
+import json { Json }
+import settings
+import web
+
+data Session is Json { token: Text }
+
+// Starts the server, and waits until it says that it's ready.
+fn start() -> exec.Child {
+  program = settings.program("PROGRAM") else panic("PROGRAM isn't set")
+  options = exec.Start {
+    output: :pipe,
+    error: :inherit,
+    overrides: exec.any_environment(),
+    env: [
+      exec.Variable { name: "MANAGER_NAME", value: "meg" },
+      exec.Variable { name: "MANAGER_PASSWORD", value: "a long password" },
+    ],
+  }
+
+  :started(server) = exec.start(program, options) else panic("the server didn't start")
+  if Exec.stream(server, :output)?.next() is none { panic("the server didn't start") }
+  server
+}
+
+fn main() {
+  url = settings.url("URL") else panic("URL isn't set")
+  var api = web.Client { site: web.site(url) }, server = start()
+  login = `{"name":"meg","password":"a long password"}`
+  token = api.post_json<Session>("/login", login).token
+  api.auth = web.bearer_from_secret(copy token, url)
+  roll = `{"id":"R1","color":"red","batch":"A","width_mm":620,"margin_mm":10,"length_mm":5000}`
+  _ = api.post_json<json.Tree>("/rolls", roll)
+
+  if exec.stop(server, :term, 10s) is not :exited(0) { panic("the server didn't stop cleanly") }
+}
