@@ -2,11 +2,29 @@
 import server/access_test { Customer }
 import server/request_search
 import server/scenarios
-import ./scenes { manager, with_server }
+import ./scenes { hire, log_in, manager, roll, with_server }
 
 with scenarios
 
-fn set_up_shop(_name: Str) -> Customer { Customer { people: [manager()] } }
+// Everyone works for the one shop, so this adds people to it, and takes some work through it.
+fn set_up_shop(name: Str) -> Customer {
+  (sales, operator) = (hire("{name}-sales", "sales"), hire("{name}-operator", "operator"))
+  _ = operator.post("/rolls", roll("{name}-roll"))
+
+  Customer {
+    people: [manager(), operator, sales],
+    refused: [
+      (sales, "POST DELETE /* except /login /logout /password"),
+      (operator, "/staff/*"),
+      (sales, "/staff/*"),
+    ],
+  }
+}
+
+test "each route refuses strangers, and staff whose job it isn't" {
+  set_time_limit(5m)
+  access_test.run(with_server, set_up_shop, [:shared("/*")])
+}
 
 // This sends thousands of generated requests, and fails if one breaks a rule in state.stet, causes
 // a panic or gets a 500.

@@ -16,6 +16,13 @@ pub fn log_in(name: Str) -> TestClient {
 
 pub fn manager() -> TestClient { log_in("meg") }
 
+// Has the manager add someone in this role, and logs them in.
+pub fn hire(name: Str, role: Str) -> TestClient {
+  body = json.object().put("name", name).put("password", "{name} password").put("role", role)
+  expect manager().post("/staff", body.finish()).status() == 201
+  log_in(name)
+}
+
 // By default, the roll has 600 mm between its margins.
 pub fn roll(
   id: Str,

@@ -3,6 +3,7 @@ import error
 import json { Json }
 import server/http { Created, Reply, Request, Response, SignedIn }
 import server/verbs { Verbs }
+import /src/access { Operator }
 import /src/state { database }
 import /src/vinyl { Distance, Extent, Name, Roll, RollId }
 
@@ -39,7 +40,7 @@ data NewRoll is Json {
   length_mm: Extent,
 }
 
-fn add(caller: SignedIn<Text>, request: Request, new: NewRoll) -> Response {
+fn add(operator: Operator, request: Request, new: NewRoll) -> Response {
   if 2 * new.margin_mm >= new.width_mm {
     fail error.with_field(error.bad_request("leaves no width to cut"), "margin_mm")
   }
@@ -52,7 +53,7 @@ fn add(caller: SignedIn<Text>, request: Request, new: NewRoll) -> Response {
     length: new.length_mm,
   }
 
-  database.write(request, caller, (state, _) => {
+  database.write(request, operator.caller, (state, _) => {
     if state.rolls.has(new.id) {
       fail error.conflict("a roll already has that id", code: "taken")
     }
