@@ -3,7 +3,16 @@ import server/saved_state { Tx }
 import server/store
 import ./vinyl { Roll }
 
-pub type State { pub rolls: store.Table<Text, Roll> = store.Table() }
+// `in_stock` finds the rolls that can still be cut, by color and batch.
+pub data RollIndexes { in_stock: store.Index<(Text, Text)> }
+
+pub RollIndexes is store.Indexes<Text, Roll> {
+  fn add_keys(edit self, _id: Text, roll: Roll) {
+    if roll.is_in_stock() { @in_stock.add((roll.color, roll.batch)) }
+  }
+}
+
+pub type State { pub rolls: store.Table<Text, Roll, store.InMemory, RollIndexes> = store.Table() }
 pub State is store.Tables
 
 pub const database = saved_state.Database<State>.new()
@@ -22,5 +31,5 @@ pub State is saved_state.Stored {
 
 fn is_same_vinyl(_id: Text, old_roll: Roll?, new_roll: Roll?) -> Bool {
   was = old_roll else return true
-  new_roll is some(roll) and roll == Roll { ..was, used: roll.used }
+  new_roll is some(roll) and roll == Roll { ..was, used: roll.used, is_retired: roll.is_retired }
 }

@@ -30,6 +30,9 @@ pub data Roll {
   margin: Distance,
   length: Extent,  // when it was entered
   used: Distance = 0,
+  is_retired: Bool = false,
 } where 2 * margin < width and used <= length
 
 pub fn Roll.remaining(self) -> Distance { @length - @used }
+
+pub fn Roll.is_in_stock(self) -> Bool { not @is_retired and @used < @length }

@@ -7,7 +7,15 @@ import /src/access { Operator }
 import /src/state { database }
 import /src/vinyl { Distance, Extent, Name, Roll, RollId }
 
-pub fn add_routes(edit router: http.Router<Text>) { router.write("POST /rolls", add) }
+// A claim weighs every roll of its batch while other changes wait, so their number is limited.
+const max_rolls_in_stock = 1000
+
+pub fn add_routes(edit router: http.Router<Text>) {
+  router.write("POST /rolls", add)
+  router.read("GET /rolls", list)
+  router.read("GET /rolls/:id", show)
+  router.write("POST /rolls/:id/retire", retire)
+}
 
 data RollView is Json {
   id: Text,
@@ -17,6 +25,7 @@ data RollView is Json {
   margin_mm: Int,
   length_mm: Int,
   remaining_mm: Int,
+  retired: Bool,
 }
 
 fn view(id: Str, roll: Roll) -> RollView {
@@ -28,6 +37,7 @@ fn view(id: Str, roll: Roll) -> RollView {
     margin_mm: roll.margin,
     length_mm: roll.length,
     remaining_mm: roll.remaining(),
+    retired: roll.is_retired,
   }
 }
 
@@ -58,7 +68,34 @@ fn add(operator: Operator, request: Request, new: NewRoll) -> Response {
       fail error.conflict("a roll already has that id", code: "taken")
     }
 
+    if state.rolls.all_by(it => it.in_stock).count() >= max_rolls_in_stock {
+      fail error.conflict("{max_rolls_in_stock} rolls are in stock already", code: "stock_full")
+    }
+
     state.rolls.insert(new.id, roll)
     Created(view(new.id, roll)).respond()
+  })
+}
+
+data RollList is Json { rolls: List<RollView> }
+
+fn list(_: SignedIn<Text>, request: Request) -> RollList {
+  database.read(request, state => {
+    RollList {
+      rolls: state.rolls.all_by(it => it.in_stock).map(row => view(row.key(), row.value())),
+    }
+  })
+}
+
+fn show(_: SignedIn<Text>, id: Str) -> RollView {
+  view(id, error.found(database.state().rolls.get(id)))
+}
+
+// Takes a roll that's damaged, lost or too short to bother with out of stock.
+fn retire(operator: Operator, request: Request, id: Str) -> Response {
+  database.write(request, operator.caller, (state, _) => {
+    roll = Roll { ..error.found(state.rolls.get(id)), is_retired: true }
+    state.rolls.put(id, roll)
+    http.json_of(200, view(id, roll))
   })
 }

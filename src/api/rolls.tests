@@ -33,3 +33,29 @@ test "a roll that makes no sense is refused" {
     }
   })
 }
+
+test "the stock is listed by color, without the retired rolls" {
+  with_server(() => {
+    meg = manager()
+    for (id, color) in [("R1", "red"), ("R2", "blue"), ("R3", "red")] {
+      expect meg.post("/rolls", roll(id, color)).status() == 201
+    }
+
+    expect meg.post("/rolls/R1/retire", "").status() == 200
+    stock = meg.get("/rolls")
+    expect stock.int_at("rolls.size") == 2
+    expect stock.text_at("rolls.0.id") == "R2" and stock.text_at("rolls.1.id") == "R3"
+    expect meg.get("/rolls/R1").json_at("retired") == "true"
+    expect meg.get("/rolls/R4").status() == 404 and meg.post("/rolls/R4/retire", "").status() == 404
+  })
+}
+
+test "a full stock has room again once a roll is retired" {
+  with_server(() => {
+    meg = manager()
+    for i in 0..1000 { expect meg.post("/rolls", roll("R{i}")).status() == 201 }
+    expect meg.post("/rolls", roll("extra")).text_at("error") == "stock_full"
+    expect meg.post("/rolls/R0/retire", "").status() == 200
+    expect meg.post("/rolls", roll("extra")).status() == 201
+  })
+}
