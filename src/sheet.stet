@@ -37,6 +37,19 @@ fn Area.is_clear_of(self, spot: Spot) -> Bool {
   @right <= spot.x or spot.right() <= @left or @end <= spot.y or spot.end() <= @start
 }
 
+// The claims' own words for the rules, which share no code with the packer.
+pub spec fn far_x(spot: Spot) -> Int {
+  spot.x + if spot.is_rotated { spot.shape.length } else { spot.shape.width }
+}
+
+pub spec fn far_y(spot: Spot) -> Int {
+  spot.y + if spot.is_rotated { spot.shape.width } else { spot.shape.length }
+}
+
+pub spec fn overlap(a: Spot, b: Spot) -> Bool {
+  max(a.x, b.x) < min(far_x(a), far_x(b)) and max(a.y, b.y) < min(far_y(a), far_y(b))
+}
+
 // Which way to turn a shape that fits both ways. Neither always packs tighter.
 pub type Stance = lying | standing
 
@@ -50,16 +63,43 @@ pub type Sheet {
   pub readonly spots: List<Spot> = [],
   pub readonly length: Distance = 0,
 }
+  // No two spots overlap, and none leaves the area.
+  claim every i in 0..@spots.size {
+    every j in 0..i { not overlap(@spots[i], @spots[j]) }
+  }
+  claim every spot in @spots { @area.left <= spot.x and far_x(spot) <= @area.right }
+  claim every spot in @spots { far_y(spot) <= @length }
+  claim @length <= @area.end
+  // The sheet ends exactly where its last spot does.
+  claim @length == 0 or any spot in @spots { far_y(spot) == @length }
+  // A directional shape is never rotated.
+  claim every spot in @spots { not (spot.shape.is_directional and spot.is_rotated) }
+  // A gap really is empty.
+  claim every gap in @gaps { @area.contains(gap) }
+  claim every gap in @gaps {
+    every spot in @spots { gap.is_clear_of(spot) }
+  }
 
 pub fn Sheet.new(area: Area, stance: Stance) -> Sheet { Sheet { area, stance, gaps: [area] } }
 
 // Adds a spot for each shape, in order. If one doesn't fit, adds none and returns false.
 pub fn Sheet.place_all(edit self, shapes: [Shape], reach: Reach) -> Bool {
+  claim @area == old @area
+  claim if not result { identical(self, old self) }
+  claim if result {
+    @spots.map(spot => spot.shape) == (old @spots).map(spot => spot.shape) + shapes
+  }
+
+  claim if reach is :gaps_only { @length == old @length }
+
   // Most of a long queue doesn't fit, and this saves copying the sheet to find that out.
   if shapes.first() is some(first) and @best_spot(first, reach) is none { return false }
 
   var trial = copy self
-  for shape in shapes {
+  for done, shape in shapes {
+    invariant trial.area == @area and (reach is :anywhere or trial.length == @length)
+    invariant trial.spots.map(spot => spot.shape) == @spots.map(spot => spot.shape) + shapes[..done]
+
     if not trial.place(shape, reach) { return false }
   }
 
@@ -76,6 +116,8 @@ fn Sheet.place(edit self, shape: Shape, reach: Reach) -> Bool {
 }
 
 fn Sheet.best_spot(self, shape: Shape, reach: Reach) -> Spot? {
+  claim if result is some(spot) { @is_offered(spot, shape, reach) }
+
   var best: Spot? = none
   for gap in @gaps {
     for is_rotated in [false, true] {
@@ -90,6 +132,13 @@ fn Sheet.best_spot(self, shape: Shape, reach: Reach) -> Spot? {
   best
 }
 
+spec fn Sheet.is_offered(self, spot: Spot, shape: Shape, reach: Reach) -> Bool {
+  spot.shape == shape
+    and not (shape.is_directional and spot.is_rotated)
+    and (reach is :anywhere or spot.end() <= @length)
+    and any gap in @gaps { gap.holds(spot) }
+}
+
 fn cost(spot: Spot, stance: Stance) -> (Int, Int, Int) {
   match stance {
     :lying => (spot.end(), spot.y, spot.x)
@@ -99,23 +148,35 @@ fn cost(spot: Spot, stance: Stance) -> (Int, Int, Int) {
 
 // Returns the gaps that are left once `spot` is taken.
 fn gaps_around(spot: Spot, gaps: [Area]) -> List<Area> {
+  claim every part in result { is_still_free(part, spot, gaps) }
+
   var left_over = List<Area>(), parts = List<Area>()
   for gap in gaps {
+    invariant every part in left_over { is_still_free(part, spot, gaps) }
+    invariant every part in parts { is_still_free(part, spot, gaps) }
+
     if gap.is_clear_of(spot) { left_over.push(gap) } else { parts.append(parts_around(spot, gap)) }
   }
 
   // With the largest first, a part that's inside another always comes after it.
   parts.sort_by(part => -(part.right - part.left) * (part.end - part.start))
   for part in parts {
+    invariant every kept in left_over { is_still_free(kept, spot, gaps) }
+
     if not left_over.any(gap => gap.contains(part)) { left_over.push(part) }
   }
 
   left_over
 }
 
+spec fn is_still_free(part: Area, spot: Spot, gaps: [Area]) -> Bool {
+  part.is_clear_of(spot) and any gap in gaps { gap.contains(part) }
+}
+
 // Returns what's on each side of a spot, in a gap that it cuts into. The parts overlap at corners.
 fn parts_around(spot: Spot, gap: Area) -> List<Area> {
   require not gap.is_clear_of(spot)
+  claim every part in result { part.is_clear_of(spot) and gap.contains(part) }
 
   var parts = List<Area>()
   if gap.left < spot.x { parts.push(Area { ..gap, right: spot.x }) }
