@@ -12,11 +12,13 @@ import server/saved_state
 import ./access { Role }
 import ./api/accounts
 import ./api/rolls
+import ./api/signs
 import ./state { database }
 
 fn add_routes(edit router: http.Router<Text>) {
   accounts.add_routes(edit router)
   rolls.add_routes(edit router)
+  signs.add_routes(edit router)
   router.health("/healthz", () => true)
 }
 
@@ -30,7 +32,7 @@ pub fn main() {
   host = settings.host("HOST") else "127.0.0.1"
   port = settings.port("PORT") else 8080
   http_config = http.Config {
-    max_body: 65_536,
+    max_body: 512 * 1024,
     logged_params: ["id"],
     staff_role: Role.manager.rank,
   }

@@ -2,7 +2,7 @@
 import server/access_test { Customer }
 import server/request_search
 import server/scenarios
-import ./scenes { hire, log_in, manager, roll, with_server }
+import ./scenes { hire, log_in, manager, piece, roll, sign, with_server }
 
 with scenarios
 
@@ -10,11 +10,13 @@ with scenarios
 fn set_up_shop(name: Str) -> Customer {
   (sales, operator) = (hire("{name}-sales", "sales"), hire("{name}-operator", "operator"))
   _ = operator.post("/rolls", roll("{name}-roll"))
+  _ = sales.post("/signs", sign([piece(300, 200), piece(100, 100, day: 9)], title: name))
 
   Customer {
     people: [manager(), operator, sales],
     refused: [
-      (sales, "POST DELETE /* except /login /logout /password"),
+      (sales, "POST DELETE /* except /login /logout /password /signs"),
+      (operator, "POST /signs"),
       (operator, "/staff/*"),
       (sales, "/staff/*"),
     ],

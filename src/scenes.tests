@@ -41,3 +41,24 @@ pub fn roll(
     .put("length_mm", length)
     .finish()
 }
+
+// By default it's due today, so it's urgent.
+pub fn piece(
+  width: Int,
+  length: Int,
+  color: Str = "red",
+  day: Int = 1,
+  directional: Bool = false,
+) -> Text {
+  json.object()
+    .put("color", color)
+    .put("due", "2027-03-{day.zero_pad(2)}")
+    .put("width_mm", width)
+    .put("length_mm", length)
+    .put("directional", directional)
+    .finish()
+}
+
+pub fn sign(pieces: [Text], title: Str = "Cafe") -> Text {
+  `{"title":` + json.quote(title) + `,"pieces":[` + pieces.join(",") + "]}"
+}

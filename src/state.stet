@@ -1,6 +1,8 @@
 // The stored data, and the rules that every change to it follows.
+import time { Date }
 import server/saved_state { Tx }
 import server/store
+import ./sign { Sign }
 import ./vinyl { Roll }
 
 // `in_stock` finds the rolls that can still be cut, by color and batch.
@@ -12,10 +14,33 @@ pub RollIndexes is store.Indexes<Text, Roll> {
   }
 }
 
-pub type State { pub rolls: store.Table<Text, Roll, store.InMemory, RollIndexes> = store.Table() }
+// `open` finds a sign by its due date until it's released, and `released` by when it was.
+pub data SignIndexes {
+  open: store.Index<Date>,
+  released: store.Index<Moment>,
+  open_pieces: store.Index<Text>,  // only a total, under ""
+}
+
+pub SignIndexes is store.Indexes<Text, Sign> {
+  fn add_keys(edit self, _id: Text, sign: Sign) {
+    if sign.released_at is some(time) { return @released.add(time) }
+
+    @open.add(sign.due())
+    @open_pieces.add_amount("", sign.pieces.size)
+  }
+}
+
+pub type State {
+  pub rolls: store.Table<Text, Roll, store.InMemory, RollIndexes> = store.Table(),
+  pub signs: store.Table<Text, Sign, store.InMemory, SignIndexes> = store.Table(),
+}
+
 pub State is store.Tables
 
 pub const database = saved_state.Database<State>.new()
+
+// Counts all the pieces of the signs that aren't released.
+pub fn State.open_piece_count(self) -> Int { @signs.sum_by(it => it.open_pieces, "") }
 
 pub State is saved_state.Stored {
   keeps_members = true
@@ -23,7 +48,7 @@ pub State is saved_state.Stored {
   // This runs after every change, whichever route made it. If a rule is broken, nothing is saved.
   fn rules(before: State, after: State, edit tx: Tx) {
     // A new table won't compile until it's listed here.
-    State { rolls } = after
+    State { rolls, signs: _ } = after
 
     tx.guard_rule("a roll stays the same vinyl", rolls.all_changes(before.rolls, is_same_vinyl))
   }

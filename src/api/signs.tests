@@ -1,0 +1,60 @@
+import server/scenarios
+import /src/scenes { hire, piece, sign, with_server }
+
+with scenarios
+
+test "a sign is entered with its pieces waiting" {
+  with_server(() => {
+    sam = hire("sam", "sales")
+    pieces = [piece(300, 200, day: 9), piece(50, 60, color: "Blue", day: 4, directional: true)]
+    entered = sam.post("/signs", sign(pieces))
+    expect entered.status() == 201
+
+    shown = sam.get("/signs/{entered.text_at("id")}")
+    expect shown.body == entered.body
+    expect shown.text_at("status") == "open" and shown.text_at("due") == "2027-03-04"
+    expect shown.json_at("pieces.1")
+      == `{"piece":1,"label":"","color":"blue","due":"2027-03-04",`
+        + `"width_mm":50,"length_mm":60,"directional":true,"status":"waiting"}`
+    expect sam.get("/signs/nothing").status() == 404
+    expect hire("oli", "operator").post("/signs", sign(pieces)).status() == 403
+  })
+}
+
+test "a sign that makes no sense is refused" {
+  with_server(() => {
+    sam = hire("sam", "sales")
+    for (field, body) in [
+      ("pieces", sign([])),
+      ("pieces", sign(List.filled(201, piece(1, 1)))),
+      ("pieces[0].width_mm", sign([piece(0, 1)])),
+      ("pieces[1].due", sign([piece(1, 1), piece(1, 1, day: 32)])),
+      ("pieces[0].color", sign([piece(1, 1, color: "")])),
+    ] {
+      reply = sam.post("/signs", body)
+      expect reply.status() == 400 and reply.text_at("field") == field
+    }
+  })
+}
+
+test "open signs are listed in pages, with the earliest due first" {
+  with_server(() => {
+    sam = hire("sam", "sales")
+    for day in [7, 3, 5] { _ = sam.post("/signs", sign([piece(10, 10, day: day)])) }
+
+    first = sam.get("/signs?limit=2")
+    expect first.text_at("signs.0.due") == "2027-03-03"
+    expect first.text_at("signs.1.due") == "2027-03-05"
+    second = sam.get("/signs?limit=2&from={first.text_at("next")}")
+    expect second.int_at("signs.size") == 1 and second.text_at("signs.0.due") == "2027-03-07"
+    expect sam.get("/signs?status=released").int_at("signs.size") == 0
+  })
+}
+
+test "a full queue refuses another sign" {
+  with_server(() => {
+    (sam, largest) = (hire("sam", "sales"), sign(List.filled(200, piece(10, 10))))
+    for _ in 0..100 { expect sam.post("/signs", largest).status() == 201 }
+    expect sam.post("/signs", sign([piece(10, 10)])).text_at("error") == "queue_full"
+  })
+}
