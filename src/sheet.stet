@@ -92,7 +92,9 @@ pub fn Sheet.place_all(edit self, shapes: [Shape], reach: Reach) -> Bool {
 
   claim if reach is :gaps_only { @length == old @length }
 
-  // Most of a long queue doesn't fit, and this saves copying the sheet to find that out.
+  // These two save copying the sheet, since most lots have one shape and most of a long queue
+  // doesn't fit.
+  if shapes is [only] { return @place(only, reach) }
   if shapes.first() is some(first) and @best_spot(first, reach) is none { return false }
 
   var trial = copy self

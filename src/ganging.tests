@@ -1,0 +1,75 @@
+fn march(day: Int) -> Date { Date.of(2027, 3, day) else panic("that's a date") }
+
+data Order { width: Extent, length: Extent, day: Int, is_directional: Bool = true }
+
+// Gangs pieces, each in a lot of its own, onto a roll with 600 mm between its margins. Those due by
+// the 2nd are urgent.
+fn gang_of(orders: [Order], remaining: Extent = 5000, max_length: Extent? = none) -> Gang {
+  var lots = List<Lot>()
+  for piece, Order { width, length, day, is_directional } in orders {
+    shape = Shape { width, length, is_directional }
+    lots.push([Waiting { id: PieceId { sign: "S", piece }, due: march(day), shape }])
+  }
+
+  roll = Roll { color: "red", batch: "A", width: 620, margin: 10, length: remaining }
+  gang(roll, lots, Terms { urgent_through: march(2), max_length })
+}
+
+fn order(width: Extent, length: Extent, day: Int) -> Order { Order { width, length, day } }
+
+fn Gang.pieces(self) -> List<Int> { @placements.map(placed => Int(placed.id.piece)).sorted() }
+
+test "urgent pieces set the length, and the earliest later ones fill the gaps" {
+  result =
+    gang_of([order(200, 500, 20), order(200, 501, 3), order(400, 500, 2), order(200, 500, 9)])
+  expect result.pieces() == [2, 3] and result.length == 500
+}
+
+test "when the roll is too short for all the urgent pieces, the earliest go" {
+  orders = [order(600, 400, 2), order(600, 300, 1), order(600, 200, 2)]
+  expect gang_of(orders, remaining: 500).pieces() == [1, 2]
+  expect gang_of(orders, max_length: 499).pieces() == [1]
+  expect gang_of(orders, remaining: 199, max_length: 900) == Gang { placements: [], length: 0 }
+}
+
+test "with no urgent piece that fits, the earliest date that does is urgent" {
+  result = gang_of([order(601, 10, 1), order(600, 10, 9), order(600, 10, 9), order(600, 10, 10)])
+  expect result.pieces() == [1, 2] and result.length == 20
+}
+
+test "pieces are turned whichever way takes less vinyl" {
+  turnable = Order { width: 300, length: 500, day: 1, is_directional: false }
+  expect gang_of([turnable]).length == 300
+  expect gang_of([turnable, turnable]).length == 500
+}
+
+test "a layout stops at its most pieces" {
+  expect gang_of(List.filled(1001, order(5, 5, 1))).placements.size == 1000
+}
+
+type Tenths = Int where 1 <= it <= 7
+type Day = Int where 1 <= it <= 4
+type Sketches = List<(Tenths, Tenths, Day, Bool)> where it.size <= 30
+
+test "later pieces change nothing for the urgent ones" (sketches: Sketches, meters: Tenths) {
+  // One urgent piece always fits, so no later date becomes urgent.
+  orders = [order(100, 100, 1)]
+    + sketches
+      .map(((w, l, day, is_directional)) => Order {
+        width: w * 100,
+        length: l * 100,
+        day,
+        is_directional,
+      })
+      .sorted_by(sketch => sketch.day)
+  alone = gang_of(orders.filter(sketch => sketch.day <= 2), meters * 300)
+  filled = gang_of(orders, meters * 300)
+
+  expect filled.length == alone.length
+  expect filled.placements.first_items(alone.placements.size) == alone.placements[..]
+  expect Set.of(filled.pieces()).size == filled.placements.size
+  for placed in filled.placements {
+    wanted = orders[placed.id.piece]
+    expect placed.spot.shape.width == wanted.width and placed.spot.shape.length == wanted.length
+  }
+}
