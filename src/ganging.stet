@@ -1,7 +1,7 @@
 // Chooses which waiting pieces go on a roll next. Urgent ones set the layout's length, and later
 // ones fill its gaps.
 import time { Date }
-import ./sheet { Area, Reach, Shape, Sheet, Spot, Stance }
+import ./sheet { Area, Reach, Shape, Sheet, Spot, far_x, far_y, overlap }
 import ./vinyl { Distance, Extent, Roll }
 
 // Packing takes longer with every piece that's placed. What's left over goes on the next layout.
@@ -23,6 +23,29 @@ pub data Terms { urgent_through: Date, max_length: Extent? = none }
 
 pub fn gang(roll: Roll, lots: [Lot], terms: Terms) -> Gang {
   require roll.used < roll.length
+
+  // No two pieces overlap.
+  claim every i in 0..result.placements.size {
+    every j in 0..i {
+      not overlap(result.placements[i].spot, result.placements[j].spot)
+    }
+  }
+
+  // No piece crosses a margin, and no directional piece is rotated.
+  claim every placed in result.placements {
+    roll.margin <= placed.spot.x and far_x(placed.spot) <= roll.width - roll.margin
+  }
+
+  claim every placed in result.placements {
+    not (placed.spot.shape.is_directional and placed.spot.is_rotated)
+  }
+
+  // The length is exactly where the farthest piece ends, and the roll has that much left.
+  claim every placed in result.placements { far_y(placed.spot) <= result.length }
+  claim result.length == 0
+    or any placed in result.placements { far_y(placed.spot) == result.length }
+  claim result.length <= roll.length - roll.used
+  claim if terms.max_length is some(most) { result.length <= most }
 
   end = min(roll.remaining(), terms.max_length else roll.remaining())
   area = Area { left: roll.margin, right: roll.width - roll.margin, start: 0, end }
@@ -58,6 +81,8 @@ type Draft {
 }
 
 fn pack_urgent(take sheet: Sheet, queue: [Entry], urgent_through: Date) -> Draft {
+  claim result.sheet.area == (old sheet).area
+
   var draft = Draft { sheet, urgent_through }
   for entry in queue {
     // If no urgent work fits, the earliest that does counts as urgent.
@@ -77,6 +102,10 @@ fn Draft.is_better_than(self, other: Draft) -> Bool {
 }
 
 fn Draft.fill_gaps(edit self, queue: [Entry]) {
+  // A later piece never lengthens the layout, or moves a piece that's already on it.
+  claim @sheet.area == old @sheet.area and @sheet.length == old @sheet.length
+  claim @sheet.extends(old @sheet)
+
   for entry in queue {
     if entry.due > @urgent_through { _ = @add(entry, :gaps_only) }
   }
@@ -90,5 +119,8 @@ fn Draft.add(edit self, entry: Entry, reach: Reach) -> Bool {
 }
 
 fn Draft.placements(self) -> List<Placement> {
+  claim result.size == @sheet.spots.size
+  claim every i in 0..result.size { result[i].spot == @sheet.spots[i] }
+
   List.filled_by(@sheet.spots.size, i => Placement { id: @ids[i], spot: @sheet.spots[i] })
 }

@@ -82,9 +82,14 @@ pub type Sheet {
 
 pub fn Sheet.new(area: Area, stance: Stance) -> Sheet { Sheet { area, stance, gaps: [area] } }
 
+// Whether it still has all of an earlier sheet's spots, just where they were.
+pub spec fn Sheet.extends(self, earlier: Sheet) -> Bool {
+  earlier.spots.size <= @spots.size and every i, spot in earlier.spots { @spots[i] == spot }
+}
+
 // Adds a spot for each shape, in order. If one doesn't fit, adds none and returns false.
 pub fn Sheet.place_all(edit self, shapes: [Shape], reach: Reach) -> Bool {
-  claim @area == old @area
+  claim @area == old @area and @extends(old self)
   claim if not result { identical(self, old self) }
   claim if result {
     @spots.map(spot => spot.shape) == (old @spots).map(spot => spot.shape) + shapes
@@ -99,7 +104,8 @@ pub fn Sheet.place_all(edit self, shapes: [Shape], reach: Reach) -> Bool {
 
   var trial = copy self
   for done, shape in shapes {
-    invariant trial.area == @area and (reach is :anywhere or trial.length == @length)
+    invariant trial.area == @area and trial.extends(self)
+    invariant reach is :anywhere or trial.length == @length
     invariant trial.spots.map(spot => spot.shape) == @spots.map(spot => spot.shape) + shapes[..done]
 
     if not trial.place(shape, reach) { return false }
