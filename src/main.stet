@@ -11,6 +11,7 @@ import server/members
 import server/saved_state
 import ./access { Role }
 import ./api/accounts
+import ./api/layouts
 import ./api/rolls
 import ./api/signs
 import ./state { database }
@@ -19,6 +20,7 @@ fn add_routes(edit router: http.Router<Text>) {
   accounts.add_routes(edit router)
   rolls.add_routes(edit router)
   signs.add_routes(edit router)
+  layouts.add_routes(edit router)
   router.health("/healthz", () => true)
 }
 

@@ -2,7 +2,7 @@
 import server/access_test { Customer }
 import server/request_search
 import server/scenarios
-import ./scenes { hire, log_in, manager, piece, roll, sign, with_server }
+import ./scenes { claim_on, hire, log_in, manager, piece, roll, sign, with_server }
 
 with scenarios
 
@@ -11,6 +11,7 @@ fn set_up_shop(name: Str) -> Customer {
   (sales, operator) = (hire("{name}-sales", "sales"), hire("{name}-operator", "operator"))
   _ = operator.post("/rolls", roll("{name}-roll"))
   _ = sales.post("/signs", sign([piece(300, 200), piece(100, 100, day: 9)], title: name))
+  _ = claim_on(operator, "{name}-roll")
 
   Customer {
     people: [manager(), operator, sales],

@@ -62,3 +62,16 @@ pub fn piece(
 pub fn sign(pieces: [Text], title: Str = "Cafe") -> Text {
   `{"title":` + json.quote(title) + `,"pieces":[` + pieces.join(",") + "]}"
 }
+
+pub fn stock(client: TestClient, rolls: [Text]) {
+  for body in rolls { expect client.post("/rolls", body).status() == 201 }
+}
+
+// Returns the sign's id.
+pub fn enter_sign(client: TestClient, pieces: [Text]) -> Text {
+  client.post("/signs", sign(pieces)).text_at("id")
+}
+
+pub fn claim_on(client: TestClient, roll_id: Str) -> Reply {
+  client.post("/layouts", json.object().put("roll", roll_id).finish())
+}

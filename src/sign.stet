@@ -54,6 +54,15 @@ pub fn Sign.due(self) -> Date {
   @pieces.map(piece => piece.due).min() else panic("a sign has a piece")
 }
 
+pub fn Sign.colors_waiting(self) -> Set<Text> {
+  var colors = Set<Text>()
+  for piece in @pieces {
+    if piece.progress is :waiting { _ = colors.add(piece.color) }
+  }
+
+  colors
+}
+
 // Returns the batch that a color is tied to, or none if all of its pieces are waiting.
 pub fn Sign.batch_of(self, color: Str) -> Text? {
   claim every piece in @pieces {

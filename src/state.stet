@@ -2,6 +2,7 @@
 import time { Date }
 import server/saved_state { Tx }
 import server/store
+import ./layout { Layout }
 import ./sign { Sign }
 import ./vinyl { Roll }
 
@@ -18,6 +19,7 @@ pub RollIndexes is store.Indexes<Text, Roll> {
 pub data SignIndexes {
   open: store.Index<Date>,
   released: store.Index<Moment>,
+  waiting_for: store.Index<Text>,  // each color that it has a waiting piece in
   open_pieces: store.Index<Text>,  // only a total, under ""
 }
 
@@ -27,12 +29,14 @@ pub SignIndexes is store.Indexes<Text, Sign> {
 
     @open.add(sign.due())
     @open_pieces.add_amount("", sign.pieces.size)
+    for color in sign.colors_waiting() { @waiting_for.add(color) }
   }
 }
 
 pub type State {
   pub rolls: store.Table<Text, Roll, store.InMemory, RollIndexes> = store.Table(),
   pub signs: store.Table<Text, Sign, store.InMemory, SignIndexes> = store.Table(),
+  pub layouts: store.Table<Text, Layout> = store.Table(),
 }
 
 pub State is store.Tables
@@ -48,9 +52,19 @@ pub State is saved_state.Stored {
   // This runs after every change, whichever route made it. If a rule is broken, nothing is saved.
   fn rules(before: State, after: State, edit tx: Tx) {
     // A new table won't compile until it's listed here.
-    State { rolls, signs: _ } = after
+    State { rolls, signs: _, layouts } = after
 
     tx.guard_rule("a roll stays the same vinyl", rolls.all_changes(before.rolls, is_same_vinyl))
+
+    lengths_add_up = layouts.totals_match(
+      before.layouts,
+      key: layout => layout.roll,
+      amount: layout => layout.length,
+      totals: rolls,
+      totals_before: before.rolls,
+      total: roll => roll.used,
+    )
+    tx.guard_rule("a roll loses just its layouts' lengths", lengths_add_up)
   }
 }
 

@@ -27,3 +27,8 @@ test "a roll stays the same vinyl" {
     expect broken_by(shop(), state => state.rolls.put("R1", changed)) == rule
   }
 }
+
+test "a roll loses just its layouts' lengths" {
+  rule = "a roll loses just its layouts' lengths"
+  expect broken_by(shop(), state => state.rolls.put("R1", Roll { ..red_roll(), used: 1 })) == rule
+}

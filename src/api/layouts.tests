@@ -1,0 +1,75 @@
+import server/scenarios { day, wait }
+import /src/scenes { claim_on, enter_sign, manager, piece, roll, stock, with_server }
+
+with scenarios
+
+test "a claim lays out urgent pieces, fills a gap and shortens the roll" {
+  with_server(() => {
+    meg = manager()
+    stock(meg, [roll("R1")])
+    later = enter_sign(meg, [piece(500, 200, day: 20)])
+    _ = enter_sign(meg, [piece(600, 600, day: 3)])
+    urgent =
+      enter_sign(meg, [piece(10, 10, color: "blue"), piece(400, 500, day: 2, directional: true)])
+
+    layout = claim_on(meg, "R1")
+    expect layout.status() == 201 and layout.int_at("length_mm") == 500
+    expect layout.int_at("placements.size") == 2
+    expect layout.json_at("placements.0")
+      == `{"sign":"`
+        + urgent
+        + `","piece":1,"title":"Cafe",`
+        + `"label":"","x_mm":10,"y_mm":0,"width_mm":400,"length_mm":500,"rotated":false}`
+    expect layout.text_at("placements.1.sign") == later
+    expect layout.int_at("placements.1.x_mm") == 410
+      and layout.json_at("placements.1.rotated") == "true"
+
+    expect meg.get("/layouts/{layout.text_at("id")}").body == layout.body
+    expect meg.get("/rolls/R1").int_at("remaining_mm") == 4500
+    shown = meg.get("/signs/{urgent}")
+    expect shown.text_at("pieces.0.status") == "waiting"
+    expect shown.text_at("pieces.1.status") == "claimed" and shown.text_at("pieces.1.batch") == "A"
+  })
+}
+
+test "what's urgent moves with the calendar, or with the claim" {
+  with_server(() => {
+    meg = manager()
+    stock(meg, [roll("R1")])
+    for due in 1..=9 { _ = enter_sign(meg, [piece(600, 100, day: due)]) }
+
+    expect claim_on(meg, "R1").int_at("length_mm") == 200
+    wait(day * 3)
+    expect claim_on(meg, "R1").int_at("length_mm") == 300
+    through_8th = `{"roll":"R1","urgent_through":"2027-03-08","max_length_mm":250}`
+    expect meg.post("/layouts", through_8th).int_at("length_mm") == 200
+  })
+}
+
+test "a claim with no work takes no vinyl, and a roll that's out of stock gets none" {
+  with_server(() => {
+    meg = manager()
+    stock(meg, [roll("R1", length: 100), roll("R2")])
+    _ = enter_sign(meg, [piece(601, 100, directional: true)])
+    expect claim_on(meg, "R1").status() == 204
+    expect meg.get("/rolls/R1").int_at("remaining_mm") == 100
+
+    _ = enter_sign(meg, [piece(600, 100)])
+    expect claim_on(meg, "R1").status() == 201 and meg.post("/rolls/R2/retire", "").status() == 200
+    for id in ["R1", "R2"] { expect claim_on(meg, id).text_at("error") == "out_of_stock" }
+    expect claim_on(meg, "R3").status() == 404
+  })
+}
+
+test "the rest of a sign's color waits for the batch that it was begun on" {
+  with_server(() => {
+    meg = manager()
+    stock(meg, [roll("A1"), roll("A2"), roll("B1", batch: "B"), roll("blue", "blue", batch: "C")])
+    _ = enter_sign(meg, [piece(600, 100), piece(600, 100, day: 9), piece(9, 9, color: "blue")])
+
+    expect claim_on(meg, "A1").int_at("placements.size") == 1
+    expect claim_on(meg, "B1").status() == 204
+    expect claim_on(meg, "A2").int_at("placements.0.piece") == 1
+    expect claim_on(meg, "blue").int_at("placements.0.piece") == 2
+  })
+}

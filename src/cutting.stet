@@ -1,0 +1,56 @@
+// Hands work to a cutter. Each function here runs inside one change, so a failure saves nothing.
+import error
+import ./ganging { Lot, PieceId, Terms, Waiting }
+import ./layout { Layout }
+import ./sign { Source }
+import ./state { State }
+import ./vinyl { Extent, Roll }
+
+// Who is claiming, when, and the id for their layout.
+pub data Ticket { layout_id: Text, operator: Text, now: Moment }
+
+// Lays out waiting pieces on a roll, and takes their length off it. Returns none if no piece can go
+// on it.
+pub fn claim_work(edit state: State, roll_id: Str, terms: Terms, ticket: Ticket) -> Layout? {
+  roll = state.rolls.get(roll_id) else fail error.not_found("no roll has that id")
+  if not roll.is_in_stock() {
+    fail error.conflict("that roll is used up or retired", code: "out_of_stock")
+  }
+
+  gang = ganging.gang(roll, waiting_for(state, roll), terms)
+  if gang.placements.is_empty() { return none }
+
+  source = Source { layout: ticket.layout_id, batch: roll.batch }
+  for placed in gang.placements {
+    is_found = state.signs.update(placed.id.sign, sign => sign.hand_out(placed.id.piece, source))
+    if not is_found { panic("a placed piece has a sign") }
+  }
+
+  layout = Layout {
+    roll: roll_id,
+    length: gang.length,
+    placements: gang.placements,
+    claimed_by: ticket.operator,
+    claimed_at: ticket.now,
+  }
+
+  state.layouts.insert(ticket.layout_id, layout)
+  state.rolls.put(roll_id, Roll { ..roll, used: roll.used + layout.length })
+  layout
+}
+
+// Returns the waiting pieces that may be cut from this roll's color and batch.
+fn waiting_for(state: State, roll: Roll) -> List<Lot> {
+  var lots = List<Lot>()
+  for row in state.signs.all_with_key(it => it.waiting_for, roll.color) {
+    sign = row.value()
+    if not sign.accepts_batch(roll.color, roll.batch) { continue }
+    for index, piece in sign.pieces {
+      if piece.color != roll.color or piece.progress is not :waiting { continue }
+      id = PieceId { sign: row.key(), piece: index }
+      lots.push([Waiting { id, due: piece.due, shape: piece.shape }])
+    }
+  }
+
+  lots
+}
