@@ -1,7 +1,8 @@
-// Hands work to a cutter. Each function here runs inside one change, so a failure saves nothing.
+// Hands work to a cutter, and records how it went. Each function here runs inside one change, so a
+// failure saves nothing.
 import error
-import ./ganging { Lot, PieceId, Terms, Waiting }
-import ./layout { Layout }
+import ./ganging { Lot, PieceId, Placement, Terms, Waiting }
+import ./layout { Layout, Report }
 import ./sign { Source }
 import ./state { State }
 import ./vinyl { Extent, Roll }
@@ -53,4 +54,29 @@ fn waiting_for(state: State, roll: Roll) -> List<Lot> {
   }
 
   lots
+}
+
+// Closes a layout. Its spoiled pieces rejoin the queue, and the others count as cut.
+pub fn finish(edit state: State, layout_id: Str, report: Report) -> Layout {
+  var layout = error.found(state.layouts.get(layout_id))
+  if layout.report is not none {
+    fail error.conflict("that layout is finished", code: "finished")
+  }
+
+  spoiled = Set.of(report.spoiled)
+  if not layout.piece_ids().has_all(spoiled) {
+    fail error.with_field(error.bad_request("has a piece that isn't on this layout"), "spoiled")
+  }
+
+  for Placement { id, .. } in layout.placements {
+    is_found = state.signs.update(id.sign, sign => {
+      if spoiled.has(id) { sign.spoil(id.piece) } else { sign.mark_cut(id.piece, report.at) }
+    })
+
+    if not is_found { panic("a claimed piece has a sign") }
+  }
+
+  layout.report = Report { ..report, spoiled: spoiled.keys() }
+  state.layouts.put(layout_id, layout)
+  layout
 }

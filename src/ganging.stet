@@ -1,5 +1,6 @@
 // Chooses which waiting pieces go on a roll next. Urgent ones set the layout's length, and later
 // ones fill its gaps.
+import json { Json }
 import time { Date }
 import ./sheet { Area, Reach, Shape, Sheet, Spot, far_x, far_y, overlap }
 import ./vinyl { Distance, Extent, Roll }
@@ -7,7 +8,7 @@ import ./vinyl { Distance, Extent, Roll }
 // Packing takes longer with every piece that's placed. What's left over goes on the next layout.
 pub const max_placements = 1000
 
-pub data PieceId { sign: Text, piece: Size }
+pub data PieceId is Json { sign: Text, piece: Size }
 pub data Waiting { id: PieceId, due: Date, shape: Shape }
 
 // Pieces that all go on one layout, or all wait. Most lots have just one.

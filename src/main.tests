@@ -2,7 +2,7 @@
 import server/access_test { Customer }
 import server/request_search
 import server/scenarios
-import ./scenes { claim_on, hire, log_in, manager, piece, roll, sign, with_server }
+import ./scenes { claim_on, hire, log_in, manager, piece, report_on, roll, sign, with_server }
 
 with scenarios
 
@@ -10,7 +10,9 @@ with scenarios
 fn set_up_shop(name: Str) -> Customer {
   (sales, operator) = (hire("{name}-sales", "sales"), hire("{name}-operator", "operator"))
   _ = operator.post("/rolls", roll("{name}-roll"))
-  _ = sales.post("/signs", sign([piece(300, 200), piece(100, 100, day: 9)], title: name))
+  id = sales.post("/signs", sign([piece(300, 200), piece(100, 100, day: 9)], title: name))
+    .text_at("id")
+  _ = report_on(operator, claim_on(operator, "{name}-roll"), [(id, 0)])
   _ = claim_on(operator, "{name}-roll")
 
   Customer {

@@ -75,3 +75,9 @@ pub fn enter_sign(client: TestClient, pieces: [Text]) -> Text {
 pub fn claim_on(client: TestClient, roll_id: Str) -> Reply {
   client.post("/layouts", json.object().put("roll", roll_id).finish())
 }
+
+// Each spoiled piece is its sign's id and its number.
+pub fn report_on(client: TestClient, layout: Reply, spoiled: [(Text, Int)] = []) -> Reply {
+  items = spoiled.map(((id, number)) => json.object().put("sign", id).put("piece", number).finish())
+  client.post("/layouts/{layout.text_at("id")}/finish", `{"spoiled":[` + items.join(",") + "]}")
+}

@@ -33,10 +33,19 @@ pub SignIndexes is store.Indexes<Text, Sign> {
   }
 }
 
+// `open` finds a layout that isn't finished, by when it was claimed.
+pub data LayoutIndexes { open: store.Index<Moment> }
+
+pub LayoutIndexes is store.Indexes<Text, Layout> {
+  fn add_keys(edit self, _id: Text, layout: Layout) {
+    if layout.report is none { @open.add(layout.claimed_at) }
+  }
+}
+
 pub type State {
   pub rolls: store.Table<Text, Roll, store.InMemory, RollIndexes> = store.Table(),
   pub signs: store.Table<Text, Sign, store.InMemory, SignIndexes> = store.Table(),
-  pub layouts: store.Table<Text, Layout> = store.Table(),
+  pub layouts: store.Table<Text, Layout, store.InMemory, LayoutIndexes> = store.Table(),
 }
 
 pub State is store.Tables

@@ -1,19 +1,22 @@
-// The routes by which an operator claims work.
+// The routes by which an operator claims work and reports on it.
 import error
 import json { Json }
 import time { Date }
 import server/http { Created, Reply, Request, Response, SignedIn }
 import server/verbs { Verbs }
+import ./paging { PageSize }
 import /src/access { Operator }
 import /src/cutting { Ticket }
-import /src/ganging { Placement, Terms }
-import /src/layout { Layout }
+import /src/ganging { PieceId, Placement, Terms }
+import /src/layout { Layout, Report }
 import /src/state { State, database }
 import /src/vinyl { Extent, RollId }
 
 pub fn add_routes(edit router: http.Router<Text>) {
   router.write("POST /layouts", claim_work)
+  router.read("GET /layouts", list_open)
   router.read("GET /layouts/:id", show)
+  router.write("POST /layouts/:id/finish", finish)
 }
 
 // The width and length are the piece's own. If it's rotated, its length lies across the roll.
@@ -35,7 +38,9 @@ data LayoutView is Json {
   length_mm: Int,
   claimed_by: Text,
   claimed_at: Moment,
-  placements: List<PlacementView>,
+  finished_at: Moment?,
+  spoiled: List<PieceId>?,
+  placements: List<PlacementView>? = none,  // Lists leave these out.
 }
 
 fn placement_view(state: State, placed: Placement) -> PlacementView {
@@ -53,15 +58,21 @@ fn placement_view(state: State, placed: Placement) -> PlacementView {
   }
 }
 
-fn view(state: State, id: Str, layout: Layout) -> LayoutView {
+fn summary(id: Str, layout: Layout) -> LayoutView {
   LayoutView {
     id,
     roll: layout.roll,
     length_mm: layout.length,
     claimed_by: layout.claimed_by,
     claimed_at: layout.claimed_at,
-    placements: layout.placements.map(placed => placement_view(state, placed)),
+    finished_at: layout.report?.at,
+    spoiled: layout.report?.spoiled,
   }
+}
+
+fn view(state: State, id: Str, layout: Layout) -> LayoutView {
+  placements = layout.placements.map(placed => placement_view(state, placed))
+  LayoutView { ..summary(id, layout), placements }
 }
 
 data Claim is Json { roll: RollId, urgent_through: Date? = none, max_length_mm: Extent? = none }
@@ -83,4 +94,25 @@ fn claim_work(operator: Operator, request: Request, asked: Claim) -> Response {
 
 fn show(_: SignedIn<Text>, request: Request, id: Str) -> LayoutView {
   database.read(request, state => view(state, id, error.found(state.layouts.get(id))))
+}
+
+data Wanted is http.Query { from: Text = "", limit: PageSize = 50 }
+data LayoutList is Json { layouts: List<LayoutView>, next: Text? }
+
+// This is how a layout is found again if the reply to its claim was lost.
+fn list_open(_: SignedIn<Text>, request: Request, wanted: Wanted) -> LayoutList {
+  database.read(request, state => {
+    open = state.layouts.all_by(it => it.open)
+    page = open.page(wanted.from, wanted.limit, (id, layout) => some(summary(id, layout)))
+    LayoutList { layouts: page.items, next: page.next }
+  })
+}
+
+data Outcome is Json { spoiled: List<PieceId> = [] }
+
+fn finish(operator: Operator, request: Request, id: Str, outcome: Outcome) -> Response {
+  database.write(request, operator.caller, (state, tx) => {
+    layout = cutting.finish(edit state, id, Report { at: tx.now, spoiled: outcome.spoiled })
+    http.json_of(200, view(state, id, layout))
+  })
 }

@@ -1,5 +1,5 @@
 import server/scenarios { day, wait }
-import /src/scenes { claim_on, enter_sign, manager, piece, roll, stock, with_server }
+import /src/scenes { claim_on, enter_sign, manager, piece, report_on, roll, stock, with_server }
 
 with scenarios
 
@@ -71,5 +71,50 @@ test "the rest of a sign's color waits for the batch that it was begun on" {
     expect claim_on(meg, "B1").status() == 204
     expect claim_on(meg, "A2").int_at("placements.0.piece") == 1
     expect claim_on(meg, "blue").int_at("placements.0.piece") == 2
+  })
+}
+
+test "a spoiled piece is cut again, and only then is its sign released" {
+  with_server(() => {
+    meg = manager()
+    stock(meg, [roll("R1"), roll("other", batch: "B"), roll("blue", "blue")])
+    id = enter_sign(meg, [piece(600, 100), piece(600, 200), piece(50, 50, color: "blue")])
+    expect report_on(meg, claim_on(meg, "blue")).status() == 200
+
+    first = report_on(meg, claim_on(meg, "R1"), [(id, 0), (id, 0)])
+    expect first.int_at("spoiled.size") == 1
+    shown = meg.get("/signs/{id}")
+    expect shown.text_at("status") == "open" and shown.int_at("cut_count") == 2
+    expect claim_on(meg, "other").status() == 204
+
+    again = claim_on(meg, "R1")
+    expect again.int_at("placements.size") == 1 and again.int_at("placements.0.piece") == 0
+    expect meg.get("/signs?status=released").int_at("signs.size") == 0
+    expect meg.get("/layouts").text_at("layouts.0.id") == again.text_at("id")
+
+    expect report_on(meg, again).status() == 200
+    expect meg.get("/signs?status=released").text_at("signs.0.id") == id
+    expect meg.get("/signs").int_at("signs.size") == 0
+    expect meg.get("/layouts").int_at("layouts.size") == 0
+    expect meg.get("/rolls/R1").int_at("remaining_mm") == 5000 - 300 - 100
+  })
+}
+
+test "a layout is finished once, and only its own pieces can be spoiled" {
+  with_server(() => {
+    meg = manager()
+    stock(meg, [roll("R1")])
+    id = enter_sign(meg, [piece(600, 100), piece(50, 50, color: "blue")])
+    layout = claim_on(meg, "R1")
+
+    for stray in [(id, 1), (id, 2), ("nothing", 0)] {
+      expect report_on(meg, layout, [(id, 0), stray]).status() == 400
+    }
+
+    expect meg.get("/signs/{id}").text_at("pieces.0.status") == "claimed"
+    expect report_on(meg, layout).status() == 200
+    expect report_on(meg, layout, [(id, 0)]).text_at("error") == "finished"
+    expect meg.get("/signs/{id}").text_at("pieces.0.status") == "cut"
+    expect meg.post("/layouts/nothing/finish", "\{}").status() == 404
   })
 }

@@ -4,6 +4,7 @@ import json { Json }
 import time { Date }
 import server/http { Created, Reply, Request, Response, SignedIn }
 import server/verbs { Verbs }
+import ./paging { PageSize }
 import /src/access { Sales }
 import /src/sheet { Shape }
 import /src/sign { Piece, Sign, max_pieces }
@@ -118,7 +119,6 @@ fn show(_: SignedIn<Text>, id: Str) -> SignView {
   view(id, error.found(database.state().signs.get(id)))
 }
 
-type PageSize = Int where 1 <= it <= 200
 data Wanted is http.Query { status: Status = :open, from: Text = "", limit: PageSize = 50 }
 data SignList is Json { signs: List<SignView>, next: Text? }
 
