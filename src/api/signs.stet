@@ -5,7 +5,7 @@ import time { Date }
 import server/http { Created, Reply, Request, Response, SignedIn }
 import server/verbs { Verbs }
 import ./paging { PageSize }
-import /src/access { Sales }
+import /src/access { Operator, Sales }
 import /src/sheet { Shape }
 import /src/sign { Piece, Sign, max_pieces }
 import /src/state { database }
@@ -18,6 +18,8 @@ pub fn add_routes(edit router: http.Router<Text>) {
   router.write("POST /signs", enter)
   router.read("GET /signs", list)
   router.read("GET /signs/:id", show)
+  router.write("DELETE /signs/:id", withdraw)
+  router.write("POST /signs/:id/spoil", spoil)
 }
 
 type Status = open | released
@@ -136,5 +138,37 @@ fn list(_: SignedIn<Text>, request: Request, wanted: Wanted) -> SignList {
     }
 
     SignList { signs: page.items, next: page.next }
+  })
+}
+
+fn withdraw(sales: Sales, request: Request, id: Str) -> Response {
+  database.write(request, sales.caller, (state, _) => {
+    if error.found(state.signs.get(id)).pieces.any(piece => piece.progress is :claimed(_)) {
+      fail error.conflict("some of its pieces are on an open layout", code: "being_cut")
+    }
+
+    state.signs.remove(id)
+    http.empty(204)
+  })
+}
+
+data Spoiled is Json { pieces: List<Size> }
+
+// This is for pieces that were reported as cut, and were ruined later, as in weeding or assembly.
+fn spoil(operator: Operator, request: Request, id: Str, spoiled: Spoiled) -> Response {
+  database.write(request, operator.caller, (state, _) => {
+    var sign = error.found(state.signs.get(id))
+    for index in Set.of(spoiled.pieces) {
+      piece =
+        error.check_field("pieces", sign.pieces.get(index), "has a piece that isn't this sign's")
+      if piece.progress is not :cut(_) {
+        fail error.conflict("piece {index} isn't cut", code: "not_cut")
+      }
+
+      sign.spoil(index)
+    }
+
+    state.signs.put(id, sign)
+    http.json_of(200, view(id, sign))
   })
 }

@@ -1,5 +1,7 @@
 import server/scenarios
-import /src/scenes { hire, piece, sign, with_server }
+import /src/scenes {
+  claim_on, enter_sign, hire, manager, piece, report_on, roll, sign, stock, with_server,
+}
 
 with scenarios
 
@@ -56,5 +58,42 @@ test "a full queue refuses another sign" {
     (sam, largest) = (hire("sam", "sales"), sign(List.filled(200, piece(10, 10))))
     for _ in 0..100 { expect sam.post("/signs", largest).status() == 201 }
     expect sam.post("/signs", sign([piece(10, 10)])).text_at("error") == "queue_full"
+  })
+}
+
+test "a sign can be withdrawn, except while it's being cut" {
+  with_server(() => {
+    meg = manager()
+    stock(meg, [roll("R1")])
+    id = enter_sign(meg, [piece(600, 100), piece(600, 100, day: 9)])
+    layout = claim_on(meg, "R1")
+    expect meg.delete("/signs/{id}").text_at("error") == "being_cut"
+
+    expect report_on(meg, layout).status() == 200
+    expect meg.delete("/signs/{id}").status() == 204 and meg.delete("/signs/{id}").status() == 404
+    expect claim_on(meg, "R1").status() == 204
+    expect meg.get("/layouts/{layout.text_at("id")}").text_at("placements.0.sign") == id
+  })
+}
+
+test "a piece that's ruined later takes back the release, and spoiling a whole color frees it" {
+  with_server(() => {
+    meg = manager()
+    stock(meg, [roll("A1", length: 200), roll("B1", batch: "B")])
+    id = enter_sign(meg, [piece(600, 100), piece(600, 100)])
+    path = "/signs/{id}/spoil"
+    layout = claim_on(meg, "A1")
+    expect meg.post(path, `{"pieces":[0]}`).text_at("error") == "not_cut"
+    expect report_on(meg, layout).status() == 200
+    expect meg.post(path, `{"pieces":[0,2]}`).status() == 400
+    expect meg.get("/signs/{id}").text_at("status") == "released"
+
+    expect meg.post(path, `{"pieces":[0,0]}`).text_at("status") == "open"
+    expect claim_on(meg, "B1").status() == 204
+
+    expect meg.post(path, `{"pieces":[1]}`).int_at("cut_count") == 0
+    expect report_on(meg, claim_on(meg, "B1")).int_at("placements.size") == 2
+    shown = meg.get("/signs/{id}")
+    expect shown.text_at("status") == "released" and shown.text_at("pieces.1.batch") == "B"
   })
 }
