@@ -43,5 +43,6 @@ test "each route refuses strangers, and staff whose job it isn't" {
 // This sends thousands of generated requests, and fails if one breaks a rule in state.stet, causes
 // a panic or gets a 500.
 test "no sequence of requests breaks a rule" (seed: request_search.Seed) {
+  set_time_limit(2m)
   request_search.run(with_server, seed, set_up_shop)
 }

@@ -3,6 +3,7 @@ import time { Date }
 import server/saved_state { Tx }
 import server/store
 import ./layout { Layout }
+import ./rules as checks
 import ./sign { Sign }
 import ./vinyl { Roll }
 
@@ -61,9 +62,10 @@ pub State is saved_state.Stored {
   // This runs after every change, whichever route made it. If a rule is broken, nothing is saved.
   fn rules(before: State, after: State, edit tx: Tx) {
     // A new table won't compile until it's listed here.
-    State { rolls, signs: _, layouts } = after
+    State { rolls, signs, layouts } = after
 
-    tx.guard_rule("a roll stays the same vinyl", rolls.all_changes(before.rolls, is_same_vinyl))
+    same_vinyl = rolls.all_changes(before.rolls, (_, was, now) => checks.is_same_vinyl(was, now))
+    tx.guard_rule("a roll stays the same vinyl", same_vinyl)
 
     lengths_add_up = layouts.totals_match(
       before.layouts,
@@ -74,10 +76,21 @@ pub State is saved_state.Stored {
       total: roll => roll.used,
     )
     tx.guard_rule("a roll loses just its layouts' lengths", lengths_add_up)
-  }
-}
 
-fn is_same_vinyl(_id: Text, old_roll: Roll?, new_roll: Roll?) -> Bool {
-  was = old_roll else return true
-  new_roll is some(roll) and roll == Roll { ..was, used: roll.used, is_retired: roll.is_retired }
+    finished_once =
+      layouts.all_changes(before.layouts, (_, was, now) => checks.is_finished_once(was, now))
+    tx.guard_rule("a layout is kept as it was claimed, and finished once", finished_once)
+
+    pieces_follow = layouts.all_changes(before.layouts, (id, _, now) => {
+      now is not some(layout) or checks.pieces_follow_layout(after, id, layout)
+    })
+
+    tx.guard_rule("a layout's pieces follow it", pieces_follow)
+
+    accounted_for = signs.all_changes(
+      before.signs,
+      (id, was, now) => checks.layouts_account_for(after, id, was, now),
+    )
+    tx.guard_rule("no piece is lost or handed out twice", accounted_for)
+  }
 }

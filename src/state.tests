@@ -1,13 +1,44 @@
 // These tests break each rule in `State.rules` on purpose. The routes never do, so nothing else
 // would notice if a rule were weakened or removed.
 
+import ./cutting { Ticket }
+import ./ganging { Terms }
+import ./layout { Report }
+import ./sheet { Shape }
+import ./sign { Piece, Source }
+
 fn red_roll() -> Roll {
   Roll { color: "red", batch: "A", width: 620, margin: 10, length: 5000 }
+}
+
+fn order() -> Sign {
+  piece = Piece {
+    label: "",
+    color: "red",
+    due: time.date(Moment.epoch()),
+    shape: Shape { width: 600, length: 100 },
+  }
+
+  Sign("Cafe", [piece, piece])
 }
 
 fn shop() -> State {
   var state = State {}
   state.rolls.insert("R1", red_roll())
+  state.signs.insert("S1", order())
+  state
+}
+
+// Puts the sign's first piece on layout L1.
+fn claim_first(edit state: State) {
+  terms = Terms { urgent_through: time.date(Moment.epoch()), max_length: 100 }
+  ticket = Ticket { layout_id: "L1", operator: "oli", now: Moment.epoch() }
+  _ = cutting.claim_work(edit state, "R1", terms, ticket) catch _ { panic("R1 is in stock") }
+}
+
+fn busy_shop() -> State {
+  var state = shop()
+  claim_first(edit state)
   state
 }
 
@@ -31,4 +62,59 @@ test "a roll stays the same vinyl" {
 test "a roll loses just its layouts' lengths" {
   rule = "a roll loses just its layouts' lengths"
   expect broken_by(shop(), state => state.rolls.put("R1", Roll { ..red_roll(), used: 1 })) == rule
+  expect broken_by(shop(), claim_first) == ""
+  expect broken_by(shop(), state => {
+    claim_first(edit state)
+    state.rolls.put("R1", Roll { ..red_roll(), used: each(0, 99, 101) })
+  }) == rule
+}
+
+fn report() -> Report { Report { at: Moment.epoch(), spoiled: [] } }
+
+test "a layout is kept as it was claimed, and finished once" {
+  rule = "a layout is kept as it was claimed, and finished once"
+  expect broken_by(
+    busy_shop(),
+    state => _ = state.layouts.update("L1", it => it.placements[0].spot.x = 0),
+  ) == rule
+
+  var finished = busy_shop()
+  _ = cutting.finish(edit finished, "L1", report())
+  expect broken_by(finished, state => _ = state.layouts.update("L1", it => it.report = none))
+    == rule
+}
+
+test "a layout's pieces follow it" {
+  rule = "a layout's pieces follow it"
+  expect broken_by(busy_shop(), state => _ = state.layouts.update("L1", it => it.report = report()))
+    == rule
+
+  for mistake in 0..3 {
+    expect broken_by(shop(), state => {
+      claim_first(edit state)
+      _ = state.layouts.update("L1", layout => match mistake {
+        0 => layout.placements.push(layout.placements[0])
+        1 => layout.placements[0].id.piece = 1
+        else => layout.placements[0].spot.shape.width = 599
+      })
+    }) == rule
+  }
+}
+
+test "no piece is lost or handed out twice" {
+  rule = "no piece is lost or handed out twice"
+  source = Source { layout: "L1", batch: "A" }
+  expect broken_by(busy_shop(), state => state.signs.remove("S1")) == rule
+  expect broken_by(shop(), state => state.signs.put("S1", Sign("Cafe", [order().pieces[0]])))
+    == rule
+
+  for mistake in 0..3 {
+    expect broken_by(busy_shop(), state => {
+      _ = state.signs.update("S1", it => match mistake {
+        0 => it.spoil(0)                     // while it's on an open layout
+        1 => it.mark_cut(0, Moment.epoch())  // with no report
+        else => it.hand_out(1, source)       // to a layout that doesn't have it
+      })
+    }) == rule
+  }
 }

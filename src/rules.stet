@@ -1,0 +1,75 @@
+// The tests behind `State.rules`. Each looks at one row that a change added, edited or removed, and
+// says whether it agrees with the other tables.
+import ./ganging { PieceId }
+import ./layout { Layout }
+import ./sign { Piece, Progress, Sign, Source }
+import ./state { State }
+import ./vinyl { Roll }
+
+pub fn is_same_vinyl(old_roll: Roll?, new_roll: Roll?) -> Bool {
+  was = old_roll else return true
+  new_roll is some(roll) and roll == Roll { ..was, used: roll.used, is_retired: roll.is_retired }
+}
+
+// A layout starts open, and then only ever gains its report.
+pub fn is_finished_once(old_layout: Layout?, new_layout: Layout?) -> Bool {
+  layout = new_layout else return false
+  was = old_layout else return layout.report is none
+  was.report is none and layout == Layout { ..was, report: layout.report }
+}
+
+fn piece_in(state: State, id: PieceId) -> Piece? {
+  try state.signs.read(id.sign, sign => copy sign.pieces.get(id.piece))
+}
+
+// Each placement is a different piece, with its real shape and in the roll's color, and its sign
+// says what the layout does of it.
+pub fn pieces_follow_layout(after: State, layout_id: Str, layout: Layout) -> Bool {
+  roll = after.rolls.get(layout.roll) else return false
+  source = Source { layout: layout_id, batch: roll.batch }
+  spoiled = Set.of(layout.report?.spoiled else [])
+
+  layout.piece_ids().size == layout.placements.size and layout.placements.all(placed => {
+    piece = piece_in(after, placed.id) else return false
+    expected: Progress = if layout.report is none {
+      :claimed(source)
+    } else if spoiled.has(placed.id) {
+      :waiting
+    } else {
+      :cut(source)
+    }
+
+    piece.shape == placed.spot.shape and piece.color == roll.color and piece.progress == expected
+  })
+}
+
+// A sign's pieces stay as they were ordered, and only a layout moves one on.
+pub fn layouts_account_for(after: State, id: Str, old_sign: Sign?, new_sign: Sign?) -> Bool {
+  was = old_sign
+    else return new_sign is some(new) and new.pieces.all(piece => piece.progress is :waiting)
+  sign = new_sign else return not was.pieces.any(piece => piece.progress is :claimed(_))
+  if sign.pieces.size != was.pieces.size { return false }
+
+  for index, piece in sign.pieces {
+    earlier = was.pieces[index]
+    if piece == earlier { continue }
+    if piece != (Piece { ..earlier, progress: piece.progress }) { return false }
+    if not may_move(after, PieceId { sign: id, piece: index }, earlier.progress, piece.progress) {
+      return false
+    }
+  }
+
+  true
+}
+
+fn may_move(after: State, id: PieceId, from: Progress, to: Progress) -> Bool {
+  match (from, to) {
+    (:waiting, :claimed(source)) => after.layouts.read(source.layout, layout => {
+      layout.report is none and layout.placements.any(placed => placed.id == id)
+    }) == some(true)
+    (:claimed(source), :cut(_) | :waiting) =>
+      after.layouts.read(source.layout, layout => layout.report is not none) == some(true)
+    (:cut(_), :waiting) => true
+    _ => false
+  }
+}
