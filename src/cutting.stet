@@ -1,9 +1,10 @@
 // Hands work to a cutter, and records how it went. Each function here runs inside one change, so a
 // failure saves nothing.
 import error
-import ./ganging { Lot, PieceId, Placement, Terms, Waiting }
+import ./dye_batch { Job }
+import ./ganging { PieceId, Placement, Terms, Waiting }
 import ./layout { Layout, Report }
-import ./sign { Source }
+import ./sign { Sign, Source }
 import ./state { State }
 import ./vinyl { Extent, Roll }
 
@@ -18,7 +19,8 @@ pub fn claim_work(edit state: State, roll_id: Str, terms: Terms, ticket: Ticket)
     fail error.conflict("that roll is used up or retired", code: "out_of_stock")
   }
 
-  gang = ganging.gang(roll, waiting_for(state, roll), terms)
+  batch = state.rolls.all_with_key(it => it.in_stock, (roll.color, roll.batch)).values()
+  gang = ganging.gang(roll, dye_batch.lots_for(jobs_for(state, roll), batch), terms)
   if gang.placements.is_empty() { return none }
 
   source = Source { layout: ticket.layout_id, batch: roll.batch }
@@ -40,20 +42,31 @@ pub fn claim_work(edit state: State, roll_id: Str, terms: Terms, ticket: Ticket)
   layout
 }
 
-// Returns the waiting pieces that may be cut from this roll's color and batch.
-fn waiting_for(state: State, roll: Roll) -> List<Lot> {
-  var lots = List<Lot>()
+// Returns the work that may be cut from this roll's color and batch.
+fn jobs_for(state: State, roll: Roll) -> List<Job> {
+  var jobs = List<Job>()
   for row in state.signs.all_with_key(it => it.waiting_for, roll.color) {
     sign = row.value()
     if not sign.accepts_batch(roll.color, roll.batch) { continue }
-    for index, piece in sign.pieces {
-      if piece.color != roll.color or piece.progress is not :waiting { continue }
-      id = PieceId { sign: row.key(), piece: index }
-      lots.push([Waiting { id, due: piece.due, shape: piece.shape }])
-    }
+    pieces = waiting_pieces(row.key(), sign, roll.color)
+    jobs.push(Job { pieces, is_begun: sign.batch_of(roll.color) is not none })
   }
 
-  lots
+  jobs
+}
+
+fn waiting_pieces(sign_id: Str, sign: Sign, color: Str) -> List<Waiting> {
+  var waiting = List<Waiting>()
+  for index, piece in sign.pieces {
+    if piece.color != color or piece.progress is not :waiting { continue }
+    waiting.push(Waiting {
+      id: PieceId { sign: sign_id, piece: index },
+      due: piece.due,
+      shape: piece.shape,
+    })
+  }
+
+  waiting
 }
 
 // Closes a layout. Its spoiled pieces rejoin the queue, and the others count as cut.

@@ -14,6 +14,11 @@ pub data Waiting { id: PieceId, due: Date, shape: Shape }
 // Pieces that all go on one layout, or all wait. Most lots have just one.
 pub type Lot = List<Waiting> where it.size > 0
 
+// A lot is due with its earliest piece.
+pub fn due_of(lot: Lot) -> Date {
+  lot.map(piece => piece.due).min() else panic("a lot has a piece")
+}
+
 pub data Placement { id: PieceId, spot: Spot }
 
 // It has no placements if nothing fits.
@@ -67,7 +72,7 @@ fn longest_side(shape: Shape) -> Int { max(shape.width, shape.length) }
 fn queued(lot: Lot) -> Entry {
   pieces = lot.sorted_by(piece => -longest_side(piece.shape))
   Entry {
-    due: lot.map(piece => piece.due).min() else panic("a lot has a piece"),
+    due: due_of(lot),
     longest_side: longest_side(pieces[0].shape),
     ids: pieces.map(piece => piece.id),
     shapes: pieces.map(piece => piece.shape),

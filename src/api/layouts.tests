@@ -118,3 +118,39 @@ test "a layout is finished once, and only its own pieces can be spoiled" {
     expect meg.post("/layouts/nothing/finish", "\{}").status() == 404
   })
 }
+
+test "a sign isn't begun on a batch that couldn't finish it" {
+  with_server(() => {
+    meg = manager()
+    stock(meg, [
+      roll("end", length: 500),
+      roll("narrow", batch: "B"),
+      roll("wide", batch: "C", width: 920),
+    ])
+    _ = enter_sign(meg, [piece(600, 300), piece(600, 300)])
+    expect claim_on(meg, "end").status() == 204
+
+    // With more of the batch in stock, the end of the roll can be used.
+    stock(meg, [roll("more")])
+    expect claim_on(meg, "end").int_at("placements.size") == 1
+
+    _ = enter_sign(meg, [piece(100, 100), piece(900, 100, directional: true)])
+    expect claim_on(meg, "narrow").status() == 204
+    expect claim_on(meg, "wide").int_at("placements.size") == 2
+  })
+}
+
+test "at the end of a batch, a gap is filled only by a sign that it finishes" {
+  with_server(() => {
+    meg = manager()
+    stock(meg, [roll("end", length: 500)])
+    _ = enter_sign(meg, [piece(400, 500, directional: true)])
+    _ = enter_sign(meg, [piece(200, 200, day: 8), piece(400, 400, day: 8)])
+    small = enter_sign(meg, [piece(200, 200, day: 9), piece(200, 300, day: 9)])
+
+    layout = claim_on(meg, "end")
+    expect layout.int_at("placements.size") == 3
+    expect layout.text_at("placements.1.sign") == small
+      and layout.text_at("placements.2.sign") == small
+  })
+}

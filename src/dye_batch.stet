@@ -1,0 +1,81 @@
+// Keeps a sign from being begun on a dye batch that can't finish it. Once one piece is cut, the
+// rest of its color has to come from the same batch.
+import ./ganging { Lot, Waiting }
+import ./sheet { Shape }
+import ./vinyl { Roll }
+
+// One sign's waiting pieces in one color. It's begun if others are already claimed or cut.
+pub data Job { pieces: Lot, is_begun: Bool }
+
+// Returns the lots to offer a roll, whose batch has `rolls` in stock. Vinyl is set aside for the
+// jobs that are begun, and then for the others, earliest first. A new job that it doesn't stretch
+// to is one lot, so it's cut whole or not at all. Any other job may be cut a piece at a time.
+pub fn lots_for(jobs: [Job], rolls: [Roll]) -> List<Lot> {
+  var supply = Supply(rolls), lots = List<Lot>()
+  for job in jobs.sorted_by(it => (not it.is_begun, ganging.due_of(it.pieces))) {
+    is_covered = supply.set_aside(job.pieces.map(piece => piece.shape))
+    if is_covered or job.is_begun {
+      for piece in job.pieces { lots.push([piece]) }
+    } else {
+      lots.push(job.pieces)
+    }
+  }
+
+  lots
+}
+
+// An estimate of what some rolls can still give. It lays shapes in plain rows, which is quick, and
+// seldom takes less vinyl than the real packing does.
+type Supply { strips: List<Strip> }
+
+// A roll between its margins, with the last row that was begun on it.
+data Strip { width: Int, length_left: Int, row_length: Int = 0, row_width_left: Int = 0 }
+
+// Narrow rolls are used first, to keep the wide ones for shapes that need them.
+fn Supply.new(rolls: [Roll]) -> Supply {
+  strips =
+    rolls.map(roll => Strip { width: roll.width - 2 * roll.margin, length_left: roll.remaining() })
+  Supply { strips: strips.sorted_by(strip => strip.width) }
+}
+
+// Sets vinyl aside for all of the shapes, or returns false and sets none aside.
+fn Supply.set_aside(edit self, shapes: [Shape]) -> Bool {
+  var strips = copy @strips
+  for shape in shapes.sorted_by(it => -turns(it)[0].1) {
+    if not add_to_some_strip(edit strips, shape) { return false }
+  }
+
+  @strips = strips
+  true
+}
+
+// The ways that a shape may lie, as its sizes across and along, with the shorter way first.
+fn turns(shape: Shape) -> [(Int, Int); 2] {
+  (width, length) = (Int(shape.width), Int(shape.length))
+  if shape.is_directional { return [(width, length); 2] }
+  (long, short) = (max(width, length), min(width, length))
+  [(long, short), (short, long)]
+}
+
+fn add_to_some_strip(edit strips: [Strip], shape: Shape) -> Bool {
+  ways = turns(shape)
+  for edit strip in strips {
+    for (across, along) in ways {
+      if across <= strip.row_width_left and along <= strip.row_length {
+        strip.row_width_left -= across
+        return true
+      }
+    }
+
+    for (across, along) in ways {
+      if across <= strip.width and along <= strip.length_left {
+        strip.length_left -= along
+        strip.row_length = along
+        strip.row_width_left = strip.width - across
+        return true
+      }
+    }
+  }
+
+  false
+}
