@@ -24,6 +24,12 @@ pub fn lots_for(jobs: [Job], rolls: [Roll]) -> List<Lot> {
   lots
 }
 
+// Whether these rolls look enough for the shapes, if nothing else is cut from them.
+pub fn covers(rolls: [Roll], shapes: [Shape]) -> Bool {
+  var supply = Supply(rolls)
+  supply.set_aside(shapes)
+}
+
 // An estimate of what some rolls can still give. It lays shapes in plain rows, which is quick, and
 // seldom takes less vinyl than the real packing does.
 type Supply { strips: List<Strip> }

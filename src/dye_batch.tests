@@ -10,11 +10,6 @@ fn shape(width: Extent, length: Extent, is_directional: Bool = true) -> Shape {
   Shape { width, length, is_directional }
 }
 
-fn covers(rolls: [Roll], shapes: [Shape]) -> Bool {
-  var supply = Supply(rolls)
-  supply.set_aside(shapes)
-}
-
 test "the estimate shares rows, turns shapes and goes on to other rolls" {
   expect covers([roll(600, 200)], [shape(300, 100); 4])
   expect not covers([roll(600, 200)], [shape(300, 100); 5])

@@ -6,9 +6,10 @@ import server/http { Created, Reply, Request, Response, SignedIn }
 import server/verbs { Verbs }
 import ./paging { PageSize }
 import /src/access { Operator, Sales }
+import /src/cutting
 import /src/sheet { Shape }
 import /src/sign { Piece, Sign, max_pieces }
-import /src/state { database }
+import /src/state { State, database }
 import /src/vinyl { Extent, Name }
 
 // A claim weighs every piece that's waiting while other changes wait, so their number is limited.
@@ -46,7 +47,9 @@ data SignView is Json {
   released_at: Moment?,
   piece_count: Int,
   cut_count: Int,
-  pieces: List<PieceView>? = none,  // Lists leave these out.
+  // Lists leave these two out.
+  short_of_vinyl: List<Text>? = none,
+  pieces: List<PieceView>? = none,
 }
 
 fn summary(id: Str, sign: Sign) -> SignView {
@@ -61,7 +64,7 @@ fn summary(id: Str, sign: Sign) -> SignView {
   }
 }
 
-fn view(id: Str, sign: Sign) -> SignView {
+fn view(state: State, id: Str, sign: Sign) -> SignView {
   var pieces = List<PieceView>()
   for index, piece in sign.pieces {
     pieces.push(PieceView {
@@ -82,7 +85,8 @@ fn view(id: Str, sign: Sign) -> SignView {
     })
   }
 
-  SignView { ..summary(id, sign), pieces }
+  short_of_vinyl = cutting.colors_short_of_vinyl(state, id, sign)
+  SignView { ..summary(id, sign), short_of_vinyl, pieces }
 }
 
 type Label = Text where it.size <= 200
@@ -113,12 +117,12 @@ fn enter(sales: Sales, request: Request, new: NewSign) -> Response {
 
     id = tx.new_id()
     state.signs.insert(id, sign)
-    Created(view(id, sign)).respond()
+    Created(view(state, id, sign)).respond()
   })
 }
 
-fn show(_: SignedIn<Text>, id: Str) -> SignView {
-  view(id, error.found(database.state().signs.get(id)))
+fn show(_: SignedIn<Text>, request: Request, id: Str) -> SignView {
+  database.read(request, state => view(state, id, error.found(state.signs.get(id))))
 }
 
 data Wanted is http.Query { status: Status = :open, from: Text = "", limit: PageSize = 50 }
@@ -169,6 +173,6 @@ fn spoil(operator: Operator, request: Request, id: Str, spoiled: Spoiled) -> Res
     }
 
     state.signs.put(id, sign)
-    http.json_of(200, view(id, sign))
+    http.json_of(200, view(state, id, sign))
   })
 }

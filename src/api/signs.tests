@@ -97,3 +97,24 @@ test "a piece that's ruined later takes back the release, and spoiling a whole c
     expect shown.text_at("status") == "released" and shown.text_at("pieces.1.batch") == "B"
   })
 }
+
+test "a sign says which of its colors no batch has enough of" {
+  with_server(() => {
+    meg = manager()
+    stock(meg, [
+      roll("A1", length: 150),
+      roll("B1", batch: "B", length: 150),
+      roll("dark", "red 2"),
+    ])
+    id = enter_sign(meg, [piece(600, 100), piece(600, 100, day: 9), piece(9, 9, color: "blue")])
+    expect meg.get("/signs/{id}").json_at("short_of_vinyl") == `["red","blue"]`
+
+    stock(meg, [roll("A2"), roll("blue", "blue")])
+    expect meg.get("/signs/{id}").json_at("short_of_vinyl") == "[]"
+
+    // It's begun on batch A, which then runs out, so the plenty of batch B is no help.
+    expect claim_on(meg, "A1").status() == 201 and meg.post("/rolls/A2/retire", "").status() == 200
+    stock(meg, [roll("B2", batch: "B")])
+    expect meg.get("/signs/{id}").json_at("short_of_vinyl") == `["red"]`
+  })
+}
