@@ -1,9 +1,12 @@
 // Tests of the whole server. Each route's own tests are beside it, in api/.
 import json
+import tasks
 import server/access_test { Customer }
 import server/request_search
-import server/scenarios
-import ./scenes { claim_on, hire, log_in, manager, piece, report_on, roll, sign, with_server }
+import server/scenarios { Reply, TestClient }
+import ./scenes {
+  claim_on, enter_sign, hire, log_in, manager, piece, report_on, roll, sign, stock, with_server,
+}
 
 with scenarios
 
@@ -45,4 +48,80 @@ test "each route refuses strangers, and staff whose job it isn't" {
 test "no sequence of requests breaks a rule" (seed: request_search.Seed) {
   set_time_limit(2m)
   request_search.run(with_server, seed, set_up_shop)
+}
+
+// `simulate` runs these many times. With `only: []`, just the order of the server's tasks changes.
+test "cutters who claim at once never share a piece or mix a sign's batches" {
+  with_server(() => {
+    meg = manager()
+    ids = ["A1", "A2", "B1"]
+    stock(meg, ids.map(id => roll(id, batch: id[..1], length: 1000)))
+    id = enter_sign(meg, [piece(600, 100), piece(600, 100, day: 9)])
+
+    replies = simulate(only: [], () => tasks.map_index(3, i => claim_on(meg, ids[i])))
+    layouts = replies.filter(reply => reply.status() == 201)
+    expect replies.all(reply => reply.status() is 201 | 204)
+
+    numbers = layouts.map(layout => layout.int_at("placements.0.piece")).sorted()
+    on_b = replies[2].status() == 201
+    expect numbers == if on_b { [0] } else { [0, 1] }
+    expect meg.get("/signs/{id}").text_at("pieces.0.batch") == if on_b { "B" } else { "A" }
+    expect ids.sum(it => meg.get("/rolls/{it}").int_at("remaining_mm")) == 3000 - 100 * layouts.size
+  })
+}
+
+test "of two reports on one layout, only one counts" {
+  with_server(() => {
+    meg = manager()
+    stock(meg, [roll("R1")])
+    id = enter_sign(meg, [piece(600, 100)])
+    layout = claim_on(meg, "R1")
+
+    statuses = simulate(only: [], () => tasks.map_index(2, i => {
+      report_on(meg, layout, List.filled(i, (id, 0))).status()
+    }))
+
+    expect statuses.sorted() == [200, 409]
+    expect meg.get("/signs/{id}").text_at("status")
+      == if statuses[0] == 200 { "released" } else { "open" }
+  })
+}
+
+test "a sign is either withdrawn or claimed, and never both" {
+  with_server(() => {
+    meg = manager()
+    stock(meg, [roll("R1")])
+    id = enter_sign(meg, [piece(600, 100)])
+
+    statuses = simulate(only: [], () => tasks.map_index(2, i => {
+      if i == 0 { claim_on(meg, "R1").status() } else { meg.delete("/signs/{id}").status() }
+    }))
+
+    expect statuses == [201, 409] or statuses == [204, 204]
+  })
+}
+
+fn claim_with_key(client: TestClient, key: Int) -> Reply {
+  client.with_header("idempotency-key", "key-{key}")
+    .post("/layouts", `{"roll":"R1","max_length_mm":100}`)
+}
+
+// Each run has a different crash, power loss, full disk or failed sync.
+test "whatever fails, an acknowledged layout is kept and a retry takes no more vinyl" {
+  with_server(() => {
+    meg = manager()
+    stock(meg, [roll("R1")])
+    id = enter_sign(meg, List.filled(5, piece(600, 100)))
+    replies = simulate(() => tasks.map_index(2, key => claim_with_key(meg, key)))
+
+    for key, reply in replies {
+      retry = claim_with_key(meg, key)
+      expect retry.status() == 201
+      if reply.end is :status(201) { expect retry.body == reply.body }
+    }
+
+    expect meg.get("/layouts").int_at("layouts.size") == 2
+    expect meg.get("/rolls/R1").int_at("remaining_mm") == 4800
+    expect meg.get("/signs/{id}").body.count(`"claimed"`) == 2
+  })
 }
