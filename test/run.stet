@@ -1,12 +1,34 @@
-// A check of the built server, for what a simulation can't show: real sockets and files. It's run
-// in an empty folder, with the program's path in PROGRAM, a free port in PORT and its address in
-// URL.
+// Runs the built server at the largest sizes that it allows, and kills it to see what's on the
+// disk. It's run in an empty folder, with the program's path in PROGRAM, a free port in PORT and
+// its address in URL.
 import exec
 import json { Json }
+import random
 import settings
 import web
 
 data Session is Json { token: Text }
+data Saved is Json { id: Text }
+data Layout is Json { id: Text, length_mm: Int, placements: List<Placement> }
+data Placement is Json { width_mm: Int, length_mm: Int }
+data Signs is Json { signs: List<Saved> }
+data Stock is Json { rolls: List<Roll> }
+
+data Roll is Json {
+  id: Text,
+  color: Text,
+  batch: Text = "A",
+  width_mm: Int = 1220,
+  margin_mm: Int = 10,
+  length_mm: Int,
+  remaining_mm: Int? = none,
+}
+
+data Piece is Json { label: Text, color: Text, due: Text, width_mm: Int, length_mm: Int }
+data Sign is Json { title: Text, pieces: List<Piece> }
+
+const most_pieces = 20_000
+const most_rolls = 1000
 
 // Starts the server, and waits until it says that it's ready.
 fn start() -> exec.Child {
@@ -26,14 +48,69 @@ fn start() -> exec.Child {
   server
 }
 
+// Fills the queue with the largest signs, and returns their ids. The first few are urgent.
+fn fill_queue(api: web.Client) -> List<Text> {
+  var rng = random.new(1), ids = List<Text>()
+  for number in 0..most_pieces / 200 {
+    pieces = List.filled_by(200, _ => Piece {
+      label: "x".repeat(200),
+      color: "red",
+      due: if number < 8 { "2020-01-01" } else { "2999-01-01" },
+      width_mm: 10 + rng.below(300),
+      length_mm: 10 + rng.below(300),
+    })
+
+    ids.push(api.post_json<Saved>("/signs", json.encode(Sign { title: "Cafe", pieces })).id)
+  }
+
+  ids
+}
+
+// Claims and finishes a layout, which mustn't waste much of its vinyl.
+fn cut(api: web.Client, roll: Str) -> Layout {
+  began = Clock.monotonic()
+  layout = api.post_json<Layout>("/layouts", json.object().put("roll", roll).finish())
+  percent =
+    100 * layout.placements.sum(it => it.width_mm * it.length_mm) / (1200 * layout.length_mm)
+  Console.print("{layout.placements.size} pieces, {percent}% used, in {Clock.monotonic() - began}")
+  if percent < 85 { panic("the layout wastes too much") }
+
+  _ = api.post_json<Saved>("/layouts/{layout.id}/finish", `{}`)
+  layout
+}
+
 fn main() {
   url = settings.url("URL") else panic("URL isn't set")
   var api = web.Client { site: web.site(url) }, server = start()
-  login = `{"name":"meg","password":"a long password"}`
-  token = api.post_json<Session>("/login", login).token
+  token = api.post_json<Session>("/login", `{"name":"meg","password":"a long password"}`).token
   api.auth = web.bearer_from_secret(copy token, url)
-  roll = `{"id":"R1","color":"red","batch":"A","width_mm":620,"margin_mm":10,"length_mm":5000}`
-  _ = api.post_json<json.Tree>("/rolls", roll)
+
+  for number in 0..most_rolls {
+    roll = Roll {
+      id: "R{number}",
+      color: "red",
+      length_mm: if number == 0 { 1_000_000 } else { 500 },
+    }
+
+    _ = api.post_json<Saved>("/rolls", json.encode(roll))
+  }
+
+  signs = fill_queue(api)
+  layouts = [cut(api, "R0"), cut(api, "R0")]
+  if layouts[0].placements.size != 1000 { panic("the first layout isn't full") }
+
+  _ = exec.stop(server, :kill, 0s)
+  server = start()
+  remaining = api.get_json<Roll>("/rolls/R0").remaining_mm
+  if remaining != 1_000_000 - layouts.sum(it => it.length_mm) {
+    panic("the roll's length is wrong")
+  }
+
+  if api.get_json<Stock>("/rolls").rolls.size != most_rolls { panic("a roll is lost") }
+  for id in signs { _ = api.get_json<Saved>("/signs/{id}") }
+  if api.get_json<Signs>("/signs?status=released").signs.size != 8 {
+    panic("the urgent signs aren't released")
+  }
 
   if exec.stop(server, :term, 10s) is not :exited(0) { panic("the server didn't stop cleanly") }
 }
