@@ -25,6 +25,7 @@ pub fn claim_work(edit state: State, roll_id: Str, terms: Terms, ticket: Ticket)
 
   source = Source { layout: ticket.layout_id, batch: roll.batch }
   for placed in gang.placements {
+    // allow(slow-guard): it looks at one sign's pieces, and is what keeps their batches unmixed.
     is_found = state.signs.update(placed.id.sign, sign => sign.hand_out(placed.id.piece, source))
     if not is_found { panic("a placed piece has a sign") }
   }

@@ -100,7 +100,7 @@ pub fn Sheet.place_all(edit self, shapes: [Shape], reach: Reach) -> Bool {
   // These two save copying the sheet, since most lots have one shape and most of a long queue
   // doesn't fit.
   if shapes is [only] { return @place(only, reach) }
-  if shapes.first() is some(first) and @best_spot(first, reach) is none { return false }
+  if shapes.any(shape => @best_spot(shape, reach) is none) { return false }
 
   var trial = copy self
   for done, shape in shapes {

@@ -13,7 +13,9 @@ import /src/state { State, database }
 import /src/vinyl { Extent, RollId }
 
 pub fn add_routes(edit router: http.Router<Text>) {
-  router.write("POST /layouts", claim_work)
+  // A full queue of awkward pieces can take most of a second to pack, which is the usual limit.
+  router.with(http.Options { cpu: 5s }, group => group.write("POST /layouts", claim_work))
+
   router.read("GET /layouts", list_open)
   router.read("GET /layouts/:id", show)
   router.write("POST /layouts/:id/finish", finish)
