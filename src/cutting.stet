@@ -14,6 +14,16 @@ pub data Ticket { layout_id: Text, operator: Text, now: Moment }
 // Lays out waiting pieces on a roll, and takes their length off it. Returns none if no piece can go
 // on it.
 pub fn claim_work(edit state: State, roll_id: Str, terms: Terms, ticket: Ticket) -> Layout? {
+  // The layout that's returned is the one that's saved. It fits the roll that was named, which
+  // loses exactly its length.
+  claim if succeeds and result is some(claimed) {
+    state.layouts.row(ticket.layout_id) == some(claimed)
+      and (old state).rolls.row(roll_id) is some(was)
+      and ganging.fits(was, claimed.placements, claimed.length)
+      and state.rolls.row(roll_id) is some(now)
+      and now.used == was.used + claimed.length
+  }
+
   roll = state.rolls.get(roll_id) else fail error.not_found("no roll has that id")
   if not roll.is_in_stock() {
     fail error.conflict("that roll is used up or retired", code: "out_of_stock")

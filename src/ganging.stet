@@ -27,30 +27,41 @@ pub data Gang { placements: List<Placement>, length: Distance }
 // What the operator asks for. A cutter may only keep vinyl straight for so long a run.
 pub data Terms { urgent_through: Date, max_length: Extent? = none }
 
-pub fn gang(roll: Roll, lots: [Lot], terms: Terms) -> Gang {
-  require roll.used < roll.length
+// What the spec asks of every layout, on a roll as it was before the layout was claimed.
+pub spec fn fits(roll: Roll, placements: [Placement], length: Int) -> Bool {
+  is_apart(placements)
+    and is_within_margins(placements, roll)
+    and keeps_directions(placements)
+    and ends_exactly_at(placements, length)
+    and length <= roll.length - roll.used
+}
 
-  // No two pieces overlap.
-  claim every i in 0..result.placements.size {
-    every j in 0..i {
-      not overlap(result.placements[i].spot, result.placements[j].spot)
-    }
+pub spec fn is_apart(placements: [Placement]) -> Bool {
+  every i in 0..placements.size {
+    every j in 0..i { not overlap(placements[i].spot, placements[j].spot) }
   }
+}
 
-  // No piece crosses a margin, and no directional piece is rotated.
-  claim every placed in result.placements {
+pub spec fn is_within_margins(placements: [Placement], roll: Roll) -> Bool {
+  every placed in placements {
     roll.margin <= placed.spot.x and far_x(placed.spot) <= roll.width - roll.margin
   }
+}
 
-  claim every placed in result.placements {
+pub spec fn keeps_directions(placements: [Placement]) -> Bool {
+  every placed in placements {
     not (placed.spot.shape.is_directional and placed.spot.is_rotated)
   }
+}
 
-  // The length is exactly where the farthest piece ends, and the roll has that much left.
-  claim every placed in result.placements { far_y(placed.spot) <= result.length }
-  claim result.length == 0
-    or any placed in result.placements { far_y(placed.spot) == result.length }
-  claim result.length <= roll.length - roll.used
+pub spec fn ends_exactly_at(placements: [Placement], length: Int) -> Bool {
+  (every placed in placements { far_y(placed.spot) <= length })
+    and (length == 0 or any placed in placements { far_y(placed.spot) == length })
+}
+
+pub fn gang(roll: Roll, lots: [Lot], terms: Terms) -> Gang {
+  require roll.used < roll.length
+  claim fits(roll, result.placements, result.length)
   claim if terms.max_length is some(most) { result.length <= most }
 
   end = min(roll.remaining(), terms.max_length else roll.remaining())

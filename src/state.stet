@@ -65,7 +65,8 @@ pub State is saved_state.Stored {
     State { rolls, signs, layouts } = after
 
     same_vinyl = rolls.all_changes(before.rolls, (_, was, now) => checks.is_same_vinyl(was, now))
-    tx.guard_rule("a roll stays the same vinyl", same_vinyl)
+    kept_same_vinyl = tx.keeps_rule("a roll stays the same vinyl", same_vinyl)
+    proved require kept_same_vinyl
 
     lengths_add_up = layouts.totals_match(
       before.layouts,
@@ -75,7 +76,8 @@ pub State is saved_state.Stored {
       totals_before: before.rolls,
       total: roll => roll.used,
     )
-    tx.guard_rule("a roll loses just its layouts' lengths", lengths_add_up)
+    kept_lengths_add_up = tx.keeps_rule("a roll loses just its layouts' lengths", lengths_add_up)
+    proved require kept_lengths_add_up
 
     finished_once =
       layouts.all_changes(before.layouts, (_, was, now) => checks.is_finished_once(was, now))
