@@ -29,3 +29,17 @@
   signs already begun on that batch and those due sooner. Otherwise all its pieces in that color go
   on one layout or wait, and all count as due with the earliest, so they may then lengthen it.
 - That estimate holds no vinyl back from urgent work, so a batch can still run out.
+- A sign's `short_of_vinyl` uses the same estimate, for that sign alone. It can name a color that would
+  just fit.
+- Urgent pieces go by due date, and the longest first within a date. One that doesn't fit is passed over.
+- Colors ignore case and surrounding spaces, and are shown in lower case. Batches keep their case.
+- A roll may have several open layouts. They never expire, and any operator may finish one. For a layout
+  that won't be cut, report every piece as spoiled.
+- Spoiling a piece of a released sign takes the release back, until that piece is cut again.
+- A sign can't be edited. Withdraw it and enter it again. Its old layouts stay, without its title and labels.
+- A roll's id is never used again, even after it's retired.
+- A manager can't add or dismiss a manager. Someone who forgets their password is dismissed and added again.
+- Sizes are whole millimeters, up to 1,000,000. Names and labels take 200 bytes. A sign has up to 200
+  pieces and a layout up to 1,000.
+- A new sign gets 409 if open signs would have over 20,000 pieces, and a new roll if 1,000 are in
+  stock. A spoiled piece always rejoins the queue.
