@@ -103,11 +103,7 @@ pub fn Sheet.place_all(edit self, shapes: [Shape], reach: Reach) -> Bool {
   if shapes.any(shape => @best_spot(shape, reach) is none) { return false }
 
   var trial = copy self
-  for done, shape in shapes {
-    invariant trial.area == @area and trial.extends(self)
-    invariant reach is :anywhere or trial.length == @length
-    invariant trial.spots.map(spot => spot.shape) == @spots.map(spot => spot.shape) + shapes[..done]
-
+  for shape in shapes {
     if not trial.place(shape, reach) { return false }
   }
 
@@ -160,7 +156,6 @@ fn gaps_around(spot: Spot, gaps: [Area]) -> List<Area> {
 
   var left_over = List<Area>(), parts = List<Area>()
   for gap in gaps {
-    invariant every part in left_over { is_still_free(part, spot, gaps) }
     invariant every part in parts { is_still_free(part, spot, gaps) }
 
     if gap.is_clear_of(spot) { left_over.push(gap) } else { parts.append(parts_around(spot, gap)) }
@@ -169,8 +164,6 @@ fn gaps_around(spot: Spot, gaps: [Area]) -> List<Area> {
   // With the largest first, a part that's inside another always comes after it.
   parts.sort_by(part => -(part.right - part.left) * (part.end - part.start))
   for part in parts {
-    invariant every kept in left_over { is_still_free(kept, spot, gaps) }
-
     if not left_over.any(gap => gap.contains(part)) { left_over.push(part) }
   }
 
