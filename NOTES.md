@@ -23,11 +23,12 @@
    waits again.
 6. A sign is released for assembly when every piece is cut, and never before.
 7. Later pieces only fill gaps. They never lengthen a layout or take an urgent piece's place.
+   Pieces that are kept together to protect rule 3 (see below) all count as due with the earliest.
 
 ## Other rules
 - A sign's color is split over layouts only if its batch's stock looks enough to finish it, after the
   signs already begun on that batch and those due sooner. Otherwise all its pieces in that color go
-  on one layout or wait, and all count as due with the earliest, so they may then lengthen it.
+  on one layout, or all wait.
 - That estimate holds no vinyl back from urgent work, so a batch can still run out.
 - A sign's `short_of_vinyl` uses the same estimate, for that sign alone. It can name a color that would
   just fit.
