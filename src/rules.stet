@@ -1,7 +1,8 @@
 // The tests behind `State.rules`. Each looks at one row that a change added, edited or removed, and
 // says whether it agrees with the other tables.
-import ./ganging { PieceId }
+import ./ganging { PieceId, Placement }
 import ./layout { Layout }
+import ./sheet { Spot }
 import ./sign { Piece, Progress, Sign, Source }
 import ./state { State }
 import ./vinyl { Roll }
@@ -16,6 +17,30 @@ pub fn is_finished_once(old_layout: Layout?, new_layout: Layout?) -> Bool {
   layout = new_layout else return false
   was = old_layout else return layout.report is none
   was.report is none and layout == Layout { ..was, report: layout.report }
+}
+
+// A layout fits its roll as that was before the change.
+pub fn fits_its_roll(before: State, layout: Layout) -> Bool {
+  claim result
+    == (before.rolls.row(layout.roll) is some(roll)
+      and ganging.fits(roll, layout.placements, layout.length))
+
+  roll = before.rolls.get(layout.roll) else return false
+  placements = layout.placements
+  for i, Placement { spot, .. } in placements {
+    if spot.x < roll.margin or spot.right() > roll.width - roll.margin { return false }
+    if spot.end() > layout.length or (spot.is_rotated and spot.shape.is_directional) {
+      return false
+    }
+
+    if placements[..i].any(earlier => is_overlapping(spot, earlier.spot)) { return false }
+  }
+
+  layout.length <= roll.remaining() and placements.any(placed => placed.spot.end() == layout.length)
+}
+
+fn is_overlapping(a: Spot, b: Spot) -> Bool {
+  a.y < b.end() and b.y < a.end() and a.x < b.right() and b.x < a.right()
 }
 
 fn piece_in(state: State, id: PieceId) -> Piece? {

@@ -81,7 +81,9 @@ pub State is saved_state.Stored {
 
     finished_once =
       layouts.all_changes(before.layouts, (_, was, now) => checks.is_finished_once(was, now))
-    tx.guard_rule("a layout is kept as it was claimed, and finished once", finished_once)
+    kept_finished_once =
+      tx.keeps_rule("a layout is kept as it was claimed, and finished once", finished_once)
+    proved require kept_finished_once
 
     pieces_follow = layouts.all_changes(before.layouts, (id, _, now) => {
       now is not some(layout) or checks.pieces_follow_layout(after, id, layout)
@@ -94,5 +96,13 @@ pub State is saved_state.Stored {
       (id, was, now) => checks.layouts_account_for(after, id, was, now),
     )
     tx.guard_rule("no piece is lost or handed out twice", accounted_for)
+
+    // A layout is kept as it was claimed, so only a new one has to be measured.
+    new_ones_fit = layouts.all_changes(before.layouts, (_, was, now) => {
+      was is not none or now is not some(layout) or checks.fits_its_roll(before, layout)
+    })
+
+    kept_new_ones_fit = tx.keeps_rule("a layout fits its roll", new_ones_fit)
+    proved require kept_new_ones_fit
   }
 }

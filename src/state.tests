@@ -2,10 +2,11 @@
 // would notice if a rule were weakened or removed.
 
 import ./cutting { Ticket }
-import ./ganging { Terms }
+import ./ganging { Placement, Terms }
 import ./layout { Report }
 import ./sheet { Shape }
 import ./sign { Piece, Source }
+import ./vinyl { Extent }
 
 fn red_roll() -> Roll {
   Roll { color: "red", batch: "A", width: 620, margin: 10, length: 5000 }
@@ -30,8 +31,10 @@ fn shop() -> State {
 }
 
 // Puts the sign's first piece on layout L1.
-fn claim_first(edit state: State) {
-  terms = Terms { urgent_through: time.date(Moment.epoch()), max_length: 100 }
+fn claim_first(edit state: State) { claim_up_to(edit state, 100) }
+
+fn claim_up_to(edit state: State, max_length: Extent) {
+  terms = Terms { urgent_through: time.date(Moment.epoch()), max_length }
   ticket = Ticket { layout_id: "L1", operator: "oli", now: Moment.epoch() }
   _ = cutting.claim_work(edit state, "R1", terms, ticket) catch _ { panic("R1 is in stock") }
 }
@@ -82,6 +85,36 @@ test "a layout is kept as it was claimed, and finished once" {
   _ = cutting.finish(edit finished, "L1", report())
   expect broken_by(finished, state => _ = state.layouts.update("L1", it => it.report = none))
     == rule
+}
+
+// Claims both of a sign's pieces, which lie side by side from margin to margin, and returns the
+// rule that's broken by this edit of the new layout.
+fn broken_by_misplacing(misplace: fn(edit List<Placement>)) -> Text {
+  shape = Shape { width: 300, length: 300, is_directional: true }
+  piece = Piece { ..order().pieces[0], shape }
+  var before = shop()
+  before.signs.put("S1", Sign("Cafe", [piece, piece]))
+  broken_by(before, state => {
+    claim_up_to(edit state, 300)
+    _ = state.layouts.update("L1", layout => misplace(edit layout.placements))
+  })
+}
+
+test "a layout fits its roll" {
+  rule = "a layout fits its roll"
+  expect broken_by_misplacing(placed => placed.reverse()) == ""
+  expect broken_by_misplacing(placed => placed[0].spot.x = 9) == rule
+  expect broken_by_misplacing(placed => placed[1].spot.x = 311) == rule
+  expect broken_by_misplacing(placed => placed[1].spot.x = 309) == rule
+  expect broken_by_misplacing(placed => placed[1].spot.y = 1) == rule
+  expect broken_by_misplacing(placed => placed[1].spot.is_rotated = true) == rule
+
+  // It mustn't take more vinyl than its pieces reach, either.
+  expect broken_by(shop(), state => {
+    claim_first(edit state)
+    _ = state.layouts.update("L1", layout => layout.length = 101)
+    state.rolls.put("R1", Roll { ..red_roll(), used: 101 })
+  }) == rule
 }
 
 test "a layout's pieces follow it" {
