@@ -1,26 +1,57 @@
 // Keeps a sign from being begun on a dye batch that can't finish it. Once one piece is cut, the
 // rest of its color has to come from the same batch.
-import ./ganging { Lot, Waiting }
+import ./ganging { Lot, PieceId, Waiting, times_in, times_offered }
 import ./sheet { Shape }
 import ./vinyl { Roll }
 
 // One sign's waiting pieces in one color. It's begun if others are already claimed or cut.
 pub data Job { pieces: Lot, is_begun: Bool }
 
+pub spec fn is_in(jobs: [Job], piece: Waiting) -> Bool {
+  any job in jobs { job.pieces.has(piece) }
+}
+
+pub spec fn times_wanted(jobs: [Job], id: PieceId) -> Int {
+  jobs.sum(job => times_in(job.pieces, id))
+}
+
 // Returns the lots to offer a roll, whose batch has `rolls` in stock. Vinyl is set aside for the
 // jobs that are begun, and then for the others, earliest first. A new job that it doesn't stretch
 // to is one lot, so it's cut whole or not at all. Any other job may be cut a piece at a time.
 pub fn lots_for(jobs: [Job], rolls: [Roll]) -> List<Lot> {
+  // Each of the jobs' pieces is offered once, and nothing else is.
+  claim every lot in result {
+    every piece in lot { is_in(jobs, piece) }
+  }
+
+  claim every id: PieceId { times_offered(result, id) == times_wanted(jobs, id) }
+
   var supply = Supply(rolls), lots = List<Lot>()
-  for job in jobs.sorted_by(it => (not it.is_begun, ganging.due_of(it.pieces))) {
+  in_turn = jobs.sorted_by(it => (not it.is_begun, ganging.due_of(it.pieces)))
+  for at, job in in_turn {
+    invariant every lot in lots {
+      every piece in lot { is_in(jobs, piece) }
+    }
+
+    invariant every id: PieceId { times_offered(lots, id) == times_wanted(in_turn[..at], id) }
+
     is_covered = supply.set_aside(job.pieces.map(piece => piece.shape))
     if is_covered or job.is_begun {
-      for piece in job.pieces { lots.push([piece]) }
+      lots.append(one_by_one(job.pieces))
     } else {
       lots.push(job.pieces)
     }
   }
 
+  lots
+}
+
+fn one_by_one(pieces: [Waiting]) -> List<Lot> {
+  claim result.size == pieces.size and every i, piece in pieces { result[i] == [piece] }
+  claim every id: PieceId { times_offered(result, id) == times_in(pieces, id) }
+
+  var lots = List<Lot>()
+  for piece in pieces { lots.push([piece]) }
   lots
 }
 
