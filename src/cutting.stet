@@ -1,9 +1,10 @@
 // Hands work to a cutter, and records how it went. Each function here runs inside one change, so a
 // failure saves nothing.
 import error
-import ./dye_batch { Job }
-import ./ganging { PieceId, Placement, Terms, Waiting }
+import server/store
+import ./ganging { PieceId, Placement, Terms, is_placed }
 import ./layout { Layout, Report }
+import ./planning { is_wanted }
 import ./sign { Sign, Source }
 import ./state { State }
 import ./vinyl { Extent, Roll }
@@ -14,6 +15,8 @@ pub data Ticket { layout_id: Text, operator: Text, now: Moment }
 // Lays out waiting pieces on a roll, and takes their length off it. Returns none if no piece can go
 // on it.
 pub fn claim_work(edit state: State, roll_id: Str, terms: Terms, ticket: Ticket) -> Layout? {
+  require not state.layouts.has(ticket.layout_id)
+
   // The layout that's returned is the one that's saved. It fits the roll that was named, which
   // loses exactly its length.
   claim if succeeds and result is some(claimed) {
@@ -24,22 +27,40 @@ pub fn claim_work(edit state: State, roll_id: Str, terms: Terms, ticket: Ticket)
       and now.used == was.used + claimed.length
   }
 
+  // Each placement is a different waiting piece, with the shape that was ordered, which this roll's
+  // color and batch may be used for.
+  claim if succeeds and result is some(claimed) {
+    (old state).rolls.row(roll_id) is some(roll)
+      and claimed.placements.all_distinct(placed => placed.id)
+      and every placed in claimed.placements {
+        is_wanted(old state, roll, placed.id, placed.spot.shape)
+      }
+  }
+
+  // It's refused only for a roll that's unknown, retired or used up. All that could panic is the
+  // store's checks of its own tables and indexes.
+  claim fails
+    == not ((old state).rolls.row(roll_id) is some(roll)
+      and not roll.is_retired
+      and roll.used < roll.length)
+  claim never panics except [
+    store.panic_index_is_not_built,
+    store.RawIndexes.check_has_all_entries,
+    store.panic_row_is_left_out,
+    store.panic_too_many_rows,
+    store.panic_missing_row,
+    store.panic_key_has_wrong_type,
+  ]
+
   roll = state.rolls.get(roll_id) else fail error.not_found("no roll has that id")
   if not roll.is_in_stock() {
     fail error.conflict("that roll is used up or retired", code: "out_of_stock")
   }
 
-  batch = state.rolls.all_with_key(it => it.in_stock, (roll.color, roll.batch)).values()
-  gang = ganging.gang(roll, dye_batch.lots_for(jobs_for(state, roll), batch), terms)
+  gang = planning.plan(state, roll, terms)
   if gang.placements.is_empty() { return none }
 
-  source = Source { layout: ticket.layout_id, batch: roll.batch }
-  for placed in gang.placements {
-    // allow(slow-guard): it looks at one sign's pieces, and is what keeps their batches unmixed.
-    is_found = state.signs.update(placed.id.sign, sign => sign.hand_out(placed.id.piece, source))
-    if not is_found { panic("a placed piece has a sign") }
-  }
-
+  hand_out(edit state, roll, gang.placements, ticket.layout_id)
   layout = Layout {
     roll: roll_id,
     length: gang.length,
@@ -53,42 +74,50 @@ pub fn claim_work(edit state: State, roll_id: Str, terms: Terms, ticket: Ticket)
   layout
 }
 
-// Returns the work that may be cut from this roll's color and batch.
-fn jobs_for(state: State, roll: Roll) -> List<Job> {
-  var jobs = List<Job>()
-  for row in state.signs.all_with_key(it => it.waiting_for, roll.color) {
-    sign = row.value()
-    if not sign.accepts_batch(roll.color, roll.batch) { continue }
-    pieces = waiting_pieces(row.key(), sign, roll.color)
-    jobs.push(Job { pieces, is_begun: sign.batch_of(roll.color) is not none })
+// Whether the signs differ from the earlier ones in nothing but their pieces' progress.
+pub spec fn has_same_orders(state: State, earlier: State) -> Bool {
+  every id: Text {
+    match (state.signs.row(id), earlier.signs.row(id)) {
+      (some(sign), some(was)) => sign.is_same_order(was)
+      (none, none) => true
+      _ => false
+    }
   }
-
-  jobs
 }
 
-fn waiting_pieces(sign_id: Str, sign: Sign, color: Str) -> List<Waiting> {
-  var waiting = List<Waiting>()
-  for index, piece in sign.pieces {
-    if piece.color != color or piece.progress is not :waiting { continue }
-    waiting.push(Waiting {
-      id: PieceId { sign: sign_id, piece: index },
-      due: piece.due,
-      shape: piece.shape,
-    })
+fn hand_out(edit state: State, roll: Roll, placements: [Placement], layout_id: Str) {
+  proved require placements.all_distinct(placed => placed.id)
+  proved require every placed in placements { is_wanted(state, roll, placed.id, placed.spot.shape) }
+  claim identical(state, State { ..old state, signs: state.signs })
+  claim has_same_orders(state, old state)
+  claim every placed in placements {
+    state.piece(placed.id)?.progress
+      == some(:claimed(Source { layout: layout_id, batch: roll.batch }))
   }
 
-  waiting
-}
+  claim every id: PieceId {
+    is_placed(placements, id) or state.piece(id) == (old state).piece(id)
+  }
 
-// Returns the colors in which no batch that the sign may use looks enough for its waiting pieces.
-pub fn colors_short_of_vinyl(state: State, sign_id: Str, sign: Sign) -> List<Text> {
-  sign.colors_waiting().keys().filter(color => {
-    shapes = waiting_pieces(sign_id, sign, color).map(piece => piece.shape)
-    rolls = state.rolls.all_by(it => it.in_stock).under(color).values()
-    not rolls.group_by(roll => copy roll.batch).any((batch, its_rolls) => {
-      sign.accepts_batch(color, batch) and dye_batch.covers(its_rolls, shapes)
-    })
-  })
+  source = Source { layout: layout_id, batch: roll.batch }
+  for at, placed in placements {
+    invariant has_same_orders(state, old state)
+    invariant every i in 0..at {
+      state.piece(placements[i].id)?.progress == some(:claimed(source))
+    }
+
+    invariant every id: PieceId {
+      is_placed(placements[..at], id) or state.piece(id) == (old state).piece(id)
+    }
+
+    invariant every i in at..placements.size {
+      is_wanted(state, roll, placements[i].id, placements[i].spot.shape)
+    }
+
+    // allow(slow-guard): it looks at one sign's pieces, and is what keeps their batches unmixed.
+    is_found = state.signs.update(placed.id.sign, sign => sign.hand_out(placed.id.piece, source))
+    if not is_found { panic("a placed piece has a sign") }
+  }
 }
 
 // Closes a layout. Its spoiled pieces rejoin the queue, and the others count as cut.

@@ -76,6 +76,10 @@ pub spec fn times_placed(placements: [Placement], id: PieceId) -> Int {
   placements.count(placed => placed.id == id)
 }
 
+pub spec fn is_placed(placements: [Placement], id: PieceId) -> Bool {
+  any placed in placements { placed.id == id }
+}
+
 pub fn gang(roll: Roll, lots: [Lot], terms: Terms) -> Gang {
   require roll.used < roll.length
   claim fits(roll, result.placements, result.length)

@@ -54,7 +54,13 @@ pub fn Sign.due(self) -> Date {
   @pieces.map(piece => piece.due).min() else panic("a sign has a piece")
 }
 
+pub spec fn Sign.is_waiting_for(self, color: Str) -> Bool {
+  any piece in @pieces { piece.progress is :waiting and piece.color == color }
+}
+
 pub fn Sign.colors_waiting(self) -> Set<Text> {
+  claim every color: Text { result.has(color) == @is_waiting_for(color) }
+
   var colors = Set<Text>()
   for piece in @pieces {
     if piece.progress is :waiting { _ = colors.add(piece.color) }
@@ -82,12 +88,31 @@ pub fn Sign.batch_of(self, color: Str) -> Text? {
   none
 }
 
+// Whether every piece in this color that's claimed or cut is from this batch.
+pub spec fn Sign.has_only_batch(self, color: Str, batch: Str) -> Bool {
+  every piece in @pieces {
+    match piece.progress {
+      :waiting => true
+      :claimed(source) | :cut(source) => piece.color != color or source.batch == batch
+    }
+  }
+}
+
 pub fn Sign.accepts_batch(self, color: Str, batch: Str) -> Bool {
+  claim result == @has_only_batch(color, batch)
+
   @batch_of(color) is not some(tied) or tied == batch
 }
 
+// Whether it has the pieces that `was` has, whatever their progress.
+pub spec fn Sign.is_same_order(self, was: Sign) -> Bool {
+  @title == was.title and @pieces.size == was.pieces.size and every i in 0..@pieces.size {
+    @pieces[i] == Piece { ..was.pieces[i], progress: @pieces[i].progress }
+  }
+}
+
 // Whether the only difference from `was` is this piece's progress.
-spec fn Sign.moved_only(self, was: Sign, index: Size, progress: Progress) -> Bool {
+pub spec fn Sign.moved_only(self, was: Sign, index: Size, progress: Progress) -> Bool {
   @title == was.title and @pieces.size == was.pieces.size and every i in 0..@pieces.size {
     @pieces[i] == if i == index { Piece { ..was.pieces[i], progress } } else { was.pieces[i] }
   }
@@ -96,6 +121,10 @@ spec fn Sign.moved_only(self, was: Sign, index: Size, progress: Progress) -> Boo
 pub fn Sign.hand_out(edit self, index: Size, source: Source) {
   require index < @pieces.size and @pieces[index].progress is :waiting
   require @accepts_batch(@pieces[index].color, source.batch)
+
+  // No caller can fail those checks.
+  proved require @has_only_batch(@pieces[index].color, source.batch)
+  proved require @pieces[index].progress is :waiting
   claim @moved_only(old self, index, :claimed(source))
 
   @pieces[index].progress = :claimed(source)

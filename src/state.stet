@@ -2,9 +2,10 @@
 import time { Date }
 import server/saved_state { Tx }
 import server/store
+import ./ganging { PieceId }
 import ./layout { Layout }
 import ./rules as checks
-import ./sign { Sign }
+import ./sign { Piece, Sign }
 import ./vinyl { Roll }
 
 // `in_stock` finds the rolls that can still be cut, by color and batch.
@@ -26,6 +27,10 @@ pub data SignIndexes {
 
 pub SignIndexes is store.Indexes<Text, Sign> {
   fn add_keys(edit self, _id: Text, sign: Sign) {
+    claim every color: Text {
+      @waiting_for.has(color) == ((old @waiting_for).has(color) or sign.is_waiting_for(color))
+    }
+
     if sign.released_at is some(time) { return @released.add(time) }
 
     @open.add(sign.due())
@@ -52,6 +57,12 @@ pub type State {
 pub State is store.Tables
 
 pub const database = saved_state.Database<State>.new()
+
+// How claims look a piece up.
+pub spec fn State.piece(self, id: PieceId) -> Piece? {
+  sign = try @signs.row(id.sign)
+  if id.piece < sign.pieces.size { sign.pieces[id.piece] } else { none }
+}
 
 // Counts all the pieces of the signs that aren't released.
 pub fn State.open_piece_count(self) -> Int { @signs.sum_by(it => it.open_pieces, "") }

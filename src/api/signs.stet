@@ -6,7 +6,7 @@ import server/http { Created, Reply, Request, Response, SignedIn }
 import server/verbs { Verbs }
 import ./paging { PageSize }
 import /src/access { Operator, Sales }
-import /src/cutting
+import /src/planning
 import /src/sheet { Shape }
 import /src/sign { Piece, Sign, max_pieces }
 import /src/state { State, database }
@@ -85,7 +85,7 @@ fn view(state: State, id: Str, sign: Sign) -> SignView {
     })
   }
 
-  short_of_vinyl = cutting.colors_short_of_vinyl(state, id, sign)
+  short_of_vinyl = planning.colors_short_of_vinyl(state, id, sign)
   SignView { ..summary(id, sign), short_of_vinyl, pieces }
 }
 
