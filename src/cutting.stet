@@ -5,6 +5,7 @@ import server/store
 import ./ganging { PieceId, Placement, Terms, is_placed }
 import ./layout { Layout, Report }
 import ./planning { is_wanted }
+import ./rules as checks
 import ./sign { Sign, Source }
 import ./state { State }
 import ./vinyl { Extent, Roll }
@@ -35,6 +36,18 @@ pub fn claim_work(edit state: State, roll_id: Str, terms: Terms, ticket: Ticket)
       and every placed in claimed.placements {
         is_wanted(old state, roll, placed.id, placed.spot.shape)
       }
+  }
+
+  // Its pieces are recorded as being on it, and no others change.
+  claim if succeeds and result is some(claimed) {
+    state.agrees_with(ticket.layout_id, claimed)
+      and claimed.report is none
+      and changes_only(state, old state, claimed.placements)
+  }
+
+  claim if succeeds and result is none { identical(state, old state) }
+  claim if succeeds and (old state).is_valid() {
+    state.is_valid() and checks.moves_are_explained(old state, state)
   }
 
   // It's refused only for a roll that's unknown, retired or used up. All that could panic is the
@@ -71,17 +84,14 @@ pub fn claim_work(edit state: State, roll_id: Str, terms: Terms, ticket: Ticket)
 
   state.layouts.insert(ticket.layout_id, layout)
   state.rolls.put(roll_id, Roll { ..roll, used: roll.used + layout.length })
+  proof checks.explain_moves(old state, state)
   layout
 }
 
-// Whether the signs differ from the earlier ones in nothing but their pieces' progress.
-pub spec fn has_same_orders(state: State, earlier: State) -> Bool {
-  every id: Text {
-    match (state.signs.row(id), earlier.signs.row(id)) {
-      (some(sign), some(was)) => sign.is_same_order(was)
-      (none, none) => true
-      _ => false
-    }
+// Whether every piece that isn't one of these is just as it was.
+pub spec fn changes_only(state: State, earlier: State, placements: [Placement]) -> Bool {
+  state.has_same_orders(earlier) and every id: PieceId {
+    is_placed(placements, id) or state.piece(id) == earlier.piece(id)
   }
 }
 
@@ -89,7 +99,7 @@ fn hand_out(edit state: State, roll: Roll, placements: [Placement], layout_id: S
   proved require placements.all_distinct(placed => placed.id)
   proved require every placed in placements { is_wanted(state, roll, placed.id, placed.spot.shape) }
   claim identical(state, State { ..old state, signs: state.signs })
-  claim has_same_orders(state, old state)
+  claim state.has_same_orders(old state)
   claim every placed in placements {
     state.piece(placed.id)?.progress
       == some(:claimed(Source { layout: layout_id, batch: roll.batch }))
@@ -101,7 +111,7 @@ fn hand_out(edit state: State, roll: Roll, placements: [Placement], layout_id: S
 
   source = Source { layout: layout_id, batch: roll.batch }
   for at, placed in placements {
-    invariant has_same_orders(state, old state)
+    invariant state.has_same_orders(old state)
     invariant every i in 0..at {
       state.piece(placements[i].id)?.progress == some(:claimed(source))
     }
@@ -122,6 +132,25 @@ fn hand_out(edit state: State, roll: Roll, placements: [Placement], layout_id: S
 
 // Closes a layout. Its spoiled pieces rejoin the queue, and the others count as cut.
 pub fn finish(edit state: State, layout_id: Str, report: Report) -> Layout {
+  // A report is refused only if its layout isn't open, or it spoils a piece that isn't on it.
+  claim fails
+    == not ((old state).layouts.row(layout_id) is some(was)
+      and was.report is none
+      and every id in report.spoiled { is_placed(was.placements, id) })
+
+  // The pieces that it names wait again, the layout's others are cut, and no more change.
+  claim if succeeds {
+    state.layouts.row(layout_id) == some(result)
+      and result.report is some(filed)
+      and (every id: PieceId { filed.spoiled.has(id) == report.spoiled.has(id) })
+      and state.agrees_with(layout_id, result)
+      and changes_only(state, old state, result.placements)
+  }
+
+  claim if succeeds and (old state).is_valid() {
+    state.is_valid() and checks.moves_are_explained(old state, state)
+  }
+
   var layout = error.found(state.layouts.get(layout_id))
   if layout.report is not none {
     fail error.conflict("that layout is finished", code: "finished")
@@ -132,15 +161,102 @@ pub fn finish(edit state: State, layout_id: Str, report: Report) -> Layout {
     fail error.with_field(error.bad_request("has a piece that isn't on this layout"), "spoiled")
   }
 
-  for Placement { id, .. } in layout.placements {
+  if not checks.pieces_follow_layout(state, layout_id, layout) {
+    panic("an open layout has its pieces")
+  }
+
+  take_back(edit state, layout.placements, spoiled, report.at)
+  layout.report = Report { ..report, spoiled: spoiled.keys() }
+  state.layouts.put(layout_id, layout)
+  prove if (old state).is_valid() { checks.moves_are_explained(old state, state) } by {
+    checks.explain_moves(old state, state)
+  }
+
+  layout
+}
+
+// This is only here for its claim, that `finish` doesn't panic in any state that routes can reach.
+pub fn finish_in_valid_state(edit state: State, layout_id: Str, report: Report) {
+  proved require state.is_valid()
+  claim never panics except [store.panic_key_has_wrong_type]
+
+  _ = finish(edit state, layout_id, report)
+}
+
+fn take_back(edit state: State, placements: [Placement], spoiled: Set<PieceId>, now: Moment) {
+  proved require placements.all_distinct(placed => placed.id)
+  proved require every placed in placements {
+    state.piece(placed.id)?.progress is some(:claimed(_))
+  }
+
+  claim identical(state, State { ..old state, signs: state.signs })
+  claim changes_only(state, old state, placements)
+  claim every placed in placements { is_taken_back(state, old state, placed.id, spoiled) }
+  claim never panics except [store.panic_key_has_wrong_type]
+
+  for at, Placement { id, .. } in placements {
+    invariant changes_only(state, old state, placements[..at])
+    invariant every i in 0..at { is_taken_back(state, old state, placements[i].id, spoiled) }
+
+    prove state.piece(id) == (old state).piece(id)
     is_found = state.signs.update(id.sign, sign => {
-      if spoiled.has(id) { sign.spoil(id.piece) } else { sign.mark_cut(id.piece, report.at) }
+      if spoiled.has(id) { sign.spoil(id.piece) } else { sign.mark_cut(id.piece, now) }
     })
 
     if not is_found { panic("a claimed piece has a sign") }
   }
+}
 
-  layout.report = Report { ..report, spoiled: spoiled.keys() }
-  state.layouts.put(layout_id, layout)
-  layout
+spec fn is_taken_back(state: State, earlier: State, id: PieceId, spoiled: Set<PieceId>) -> Bool {
+  state.piece(id) is some(piece)
+    and if spoiled.has(id) {
+      piece.progress is :waiting
+    } else {
+      earlier.piece(id)?.progress is some(:claimed(source)) and piece.progress == :cut(source)
+    }
+}
+
+// Requeues pieces that were reported as cut, given by their numbers.
+pub fn spoil_cut(edit state: State, sign_id: Str, numbers: [Size]) -> Sign {
+  // It's refused only for an unknown sign, or a piece that isn't cut.
+  claim fails
+    == not ((old state).signs.row(sign_id) is some(was)
+      and every number in numbers { was.pieces.get(number)?.progress is some(:cut(_)) })
+  claim if succeeds {
+    state.has_same_orders(old state) and every id: PieceId {
+      if id.sign == sign_id and numbers.has(id.piece) {
+        state.piece(id)?.progress is some(:waiting)
+      } else {
+        state.piece(id) == (old state).piece(id)
+      }
+    }
+  }
+
+  claim if succeeds and (old state).is_valid() {
+    state.is_valid() and checks.moves_are_explained(old state, state)
+  }
+
+  var sign = error.found(state.signs.get(sign_id))
+  for number in numbers {
+    piece =
+      error.check_field("pieces", sign.pieces.get(number), "has a piece that isn't this sign's")
+    if piece.progress is not :cut(_) {
+      fail error.conflict("piece {number} isn't cut", code: "not_cut")
+    }
+  }
+
+  spec was = sign
+  for at, number in numbers {
+    invariant sign.has_same_pieces(was)
+    invariant every i in 0..sign.pieces.size {
+      sign.pieces[i].progress
+        == if numbers[..at].has(i) { :waiting } else { was.pieces[i].progress }
+    }
+
+    sign.spoil(number)
+  }
+
+  state.signs.put(sign_id, sign)
+  proof checks.explain_moves(old state, state)
+  sign
 }

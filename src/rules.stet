@@ -44,17 +44,21 @@ fn is_overlapping(a: Spot, b: Spot) -> Bool {
 }
 
 fn piece_in(state: State, id: PieceId) -> Piece? {
+  claim result == state.piece(id)
+
   try state.signs.read(id.sign, sign => copy sign.pieces.get(id.piece))
 }
 
 // Each placement is a different piece, with its real shape and in the roll's color, and its sign
 // says what the layout does of it.
 pub fn pieces_follow_layout(after: State, layout_id: Str, layout: Layout) -> Bool {
+  claim result == after.agrees_with(layout_id, layout)
+
   roll = after.rolls.get(layout.roll) else return false
   source = Source { layout: layout_id, batch: roll.batch }
   spoiled = Set.of(layout.report?.spoiled else [])
 
-  layout.piece_ids().size == layout.placements.size and layout.placements.all(placed => {
+  has_no_repeats(layout.placements) and layout.placements.all(placed => {
     piece = piece_in(after, placed.id) else return false
     expected: Progress = if layout.report is none {
       :claimed(source)
@@ -68,8 +72,24 @@ pub fn pieces_follow_layout(after: State, layout_id: Str, layout: Layout) -> Boo
   })
 }
 
+fn has_no_repeats(placements: [Placement]) -> Bool {
+  claim result == placements.all_distinct(placed => placed.id)
+
+  var seen = Set<PieceId>()
+  for at, placed in placements {
+    invariant placements[..at].all_distinct(earlier => earlier.id)
+    invariant every id: PieceId { seen.has(id) == ganging.is_placed(placements[..at], id) }
+
+    if not seen.add(placed.id) { return false }
+  }
+
+  true
+}
+
 // A sign's pieces stay as they were ordered, and only a layout moves one on.
 pub fn layouts_account_for(after: State, id: Str, old_sign: Sign?, new_sign: Sign?) -> Bool {
+  claim result == is_accounted_for(after, id, old_sign, new_sign)
+
   was = old_sign
     else return new_sign is some(new) and new.pieces.all(piece => piece.progress is :waiting)
   sign = new_sign else return not was.pieces.any(piece => piece.progress is :claimed(_))
@@ -87,6 +107,41 @@ pub fn layouts_account_for(after: State, id: Str, old_sign: Sign?, new_sign: Sig
   true
 }
 
+spec fn is_accounted_for(after: State, id: Str, old_sign: Sign?, new_sign: Sign?) -> Bool {
+  match (old_sign, new_sign) {
+    (none, none) => false
+    (none, some(sign)) => every piece in sign.pieces { piece.progress is :waiting }
+    (some(was), none) => every piece in was.pieces { piece.progress is not :claimed(_) }
+    (some(was), some(sign)) => sign.has_same_pieces(was) and every i in 0..sign.pieces.size {
+      is_explained(
+        after,
+        PieceId { sign: id, piece: i },
+        was.pieces[i].progress,
+        sign.pieces[i].progress,
+      )
+    }
+  }
+}
+
+// What a function that moves pieces claims, for the proof of "no piece is lost or handed out
+// twice".
+pub spec fn moves_are_explained(before: State, after: State) -> Bool {
+  every id: Text {
+    after.signs.row(id) is none and before.signs.row(id) is none
+      or is_accounted_for(after, id, before.signs.row(id), after.signs.row(id))
+  }
+}
+
+pub spec fn is_explained(after: State, id: PieceId, from: Progress, to: Progress) -> Bool {
+  from == to or match (from, to) {
+    (:waiting, :claimed(source)) => after.is_on_open_layout(id, source.layout)
+    (:claimed(source), :cut(_) | :waiting) =>
+      after.layouts.row(source.layout) is some(layout) and layout.report is not none
+    (:cut(_), :waiting) => true
+    _ => false
+  }
+}
+
 fn may_move(after: State, id: PieceId, from: Progress, to: Progress) -> Bool {
   match (from, to) {
     (:waiting, :claimed(source)) => after.layouts.read(source.layout, layout => {
@@ -97,4 +152,15 @@ fn may_move(after: State, id: PieceId, from: Progress, to: Progress) -> Bool {
     (:cut(_), :waiting) => true
     _ => false
   }
+}
+
+pub proof fn explain_moves(before: State, after: State) {
+  require after.has_same_orders(before)
+  require every id: PieceId {
+    if before.piece(id) is some(was) and after.piece(id) is some(now) {
+      is_explained(after, id, was.progress, now.progress)
+    }
+  }
+
+  claim moves_are_explained(before, after)
 }

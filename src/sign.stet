@@ -105,8 +105,8 @@ pub fn Sign.accepts_batch(self, color: Str, batch: Str) -> Bool {
 }
 
 // Whether it has the pieces that `was` has, whatever their progress.
-pub spec fn Sign.is_same_order(self, was: Sign) -> Bool {
-  @title == was.title and @pieces.size == was.pieces.size and every i in 0..@pieces.size {
+pub spec fn Sign.has_same_pieces(self, was: Sign) -> Bool {
+  @pieces.size == was.pieces.size and every i in 0..@pieces.size {
     @pieces[i] == Piece { ..was.pieces[i], progress: @pieces[i].progress }
   }
 }

@@ -3,9 +3,9 @@ import time { Date }
 import server/saved_state { Tx }
 import server/store
 import ./ganging { PieceId }
-import ./layout { Layout }
+import ./layout { Layout, Report }
 import ./rules as checks
-import ./sign { Piece, Sign }
+import ./sign { Piece, Progress, Sign, Source }
 import ./vinyl { Roll }
 
 // `in_stock` finds the rolls that can still be cut, by color and batch.
@@ -64,6 +64,59 @@ pub spec fn State.piece(self, id: PieceId) -> Piece? {
   if id.piece < sign.pieces.size { sign.pieces[id.piece] } else { none }
 }
 
+// Whether the same signs have the same pieces, whatever their progress.
+pub spec fn State.has_same_orders(self, earlier: State) -> Bool {
+  every id: Text {
+    match (@signs.row(id), earlier.signs.row(id)) {
+      (some(sign), some(was)) => sign.has_same_pieces(was)
+      (none, none) => true
+      _ => false
+    }
+  }
+}
+
+// The signs and the open layouts agree on which pieces are being cut. So no piece is on two open
+// layouts, and none is left claimed with no layout to finish it.
+pub spec fn State.is_valid(self) -> Bool {
+  (every id: Text {
+    @layouts.row(id) is not some(layout) or layout.report is not none or @agrees_with(id, layout)
+  })
+    and every id: PieceId {
+      @piece(id)?.progress is not some(:claimed(source)) or @is_on_open_layout(id, source.layout)
+    }
+}
+
+pub proof fn new_state_is_valid() { claim State {}.is_valid() }
+
+// Each placement is a different piece, with the shape that was ordered and in the roll's color, and
+// its sign says what the layout does of it.
+pub spec fn State.agrees_with(self, layout_id: Str, layout: Layout) -> Bool {
+  @rolls.row(layout.roll) is some(roll)
+    and layout.placements.all_distinct(placed => placed.id)
+    and every placed in layout.placements {
+      @piece(placed.id) is some(piece)
+        and piece.shape == placed.spot.shape
+        and piece.color == roll.color
+        and piece.progress == progress_under(layout.report, placed.id, Source {
+          layout: layout_id,
+          batch: roll.batch,
+        })
+    }
+}
+
+spec fn progress_under(report: Report?, id: PieceId, source: Source) -> Progress {
+  match report {
+    none => :claimed(source)
+    some(filed) => if filed.spoiled.has(id) { :waiting } else { :cut(source) }
+  }
+}
+
+pub spec fn State.is_on_open_layout(self, id: PieceId, layout_id: Str) -> Bool {
+  @layouts.row(layout_id) is some(layout)
+    and layout.report is none
+    and ganging.is_placed(layout.placements, id)
+}
+
 // Counts all the pieces of the signs that aren't released.
 pub fn State.open_piece_count(self) -> Int { @signs.sum_by(it => it.open_pieces, "") }
 
@@ -115,5 +168,12 @@ pub State is saved_state.Stored {
 
     kept_new_ones_fit = tx.keeps_rule("a layout fits its roll", new_ones_fit)
     proved require kept_new_ones_fit
+
+    // The two guards above never refuse a route's change, since every change leaves a valid state.
+    if not tx.skips_proof {
+      proved require if before.is_valid() { after.is_valid() }
+      proved require if before.is_valid() { pieces_follow }
+      proved require if before.is_valid() { accounted_for }
+    }
   }
 }

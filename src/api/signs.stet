@@ -6,6 +6,7 @@ import server/http { Created, Reply, Request, Response, SignedIn }
 import server/verbs { Verbs }
 import ./paging { PageSize }
 import /src/access { Operator, Sales }
+import /src/cutting
 import /src/planning
 import /src/sheet { Shape }
 import /src/sign { Piece, Sign, max_pieces }
@@ -109,8 +110,9 @@ fn NewPiece.to_piece(self) -> Piece {
 }
 
 fn enter(sales: Sales, request: Request, new: NewSign) -> Response {
-  sign = Sign(new.title, new.pieces.map(piece => piece.to_piece()))
+  pieces = new.pieces.map(piece => piece.to_piece())
   database.write(request, sales.caller, (state, tx) => {
+    sign = Sign(new.title, pieces)
     if state.open_piece_count() + sign.pieces.size > max_open_pieces {
       fail error.conflict("open signs may have {max_open_pieces} pieces in all", code: "queue_full")
     }
@@ -161,18 +163,7 @@ data Spoiled is Json { pieces: List<Size> }
 // This is for pieces that were reported as cut, and were ruined later, as in weeding or assembly.
 fn spoil(operator: Operator, request: Request, id: Str, spoiled: Spoiled) -> Response {
   database.write(request, operator.caller, (state, _) => {
-    var sign = error.found(state.signs.get(id))
-    for index in Set.of(spoiled.pieces) {
-      piece =
-        error.check_field("pieces", sign.pieces.get(index), "has a piece that isn't this sign's")
-      if piece.progress is not :cut(_) {
-        fail error.conflict("piece {index} isn't cut", code: "not_cut")
-      }
-
-      sign.spoil(index)
-    }
-
-    state.signs.put(id, sign)
+    sign = cutting.spoil_cut(edit state, id, spoiled.pieces)
     http.json_of(200, view(state, id, sign))
   })
 }
