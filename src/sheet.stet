@@ -50,6 +50,15 @@ pub spec fn overlap(a: Spot, b: Spot) -> Bool {
   max(a.x, b.x) < min(far_x(a), far_x(b)) and max(a.y, b.y) < min(far_y(a), far_y(b))
 }
 
+// Whether a spot is inside an area, and is turned in a way that its shape allows.
+pub spec fn is_allowed(spot: Spot, area: Area) -> Bool {
+  area.left <= spot.x
+    and far_x(spot) <= area.right
+    and area.start <= spot.y
+    and far_y(spot) <= area.end
+    and not (spot.shape.is_directional and spot.is_rotated)
+}
+
 // Which way to turn a shape that fits both ways. Neither always packs tighter.
 pub type Stance = lying | standing
 
@@ -79,6 +88,27 @@ pub type Sheet {
   claim every gap in @gaps {
     every spot in @spots { gap.is_clear_of(spot) }
   }
+  // No room is forgotten.
+  claim every spot: Spot { not is_open(spot, @area, @spots) or is_in_a_gap(spot, @gaps) }
+
+spec fn is_in_a_gap(spot: Spot, gaps: [Area]) -> Bool {
+  any gap in gaps { gap.holds(spot) }
+}
+
+pub spec fn is_open(spot: Spot, area: Area, taken: [Spot]) -> Bool {
+  is_allowed(spot, area) and every other in taken { not overlap(spot, other) }
+}
+
+// Whether a shape could go anywhere at all, turned either way, without passing `end`.
+pub spec fn Sheet.has_room(self, shape: Shape, end: Int) -> Bool {
+  any spot: Spot {
+    spot.shape == shape and far_y(spot) <= end and is_open(spot, @area, @spots)
+  }
+}
+
+pub spec fn Sheet.limit(self, reach: Reach) -> Int {
+  if reach is :gaps_only { @length } else { @area.end }
+}
 
 pub fn Sheet.new(area: Area, stance: Stance) -> Sheet { Sheet { area, stance, gaps: [area] } }
 
@@ -96,6 +126,9 @@ pub fn Sheet.place_all(edit self, shapes: [Shape], reach: Reach) -> Bool {
   }
 
   claim if reach is :gaps_only { @length == old @length }
+
+  // A single shape is turned away only if there's no room for it.
+  claim if shapes is [shape] and not result { not @has_room(shape, @limit(reach)) }
 
   // These two save copying the sheet, since most lots have one shape and most of a long queue
   // doesn't fit.
@@ -121,9 +154,17 @@ fn Sheet.place(edit self, shape: Shape, reach: Reach) -> Bool {
 
 fn Sheet.best_spot(self, shape: Shape, reach: Reach) -> Spot? {
   claim if result is some(spot) { @is_offered(spot, shape, reach) }
+  claim if result is none { not @has_room(shape, @limit(reach)) }
 
   var best: Spot? = none
-  for gap in @gaps {
+  for at, gap in @gaps {
+    invariant best is not none or every spot: Spot {
+      not (spot.shape == shape
+        and far_y(spot) <= @limit(reach)
+        and is_allowed(spot, @area)
+        and is_in_a_gap(spot, @gaps[..at]))
+    }
+
     for is_rotated in [false, true] {
       spot = Spot { shape, x: gap.left, y: gap.start, is_rotated }
       if not gap.holds(spot) or (is_rotated and shape.is_directional) { continue }
@@ -153,9 +194,18 @@ fn cost(spot: Spot, stance: Stance) -> (Int, Int, Int) {
 // Returns the gaps that are left once `spot` is taken.
 fn gaps_around(spot: Spot, gaps: [Area]) -> List<Area> {
   claim every part in result { is_still_free(part, spot, gaps) }
+  claim every other: Spot {
+    if is_in_a_gap(other, gaps) and not overlap(other, spot) { is_in_a_gap(other, result) }
+  }
 
   var left_over = List<Area>(), parts = List<Area>()
-  for gap in gaps {
+  for at, gap in gaps {
+    invariant every other: Spot {
+      if is_in_a_gap(other, gaps[..at]) and not overlap(other, spot) {
+        is_in_a_gap(other, left_over) or is_in_a_gap(other, parts)
+      }
+    }
+
     invariant every part in parts { is_still_free(part, spot, gaps) }
 
     if gap.is_clear_of(spot) { left_over.push(gap) } else { parts.append(parts_around(spot, gap)) }
@@ -163,7 +213,13 @@ fn gaps_around(spot: Spot, gaps: [Area]) -> List<Area> {
 
   // With the largest first, a part that's inside another always comes after it.
   parts.sort_by(part => -(part.right - part.left) * (part.end - part.start))
-  for part in parts {
+  for at, part in parts {
+    invariant every other: Spot {
+      if is_in_a_gap(other, gaps) and not overlap(other, spot) {
+        is_in_a_gap(other, left_over) or any i in at..parts.size { parts[i].holds(other) }
+      }
+    }
+
     if not left_over.any(gap => gap.contains(part)) { left_over.push(part) }
   }
 
@@ -178,6 +234,9 @@ spec fn is_still_free(part: Area, spot: Spot, gaps: [Area]) -> Bool {
 fn parts_around(spot: Spot, gap: Area) -> List<Area> {
   require not gap.is_clear_of(spot)
   claim every part in result { part.is_clear_of(spot) and gap.contains(part) }
+  claim every other: Spot {
+    if gap.holds(other) and not overlap(other, spot) { is_in_a_gap(other, result) }
+  }
 
   var parts = List<Area>()
   if gap.left < spot.x { parts.push(Area { ..gap, right: spot.x }) }
