@@ -1,0 +1,135 @@
+// The queue in the order that it's tried, and a layout as it's being drawn up.
+part of ganging
+
+type Entry { due: Date, longest_side: Int, pieces: Lot, shapes: List<Shape> }
+  claim @shapes == @pieces.map(piece => piece.shape)
+
+fn longest_side(shape: Shape) -> Int { max(shape.width, shape.length) }
+
+fn queue_of(lots: [Lot]) -> List<Entry> {
+  claim every entry in result {
+    any lot in lots { is_permutation(entry.pieces, lot) }
+  }
+
+  claim every id: PieceId { times_queued(result, id) == times_offered(lots, id) }
+
+  entries = lots.map(lot => queued(lot))
+  prove every id: PieceId { times_queued(entries, id) == times_offered(lots, id) }
+  entries.sorted_by(entry => (entry.due, -entry.longest_side))
+}
+
+// Large shapes go first, since small ones fit around them.
+fn queued(lot: Lot) -> Entry {
+  claim is_permutation(result.pieces, lot)
+  claim every id: PieceId { times_in(result.pieces, id) == times_in(lot, id) }
+
+  pieces = lot.sorted_by(piece => -longest_side(piece.shape))
+  Entry {
+    due: due_of(lot),
+    longest_side: longest_side(pieces[0].shape),
+    shapes: pieces.map(piece => piece.shape),
+    pieces,
+  }
+}
+
+type Draft {
+  sheet: Sheet,
+  urgent_through: Date,
+  pieces: List<Waiting> = [],
+  is_left_out: List<Bool> = [],  // one for each entry of the queue
+}
+  // Each of the sheet's spots is for the piece at the same position.
+  claim @pieces.size == @sheet.spots.size
+  claim every i, piece in @pieces { @sheet.spots[i].shape == piece.shape }
+
+spec fn is_queued(queue: [Entry], piece: Waiting) -> Bool {
+  any entry in queue { entry.pieces.has(piece) }
+}
+
+spec fn times_queued(queue: [Entry], id: PieceId) -> Int {
+  queue.sum(entry => times_in(entry.pieces, id))
+}
+
+spec fn times_due_by(queue: [Entry], id: PieceId, date: Date) -> Int {
+  queue.sum(entry => if entry.due <= date { times_in(entry.pieces, id) } else { 0 })
+}
+
+spec fn times_due_after(queue: [Entry], id: PieceId, date: Date) -> Int {
+  queue.sum(entry => if entry.due > date { times_in(entry.pieces, id) } else { 0 })
+}
+
+fn pack_urgent(area: Area, stance: Stance, queue: [Entry], urgent_through: Date) -> Draft {
+  claim result.sheet.area == area
+  claim every piece in result.pieces { is_queued(queue, piece) }
+  claim every id: PieceId {
+    times_in(result.pieces, id) <= times_due_by(queue, id, result.urgent_through)
+  }
+
+  var draft = Draft { sheet: Sheet(area, stance), urgent_through }
+  for at, entry in queue {
+    invariant draft.sheet.area == area
+    invariant every piece in draft.pieces { is_queued(queue, piece) }
+    invariant every id: PieceId {
+      times_in(draft.pieces, id) <= times_due_by(queue[..at], id, draft.urgent_through)
+    }
+
+    // If no urgent work fits, the earliest that does counts as urgent.
+    is_urgent = entry.due <= draft.urgent_through or draft.pieces.is_empty()
+    is_placed = is_urgent and draft.add(entry, :anywhere)
+    if is_placed and entry.due > draft.urgent_through { draft.urgent_through = entry.due }
+    draft.is_left_out.push(not is_placed)
+  }
+
+  draft
+}
+
+// Cutting the more urgent work comes before saving vinyl.
+fn Draft.is_better_than(self, other: Draft) -> Bool {
+  if @is_left_out != other.is_left_out { return @is_left_out < other.is_left_out }
+  @sheet.length < other.sheet.length
+}
+
+fn Draft.fill_gaps(edit self, queue: [Entry]) {
+  // A later piece never lengthens the layout, or moves a piece that's already on it.
+  claim @sheet.area == old @sheet.area and @sheet.length == old @sheet.length
+  claim @sheet.extends(old @sheet)
+  claim every piece in @pieces { (old @pieces).has(piece) or is_queued(queue, piece) }
+  claim every id: PieceId {
+    times_in(@pieces, id)
+      <= times_in(old @pieces, id) + times_due_after(queue, id, old @urgent_through)
+  }
+
+  for at, entry in queue {
+    invariant @urgent_through == old @urgent_through
+    invariant every piece in @pieces { (old @pieces).has(piece) or is_queued(queue, piece) }
+    invariant every id: PieceId {
+      times_in(@pieces, id)
+        <= times_in(old @pieces, id) + times_due_after(queue[..at], id, @urgent_through)
+    }
+
+    if entry.due > @urgent_through { _ = @add(entry, :gaps_only) }
+  }
+}
+
+fn Draft.add(edit self, entry: Entry, reach: Reach) -> Bool {
+  claim @sheet.area == old @sheet.area and @sheet.extends(old @sheet)
+  claim @urgent_through == old @urgent_through
+  claim if result { @pieces == old @pieces + entry.pieces } else { identical(self, old self) }
+  claim if reach is :gaps_only { @sheet.length == old @sheet.length }
+
+  if @pieces.size + entry.pieces.size > max_placements { return false }
+  if not @sheet.place_all(entry.shapes, reach) { return false }
+  @pieces.extend(entry.pieces)
+  true
+}
+
+fn Draft.placements(self) -> List<Placement> {
+  claim result.size == @sheet.spots.size
+  claim every i in 0..result.size {
+    result[i].spot == @sheet.spots[i] and result[i].id == @pieces[i].id
+  }
+
+  claim every id: PieceId { times_placed(result, id) == times_in(@pieces, id) }
+
+  List.filled_by(@pieces.size, i => Placement { id: @pieces[i].id, spot: @sheet.spots[i] })
+}
