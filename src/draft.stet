@@ -3,13 +3,36 @@ part of ganging
 
 type Entry { due: Date, longest_side: Int, pieces: Lot, shapes: List<Shape> }
   claim @shapes == @pieces.map(piece => piece.shape)
+  // Its pieces all count as due with the earliest of them.
+  claim every piece in @pieces { piece.due == @due }
+
+// Whether an entry's piece is one of this lot's, with the lot's date.
+spec fn stands_for(piece: Waiting, lot: Lot) -> Bool {
+  (any own in lot {
+    own.id == piece.id and own.shape == piece.shape and piece.due <= own.due
+  }) and any own in lot { own.due == piece.due }
+}
+
+spec fn is_in_order(queue: [Entry]) -> Bool {
+  every i in 0..queue.size {
+    every j in 0..i { queue[j].due <= queue[i].due }
+  }
+}
 
 fn longest_side(shape: Shape) -> Int { max(shape.width, shape.length) }
 
 fn queue_of(lots: [Lot]) -> List<Entry> {
   claim every entry in result {
-    any lot in lots { is_permutation(entry.pieces, lot) }
+    any lot in lots {
+      every piece in entry.pieces { stands_for(piece, lot) }
+    }
   }
+
+  claim every lot in lots {
+    lot.size > 1 or any entry in result { entry.pieces == lot }
+  }
+
+  claim is_in_order(result)
 
   claim every id: PieceId { times_queued(result, id) == times_offered(lots, id) }
 
@@ -20,12 +43,14 @@ fn queue_of(lots: [Lot]) -> List<Entry> {
 
 // Large shapes go first, since small ones fit around them.
 fn queued(lot: Lot) -> Entry {
-  claim is_permutation(result.pieces, lot)
+  claim every piece in result.pieces { stands_for(piece, lot) }
+  claim if lot.size == 1 { result.pieces == lot }
   claim every id: PieceId { times_in(result.pieces, id) == times_in(lot, id) }
 
-  pieces = lot.sorted_by(piece => -longest_side(piece.shape))
+  due = due_of(lot)
+  pieces = lot.map(piece => Waiting { ..piece, due }).sorted_by(piece => -longest_side(piece.shape))
   Entry {
-    due: due_of(lot),
+    due,
     longest_side: longest_side(pieces[0].shape),
     shapes: pieces.map(piece => piece.shape),
     pieces,
@@ -39,7 +64,7 @@ type Draft {
   is_left_out: List<Bool> = [],  // one for each entry of the queue
 }
   // Each of the sheet's spots is for the piece at the same position.
-  claim @pieces.size == @sheet.spots.size
+  claim @pieces.size == @sheet.spots.size <= max_placements
   claim every i, piece in @pieces { @sheet.spots[i].shape == piece.shape }
 
 spec fn is_queued(queue: [Entry], piece: Waiting) -> Bool {
@@ -58,8 +83,110 @@ spec fn times_due_after(queue: [Entry], id: PieceId, date: Date) -> Int {
   queue.sum(entry => if entry.due > date { times_in(entry.pieces, id) } else { 0 })
 }
 
+spec fn Draft.is_all_due_by(self, date: Date) -> Bool {
+  every piece in @pieces { piece.due <= date }
+}
+
+// The draft's side of `Gang.is_fair_to`, for a piece that may reach as far as `end`.
+spec fn Draft.has_weighed(self, piece: Waiting, end: Int) -> Bool {
+  @pieces.has(piece)
+    or (@pieces.size == max_placements and @is_all_due_by(piece.due))
+    or every spot: Spot {
+      not (spot.shape == piece.shape and is_allowed(spot, @sheet.area) and far_y(spot) <= end)
+        or @blocks(spot, piece.due)
+    }
+}
+
+spec fn Draft.blocks(self, spot: Spot, date: Date) -> Bool {
+  any i in 0..@pieces.size { overlap(spot, @sheet.spots[i]) and @pieces[i].due <= date }
+}
+
+spec fn Draft.has_tried(self, entry: Entry, end: Int) -> Bool {
+  entry.pieces.size > 1 or @has_weighed(entry.pieces[0], end)
+}
+
+spec fn Draft.is_urgent_as_asked(self, asked: Date) -> Bool {
+  @urgent_through == asked
+    or (@urgent_through > asked
+      and not @pieces.is_empty()
+      and every piece in @pieces { piece.due >= @urgent_through })
+}
+
+spec fn Draft.ends_with_urgent(self) -> Bool {
+  @pieces.is_empty() or any i in 0..@pieces.size {
+    far_y(@sheet.spots[i]) == @sheet.length and @pieces[i].due <= @urgent_through
+  }
+}
+
+proof fn urgent_end_is_kept(urgent: Draft, filled: Draft) {
+  require urgent.is_all_due_by(filled.urgent_through) and urgent.pieces.is_prefix_of(filled.pieces)
+  require filled.sheet.extends(urgent.sheet) and filled.sheet.length == urgent.sheet.length
+  claim filled.ends_with_urgent()
+
+  prove filled.pieces.is_empty() or far_y(filled.sheet.spots[0]) > 0
+}
+
+spec fn Gang.shows(self, draft: Draft, lots: [Lot]) -> Bool {
+  @length == draft.sheet.length
+    and @urgent_through == draft.urgent_through
+    and @placements.size == draft.pieces.size
+    and every i, own in draft.pieces {
+      @placements[i].id == own.id
+        and @placements[i].spot == draft.sheet.spots[i]
+        and is_due_by(lots, own.id, own.due)
+    }
+}
+
+proof fn end_is_urgent(draft: Draft, made: Gang, lots: [Lot]) {
+  require made.shows(draft, lots) and draft.ends_with_urgent()
+  claim made.placements.is_empty() or any last in made.placements {
+    far_y(last.spot) == made.length and is_due_by(lots, last.id, made.urgent_through)
+  }
+
+  prove every i, own in draft.pieces {
+    own.due > made.urgent_through or is_due_by(lots, made.placements[i].id, made.urgent_through)
+  }
+}
+
+proof fn weighing_is_fair(
+  draft: Draft,
+  made: Gang,
+  piece: Waiting,
+  roll: Roll,
+  lots: [Lot],
+  terms: Terms,
+) {
+  require made.shows(draft, lots)
+  require draft.sheet.area.left == roll.margin
+    and draft.sheet.area.right == roll.width - roll.margin
+    and draft.sheet.area.start == 0
+  require draft.sheet.area.end == roll.length - roll.used
+    or terms.max_length == some(draft.sheet.area.end)
+  require draft.has_weighed(
+    piece,
+    if piece.due <= made.urgent_through or draft.pieces.is_empty() {
+      draft.sheet.area.end
+    } else {
+      made.length
+    },
+  )
+  claim made.is_fair_to(piece, roll, lots, terms)
+
+  prove every i, own in draft.pieces {
+    own.due > piece.due or is_due_by(lots, made.placements[i].id, piece.due)
+  }
+}
+
 fn pack_urgent(area: Area, stance: Stance, queue: [Entry], urgent_through: Date) -> Draft {
+  proved require is_in_order(queue)
   claim result.sheet.area == area
+  claim result.is_all_due_by(result.urgent_through)
+  claim result.is_urgent_as_asked(urgent_through)
+  claim every entry in queue {
+    (entry.due > result.urgent_through and not result.pieces.is_empty())
+      or result.has_tried(entry, area.end)
+  }
+
   claim every piece in result.pieces { is_queued(queue, piece) }
   claim every id: PieceId {
     times_in(result.pieces, id) <= times_due_by(queue, id, result.urgent_through)
@@ -68,6 +195,16 @@ fn pack_urgent(area: Area, stance: Stance, queue: [Entry], urgent_through: Date)
   var draft = Draft { sheet: Sheet(area, stance), urgent_through }
   for at, entry in queue {
     invariant draft.sheet.area == area
+    invariant draft.is_all_due_by(draft.urgent_through)
+    invariant draft.is_urgent_as_asked(urgent_through)
+    invariant every i in at..queue.size { draft.is_all_due_by(queue[i].due) }
+    invariant draft.urgent_through == urgent_through
+      or every i in at..queue.size { draft.urgent_through <= queue[i].due }
+    invariant every i in 0..at {
+      (queue[i].due > draft.urgent_through and not draft.pieces.is_empty())
+        or draft.has_tried(queue[i], area.end)
+    }
+
     invariant every piece in draft.pieces { is_queued(queue, piece) }
     invariant every id: PieceId {
       times_in(draft.pieces, id) <= times_due_by(queue[..at], id, draft.urgent_through)
@@ -90,10 +227,20 @@ fn Draft.is_better_than(self, other: Draft) -> Bool {
 }
 
 fn Draft.fill_gaps(edit self, queue: [Entry]) {
+  proved require is_in_order(queue) and @is_all_due_by(@urgent_through)
+
   // A later piece never lengthens the layout, or moves a piece that's already on it.
   claim @sheet.area == old @sheet.area and @sheet.length == old @sheet.length
   claim @sheet.extends(old @sheet)
-  claim every piece in @pieces { (old @pieces).has(piece) or is_queued(queue, piece) }
+  claim @grew_from(old self) and @urgent_through == old @urgent_through
+  claim every piece in @pieces {
+    (old @pieces).has(piece) or (is_queued(queue, piece) and piece.due > @urgent_through)
+  }
+
+  claim every entry in queue {
+    entry.due <= @urgent_through or @has_tried(entry, @sheet.length)
+  }
+
   claim every id: PieceId {
     times_in(@pieces, id)
       <= times_in(old @pieces, id) + times_due_after(queue, id, old @urgent_through)
@@ -101,7 +248,19 @@ fn Draft.fill_gaps(edit self, queue: [Entry]) {
 
   for at, entry in queue {
     invariant @urgent_through == old @urgent_through
-    invariant every piece in @pieces { (old @pieces).has(piece) or is_queued(queue, piece) }
+    invariant @grew_from(old self) and @sheet.length == old @sheet.length
+    invariant every piece in @pieces {
+      (old @pieces).has(piece) or (is_queued(queue, piece) and piece.due > @urgent_through)
+    }
+
+    invariant every i in at..queue.size {
+      queue[i].due <= @urgent_through or @is_all_due_by(queue[i].due)
+    }
+
+    invariant every i in 0..at {
+      queue[i].due <= @urgent_through or @has_tried(queue[i], @sheet.length)
+    }
+
     invariant every id: PieceId {
       times_in(@pieces, id)
         <= times_in(old @pieces, id) + times_due_after(queue[..at], id, @urgent_through)
@@ -111,11 +270,23 @@ fn Draft.fill_gaps(edit self, queue: [Entry]) {
   }
 }
 
+// Whether it has kept an earlier draft's pieces where they were, and so its reasons for leaving
+// others out.
+spec fn Draft.grew_from(self, earlier: Draft) -> Bool {
+  earlier.pieces.is_prefix_of(@pieces) and every piece: Waiting {
+    every end: Int {
+      not earlier.has_weighed(piece, end) or @has_weighed(piece, end)
+    }
+  }
+}
+
 fn Draft.add(edit self, entry: Entry, reach: Reach) -> Bool {
   claim @sheet.area == old @sheet.area and @sheet.extends(old @sheet)
   claim @urgent_through == old @urgent_through
   claim if result { @pieces == old @pieces + entry.pieces } else { identical(self, old self) }
   claim if reach is :gaps_only { @sheet.length == old @sheet.length }
+  claim @grew_from(old self)
+  claim if (old self).is_all_due_by(entry.due) { @has_tried(entry, (old @sheet).limit(reach)) }
 
   if @pieces.size + entry.pieces.size > max_placements { return false }
   if not @sheet.place_all(entry.shapes, reach) { return false }

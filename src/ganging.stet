@@ -4,7 +4,7 @@ part draft
 
 import json { Json }
 import time { Date }
-import ./sheet { Area, Reach, Shape, Sheet, Spot, Stance, far_x, far_y, overlap }
+import ./sheet { Area, Reach, Shape, Sheet, Spot, Stance, far_x, far_y, is_allowed, overlap }
 import ./vinyl { Distance, Extent, Roll }
 
 // Packing takes longer with every piece that's placed. What's left over goes on the next layout.
@@ -18,13 +18,16 @@ pub type Lot = List<Waiting> where it.size > 0
 
 // A lot is due with its earliest piece.
 pub fn due_of(lot: Lot) -> Date {
+  claim (every piece in lot { result <= piece.due }) and any piece in lot { piece.due == result }
+
   lot.map(piece => piece.due).min() else panic("a lot has a piece")
 }
 
 pub data Placement { id: PieceId, spot: Spot }
 
-// It has no placements if nothing fits.
-pub data Gang { placements: List<Placement>, length: Distance }
+// It has no placements if nothing fits. `urgent_through` is the date that was asked for, unless
+// nothing that's due by then fits.
+pub data Gang { placements: List<Placement>, length: Distance, urgent_through: Date }
 
 // What the operator asks for. A cutter may only keep vinyl straight for so long a run.
 pub data Terms { urgent_through: Date, max_length: Extent? = none }
@@ -82,6 +85,44 @@ pub spec fn is_placed(placements: [Placement], id: PieceId) -> Bool {
   any placed in placements { placed.id == id }
 }
 
+// Whether a piece, or another in its lot, is due by this date.
+pub spec fn is_due_by(lots: [Lot], id: PieceId, date: Date) -> Bool {
+  any lot in lots {
+    (any piece in lot { piece.id == id }) and any piece in lot { piece.due <= date }
+  }
+}
+
+pub spec fn is_not_due_before(lots: [Lot], id: PieceId, date: Date) -> Bool {
+  any lot in lots {
+    any piece in lot { piece.id == id and piece.due >= date }
+  }
+}
+
+// Whether a piece could lie at this spot if nothing were in its way. An urgent one may reach as far
+// as the roll and the terms allow, and a later one only as far as the gang does.
+pub spec fn Gang.could_take(self, piece: Waiting, spot: Spot, roll: Roll, terms: Terms) -> Bool {
+  spot.shape == piece.shape
+    and not (spot.shape.is_directional and spot.is_rotated)
+    and roll.margin <= spot.x
+    and far_x(spot) <= roll.width - roll.margin
+    and far_y(spot) <= roll.length - roll.used
+    and (terms.max_length is not some(most) or far_y(spot) <= most)
+    and (piece.due <= @urgent_through or @placements.is_empty() or far_y(spot) <= @length)
+}
+
+// Whether a piece is placed, or else has lost out only to pieces that are due no later than it is.
+// Either those have filled the layout's count, or one is in the way wherever it could lie.
+pub spec fn Gang.is_fair_to(self, piece: Waiting, roll: Roll, lots: [Lot], terms: Terms) -> Bool {
+  is_placed(@placements, piece.id)
+    or (@placements.size == 1000
+      and every placed in @placements { is_due_by(lots, placed.id, piece.due) })
+    or every spot: Spot {
+      not @could_take(piece, spot, roll, terms) or any placed in @placements {
+        overlap(spot, placed.spot) and is_due_by(lots, placed.id, piece.due)
+      }
+    }
+}
+
 pub fn gang(roll: Roll, lots: [Lot], terms: Terms) -> Gang {
   require roll.used < roll.length
   claim fits(roll, result.placements, result.length)
@@ -92,6 +133,22 @@ pub fn gang(roll: Roll, lots: [Lot], terms: Terms) -> Gang {
   claim every id: PieceId {
     times_placed(result.placements, id) <= times_offered(lots, id)
   }
+
+  // Later pieces never lengthen it: an urgent piece reaches its very end.
+  claim result.placements.is_empty() or any last in result.placements {
+    far_y(last.spot) == result.length and is_due_by(lots, last.id, result.urgent_through)
+  }
+
+  // A later date counts as urgent only if nothing on the layout is due before it.
+  claim result.urgent_through == terms.urgent_through
+    or (result.urgent_through > terms.urgent_through
+      and not result.placements.is_empty()
+      and every placed in result.placements {
+        is_not_due_before(lots, placed.id, result.urgent_through)
+      })
+
+  // A piece that's a lot by itself never loses its place to a later one, or is left out of a gap.
+  claim every lot in lots { lot.size > 1 or result.is_fair_to(lot[0], roll, lots, terms) }
 
   end = min(roll.remaining(), terms.max_length else roll.remaining())
   area = Area { left: roll.margin, right: roll.width - roll.margin, start: 0, end }
@@ -106,12 +163,46 @@ pub fn gang(roll: Roll, lots: [Lot], terms: Terms) -> Gang {
       == times_queued(queue, id)
   }
 
+  spec urgent = draft
   draft.fill_gaps(queue)
+  prove draft.is_urgent_as_asked(terms.urgent_through)
+  prove draft.ends_with_urgent() by { urgent_end_is_kept(urgent, draft) }
   prove every id: PieceId { times_in(draft.pieces, id) <= times_queued(queue, id) }
   prove every piece in draft.pieces { is_queued(queue, piece) }
   prove every piece in draft.pieces {
-    any lot in lots { lot.has(piece) }
+    any lot in lots { stands_for(piece, lot) }
   }
 
-  Gang { placements: draft.placements(), length: draft.sheet.length }
+  made = Gang {
+    placements: draft.placements(),
+    length: draft.sheet.length,
+    urgent_through: draft.urgent_through,
+  }
+
+  prove every i, piece in draft.pieces {
+    is_from(lots, made.placements[i])
+      and is_due_by(lots, piece.id, piece.due)
+      and is_not_due_before(lots, piece.id, piece.due)
+  }
+
+  prove made.placements.is_empty() or any last in made.placements {
+    far_y(last.spot) == made.length and is_due_by(lots, last.id, through)
+  } by {
+    end_is_urgent(draft, made, lots)
+  }
+
+  prove through == terms.urgent_through
+    or every i in 0..draft.pieces.size { is_not_due_before(lots, made.placements[i].id, through) }
+  prove every lot in lots { lot.size > 1 or made.is_fair_to(lot[0], roll, lots, terms) } by {
+    if lot.size == 1 {
+      prove any entry in queue { entry.pieces == lot }
+      prove draft.has_weighed(
+        lot[0],
+        if lot[0].due <= through or draft.pieces.is_empty() { end } else { made.length },
+      )
+      weighing_is_fair(draft, made, lot[0], roll, lots, terms)
+    }
+  }
+
+  made
 }

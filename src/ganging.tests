@@ -29,7 +29,8 @@ test "when the roll is too short for all the urgent pieces, the earliest go" {
   orders = [order(600, 400, 2), order(600, 300, 1), order(600, 200, 2)]
   expect gang_of(orders, remaining: 500).pieces() == [1, 2]
   expect gang_of(orders, max_length: 499).pieces() == [1]
-  expect gang_of(orders, remaining: 199, max_length: 900) == Gang { placements: [], length: 0 }
+  expect gang_of(orders, remaining: 199, max_length: 900)
+    == Gang { placements: [], length: 0, urgent_through: march(2) }
 }
 
 test "with no urgent piece that fits, the earliest date that does is urgent" {
