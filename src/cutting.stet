@@ -38,6 +38,13 @@ pub fn claim_work(edit state: State, roll_id: Str, terms: Terms, ticket: Ticket)
       }
   }
 
+  // It's just what was planned, so `plan`'s claims on urgent and later pieces hold of it.
+  claim if succeeds
+      and (old state).rolls.row(roll_id) is some(roll)
+      and planning.plan(old state, roll, terms) returns planned {
+    planned.placements == (result?.placements else []) and planned.length == (result?.length else 0)
+  }
+
   // Its pieces are recorded as being on it, and no others change.
   claim if succeeds and result is some(claimed) {
     state.agrees_with(ticket.layout_id, claimed)

@@ -15,6 +15,19 @@ pub spec fn times_wanted(jobs: [Job], id: PieceId) -> Int {
   jobs.sum(job => times_in(job.pieces, id))
 }
 
+pub spec fn is_whole_new_job(jobs: [Job], lot: Lot) -> Bool {
+  any job in jobs { not job.is_begun and job.pieces == lot }
+}
+
+pub spec fn is_offered(job: Job, lots: [Lot]) -> Bool {
+  (not job.is_begun and lots.has(job.pieces))
+    or every piece in job.pieces { is_alone_in(lots, piece) }
+}
+
+pub spec fn is_alone_in(lots: [Lot], piece: Waiting) -> Bool {
+  any lot in lots { lot.size == 1 and lot[0] == piece }
+}
+
 // Returns the lots to offer a roll, whose batch has `rolls` in stock. Vinyl is set aside for the
 // jobs that are begun, and then for the others, earliest first. A new job that it doesn't stretch
 // to is one lot, so it's cut whole or not at all. Any other job may be cut a piece at a time.
@@ -26,9 +39,15 @@ pub fn lots_for(jobs: [Job], rolls: [Roll]) -> List<Lot> {
 
   claim every id: PieceId { times_offered(result, id) == times_wanted(jobs, id) }
 
+  // Pieces are kept together only as the whole of a job that isn't begun.
+  claim every lot in result { lot.size == 1 or is_whole_new_job(jobs, lot) }
+  claim every job in jobs { is_offered(job, result) }
+
   var supply = Supply(rolls), lots = List<Lot>()
   in_turn = jobs.sorted_by(it => (not it.is_begun, ganging.due_of(it.pieces)))
   for at, job in in_turn {
+    invariant every lot in lots { lot.size == 1 or is_whole_new_job(jobs, lot) }
+    invariant every i in 0..at { is_offered(in_turn[i], lots) }
     invariant every lot in lots {
       every piece in lot { is_in(jobs, piece) }
     }

@@ -1,8 +1,9 @@
 // Reads the queue and the stock, and works out what a roll should cut. Nothing here edits them.
+import time { Date }
 import ./dye_batch { Job }
-import ./ganging { Gang, PieceId, Placement, Terms, Waiting }
-import ./sheet { Shape }
-import ./sign { Sign }
+import ./ganging { Gang, Lot, PieceId, Placement, Terms, Waiting }
+import ./sheet { Shape, Spot, far_y, overlap }
+import ./sign { Piece, Sign }
 import ./state { State }
 import ./vinyl { Roll }
 
@@ -17,11 +18,68 @@ pub spec fn is_wanted(state: State, roll: Roll, id: PieceId, shape: Shape) -> Bo
     and sign.pieces[id.piece].shape == shape
 }
 
+// A piece goes by its own date. But until its sign's color is begun, it may be kept together with
+// the rest of that color, and then it goes by their earliest.
+pub spec fn may_count_as_due_by(state: State, id: PieceId, date: Date) -> Bool {
+  state.signs.row(id.sign) is some(sign)
+    and sign.pieces.get(id.piece) is some(piece)
+    and (piece.due <= date
+      or (not sign.has_begun(piece.color)
+        and any other in sign.pieces { other.color == piece.color and other.due <= date }))
+}
+
+// Whether cutting a piece by itself couldn't strand others: its sign's color is already begun, or
+// has no other piece.
+pub spec fn may_go_alone(state: State, id: PieceId, color: Str) -> Bool {
+  state.signs.row(id.sign) is some(sign)
+    and (sign.has_begun(color)
+      or every i, other in sign.pieces { i == id.piece or other.color != color })
+}
+
+spec fn is_in_queue(state: State, roll: Roll, piece: Waiting) -> Bool {
+  is_wanted(state, roll, piece.id, piece.shape) and state.piece(piece.id)?.due == some(piece.due)
+}
+
+// `Gang.is_fair_to`, with the dates that the signs have.
+spec fn is_fair(state: State, roll: Roll, terms: Terms, gang: Gang, piece: Waiting) -> Bool {
+  ganging.is_placed(gang.placements, piece.id)
+    or (gang.placements.size == 1000
+      and every placed in gang.placements { may_count_as_due_by(state, placed.id, piece.due) })
+    or every spot: Spot {
+      not gang.could_take(piece, spot, roll, terms) or any placed in gang.placements {
+        overlap(spot, placed.spot) and may_count_as_due_by(state, placed.id, piece.due)
+      }
+    }
+}
+
 pub fn plan(state: State, roll: Roll, terms: Terms) -> Gang {
   require roll.used < roll.length
   claim ganging.fits(roll, result.placements, result.length)
   claim result.placements.all_distinct(placed => placed.id)
   claim every placed in result.placements { is_wanted(state, roll, placed.id, placed.spot.shape) }
+
+  claim if terms.max_length is some(most) { result.length <= most }
+
+  // Later pieces never lengthen it: an urgent piece reaches its very end.
+  claim result.placements.is_empty() or any last in result.placements {
+    far_y(last.spot) == result.length and may_count_as_due_by(state, last.id, result.urgent_through)
+  }
+
+  // A later date counts as urgent only if nothing on the layout is due before it.
+  claim result.urgent_through == terms.urgent_through
+    or (result.urgent_through > terms.urgent_through
+      and not result.placements.is_empty()
+      and every placed in result.placements {
+        state.piece(placed.id) is some(piece) and piece.due >= result.urgent_through
+      })
+
+  // No piece in the whole queue that may go alone loses its place to a later one, or is left out of
+  // a gap.
+  claim every piece: Waiting {
+    if is_in_queue(state, roll, piece) and may_go_alone(state, piece.id, roll.color) {
+      is_fair(state, roll, terms, result, piece)
+    }
+  }
 
   batch = state.rolls.all_with_key(it => it.in_stock, (roll.color, roll.batch)).values()
   jobs = jobs_for(state, roll)
@@ -29,7 +87,64 @@ pub fn plan(state: State, roll: Roll, terms: Terms) -> Gang {
   gang = ganging.gang(roll, lots, terms)
   prove every id: PieceId { ganging.times_placed(gang.placements, id) <= 1 }
   proof placed_once(gang.placements)
+  prove every lot in lots {
+    every piece in lot { is_in_queue(state, roll, piece) }
+  }
+
+  proof lots_have_true_dates(state, roll, jobs, lots)
+  prove every piece: Waiting {
+    if is_in_queue(state, roll, piece) and may_go_alone(state, piece.id, roll.color) {
+      is_fair(state, roll, terms, gang, piece)
+    }
+  } by {
+    if is_in_queue(state, roll, piece) and may_go_alone(state, piece.id, roll.color) {
+      goes_alone(state, roll, jobs, lots, piece)
+      prove gang.is_fair_to(piece, roll, lots, terms)
+    }
+  }
+
   gang
+}
+
+// Whether a job's pieces are all waiting for this roll, and are one sign's.
+spec fn is_true_job(state: State, roll: Roll, job: Job) -> Bool {
+  job.pieces.all_distinct(piece => piece.id)
+    and state.signs.row(job.pieces[0].id.sign) is some(sign)
+    and job.is_begun == sign.has_begun(roll.color)
+    and every piece in job.pieces {
+      is_in_queue(state, roll, piece) and piece.id.sign == job.pieces[0].id.sign
+    }
+}
+
+proof fn lots_have_true_dates(state: State, roll: Roll, jobs: [Job], lots: [Lot]) {
+  require every job in jobs { is_true_job(state, roll, job) }
+  require every lot in lots {
+    every piece in lot { is_in_queue(state, roll, piece) }
+  }
+
+  require every lot in lots { lot.size == 1 or dye_batch.is_whole_new_job(jobs, lot) }
+  claim every id: PieceId {
+    every date: Date {
+      if ganging.is_due_by(lots, id, date) { may_count_as_due_by(state, id, date) }
+    }
+  }
+}
+
+proof fn goes_alone(state: State, roll: Roll, jobs: [Job], lots: [Lot], piece: Waiting) {
+  require every job in jobs {
+    is_true_job(state, roll, job) and dye_batch.is_offered(job, lots)
+  }
+
+  require dye_batch.is_in(jobs, piece) and may_go_alone(state, piece.id, roll.color)
+  claim dye_batch.is_alone_in(lots, piece)
+
+  prove every job in jobs {
+    not job.pieces.has(piece) or job.is_begun or job.pieces.size == 1
+  } by {
+    if job.pieces.has(piece) and not job.is_begun and job.pieces.size > 1 {
+      prove job.pieces[0].id == piece.id and job.pieces[1].id == piece.id
+    }
+  }
 }
 
 proof fn placed_once(placements: [Placement]) {
@@ -39,16 +154,20 @@ proof fn placed_once(placements: [Placement]) {
 
 // Returns the work that may be cut from this roll's color and batch.
 fn jobs_for(state: State, roll: Roll) -> List<Job> {
-  claim every job in result {
-    every piece in job.pieces { is_wanted(state, roll, piece.id, piece.shape) }
+  claim every job in result { is_true_job(state, roll, job) }
+  claim every piece: Waiting {
+    if is_in_queue(state, roll, piece) { dye_batch.is_in(result, piece) }
   }
 
   claim every id: PieceId { dye_batch.times_wanted(result, id) <= 1 }
 
   var jobs = List<Job>()
   for row in state.signs.all_with_key(it => it.waiting_for, roll.color) {
-    invariant every job in jobs {
-      every piece in job.pieces { is_wanted(state, roll, piece.id, piece.shape) }
+    invariant every job in jobs { is_true_job(state, roll, job) }
+    invariant every piece: Waiting {
+      if is_in_queue(state, roll, piece) {
+        dye_batch.is_in(jobs, piece) or _rest.rows_left().has(piece.id.sign)
+      }
     }
 
     invariant every id: PieceId { dye_batch.times_wanted(jobs, id) <= 1 }
@@ -66,6 +185,14 @@ fn jobs_for(state: State, roll: Roll) -> List<Job> {
   jobs
 }
 
+spec fn lists(found: [Waiting], sign_id: Str, index: Size, piece: Piece) -> Bool {
+  found.has(Waiting {
+    id: PieceId { sign: sign_id, piece: index },
+    due: piece.due,
+    shape: piece.shape,
+  })
+}
+
 fn waiting_pieces(sign_id: Str, sign: Sign, color: Str) -> List<Waiting> {
   claim every found in result {
     found.id.sign == sign_id
@@ -78,10 +205,21 @@ fn waiting_pieces(sign_id: Str, sign: Sign, color: Str) -> List<Waiting> {
     ganging.times_in(result, id) <= if id.sign == sign_id { 1 } else { 0 }
   }
 
-  claim if sign.is_waiting_for(color) { result.size > 0 }
+  claim result.all_distinct(found => found.id)
+  claim every i, piece in sign.pieces {
+    piece.color != color or piece.progress is not :waiting or lists(result, sign_id, i, piece)
+  }
 
   var waiting = List<Waiting>()
   for index, piece in sign.pieces {
+    invariant waiting.all_distinct(found => found.id)
+      and every found in waiting { found.id.piece < index }
+    invariant every i in 0..index {
+      sign.pieces[i].color != color
+        or sign.pieces[i].progress is not :waiting
+        or lists(waiting, sign_id, i, sign.pieces[i])
+    }
+
     invariant every id: PieceId {
       ganging.times_in(waiting, id) <= if id.sign == sign_id and id.piece < index { 1 } else { 0 }
     }

@@ -88,6 +88,10 @@ pub fn Sign.batch_of(self, color: Str) -> Text? {
   none
 }
 
+pub spec fn Sign.has_begun(self, color: Str) -> Bool {
+  any piece in @pieces { piece.color == color and piece.progress is not :waiting }
+}
+
 // Whether every piece in this color that's claimed or cut is from this batch.
 pub spec fn Sign.has_only_batch(self, color: Str, batch: Str) -> Bool {
   every piece in @pieces {
