@@ -29,9 +29,10 @@
 - A sign's color is split over layouts only if its batch's stock looks enough to finish it, after the
   signs already begun on that batch and those due sooner. Otherwise all its pieces in that color go
   on one layout, or all wait.
-- That estimate holds no vinyl back from urgent work, so a batch can still run out.
+- That estimate lays a sign's pieces in rows, by due date. It holds no vinyl back from urgent work, and
+  the real packing can take more than the rows do, so a batch can still run out.
 - A sign's `short_of_vinyl` uses the same estimate, for that sign alone. It can name a color that would
-  just fit.
+  just fit, or that would fit if all of it were cut at once.
 - Urgent pieces go by due date, and the longest first within a date. One that doesn't fit is passed over.
 - Colors ignore case and surrounding spaces, and are shown in lower case. Batches keep their case.
 - A roll may have several open layouts. They never expire, and any operator may finish one. For a layout

@@ -54,7 +54,7 @@ pub fn lots_for(jobs: [Job], rolls: [Roll]) -> List<Lot> {
 
     invariant every id: PieceId { times_offered(lots, id) == times_wanted(in_turn[..at], id) }
 
-    is_covered = supply.set_aside(job.pieces.map(piece => piece.shape))
+    is_covered = supply.set_aside(job.pieces)
     if is_covered or job.is_begun {
       lots.append(one_by_one(job.pieces))
     } else {
@@ -74,10 +74,10 @@ fn one_by_one(pieces: [Waiting]) -> List<Lot> {
   lots
 }
 
-// Whether these rolls look enough for the shapes, if nothing else is cut from them.
-pub fn covers(rolls: [Roll], shapes: [Shape]) -> Bool {
+// Whether these rolls look enough for the pieces, if nothing else is cut from them.
+pub fn covers(rolls: [Roll], pieces: [Waiting]) -> Bool {
   var supply = Supply(rolls)
-  supply.set_aside(shapes)
+  supply.set_aside(pieces)
 }
 
 // An estimate of what some rolls can still give. It lays shapes in plain rows, which is quick, and
@@ -94,11 +94,12 @@ fn Supply.new(rolls: [Roll]) -> Supply {
   Supply { strips: strips.sorted_by(strip => strip.width) }
 }
 
-// Sets vinyl aside for all of the shapes, or returns false and sets none aside.
-fn Supply.set_aside(edit self, shapes: [Shape]) -> Bool {
+// Sets vinyl aside for all of the pieces, or returns false and sets none aside. They go by date, as
+// they'll be cut, since an urgent piece doesn't wait to share a row with a longer, later one.
+fn Supply.set_aside(edit self, pieces: [Waiting]) -> Bool {
   var strips = copy @strips
-  for shape in shapes.sorted_by(it => -turns(it)[0].1) {
-    if not add_to_some_strip(edit strips, shape) { return false }
+  for piece in pieces.sorted_by(it => (it.due, -turns(it.shape)[0].1)) {
+    if not add_to_some_strip(edit strips, piece.shape) { return false }
   }
 
   @strips = strips

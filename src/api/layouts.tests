@@ -140,6 +140,20 @@ test "a sign isn't begun on a batch that couldn't finish it" {
   })
 }
 
+test "an urgent piece doesn't take the end of a batch that its sign's later piece needs" {
+  with_server(() => {
+    meg = manager()
+    stock(meg, [roll("end", length: 100)])
+    _ = enter_sign(meg, [
+      piece(300, 50, directional: true),
+      piece(300, 100, day: 9, directional: true),
+    ])
+
+    layout = claim_on(meg, "end")
+    expect layout.int_at("placements.size") == 2 and layout.int_at("length_mm") == 100
+  })
+}
+
 test "at the end of a batch, a gap is filled only by a sign that it finishes" {
   with_server(() => {
     meg = manager()
