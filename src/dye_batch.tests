@@ -55,3 +55,103 @@ test "vinyl goes to begun jobs and then to the earliest, and the others are kept
   expect kept_whole(jobs, 399) == ["early", "late"]
   expect kept_whole(jobs, 1) == ["early", "late"]
 }
+
+type Side = Int where 1 <= it <= 4
+type Day = Int where 1 <= it <= 3
+type Sketches = List<(Side, Side, Bool, Day)> where 1 <= it.size <= 3
+type Drawn = List<(Sketches, Bool)> where 1 <= it.size <= 3
+
+fn jobs_from(drawn: Drawn) -> List<Job> {
+  var jobs = List<Job>()
+  for number, (sketches, is_begun) in drawn {
+    pieces = List.filled_by(sketches.size, piece => {
+      (width, length, is_directional, day) = sketches[piece]
+      Waiting {
+        id: PieceId { sign: "S{number}", piece },
+        due: march(day),
+        shape: shape(width, length, is_directional),
+      }
+    })
+
+    jobs.push(Job { pieces, is_begun })
+  }
+
+  jobs
+}
+
+// Both rolls are partly used. The first has `length` left, and the second is a short end.
+fn stock_of(width: Side, length: Extent, end: (Side, Side)?) -> List<Roll> {
+  var rolls: List<Roll> = [Roll { ..roll(width + 1, length + 5), used: 5 }]
+  if end is some((across, along)) { rolls.push(Roll { ..roll(across, along + 9), used: 9 }) }
+  rolls
+}
+
+data Patch { roll: Int, x: Int, y: Int, across: Int, along: Int }
+
+// Tries every position and turn of every shape, on every roll. It shares no code with the estimate
+// or the packer.
+fn can_be_cut(rolls: [Roll], shapes: [Shape], taken: [Patch] = []) -> Bool {
+  Shape { width, length, is_directional } = shapes.first() else return true
+  for number, vinyl in rolls {
+    for (across, along) in [(width, length), (length, width)].first_items(
+      if is_directional { 1 } else { 2 }
+    ) {
+      for y in 0..vinyl.length - vinyl.used - along + 1 {
+        for x in vinyl.margin..vinyl.width - vinyl.margin - across + 1 {
+          is_taken = taken.any(
+            it => it.roll == number
+              and it.x < x + across
+              and x < it.x + it.across
+              and it.y < y + along
+              and y < it.y + it.along
+          )
+          patch = Patch { roll: number, x, y, across, along }
+          if not is_taken and can_be_cut(rolls, shapes[1..], taken + [patch]) { return true }
+        }
+      }
+    }
+  }
+
+  false
+}
+
+fn holds(rolls: [Roll], pieces: [Waiting]) -> Bool {
+  can_be_cut(rolls, pieces.map(it => it.shape).sorted_by(it => -it.width * it.length))
+}
+
+test "a batch that the estimate calls enough really holds the pieces" (
+  first: Sketches,
+  second: Sketches,
+  width: Side,
+  end: (Side, Side)?,
+) {
+  pieces = jobs_from([(first, false), (second, false)]).flat_map(it => copy it.pieces)
+  for length in 1..=24 {
+    rolls = stock_of(width, length, end)
+    if covers(rolls, pieces) {
+      expect holds(rolls, pieces)
+      return
+    }
+  }
+
+  // The last roll was long enough for a row each, so only a piece's width may be the trouble.
+  expect pieces.any(it => not holds(stock_of(width, 24, none), [it]))
+}
+
+test "the new jobs that may be split all fit the batch at once" (
+  drawn: Drawn,
+  width: Side,
+  length: Side,
+  end: (Side, Side)?,
+) {
+  (jobs, rolls) = (jobs_from(drawn), stock_of(width, 2 * length, end))
+  lots = lots_for(jobs, rolls)
+  split = jobs.filter(it => not it.is_begun and it.pieces.size > 1 and not lots.has(it.pieces))
+  promised = split.flat_map(it => copy it.pieces)
+  expect holds(rolls, promised)
+
+  // They leave enough for the job that's begun, too, if the batch ever looked enough for that.
+  if jobs.filter(it => it.is_begun) is [begun] and covers(rolls, begun.pieces) {
+    expect holds(rolls, promised + begun.pieces)
+  }
+}

@@ -74,3 +74,50 @@ test "later pieces change nothing for the urgent ones" (sketches: Sketches, mete
     expect placed.spot.shape.width == wanted.width and placed.spot.shape.length == wanted.length
   }
 }
+
+// Sizes are a hundred apart, give or take a millimeter, so pieces often just fit or just don't.
+type Nudge = Int where -1 <= it <= 1
+data Near { hundreds: Tenths, nudge: Nudge }
+type DrawnLot = List<(Near, Near, Day, Bool)> where 1 <= it.size <= 3
+type DrawnLots = List<DrawnLot> where it.size <= 12
+
+fn Near.mm(self) -> Extent { @hundreds * 100 + @nudge }
+
+fn lots_from(drawn: DrawnLots) -> List<Lot> {
+  List.filled_by(drawn.size, number => List.filled_by(drawn[number].size, piece => {
+    (width, length, day, is_directional) = drawn[number][piece]
+    shape = Shape { width: width.mm(), length: length.mm(), is_directional }
+    Waiting { id: PieceId { sign: "S{number}", piece }, due: march(day + 1), shape }
+  }))
+}
+
+test "lots go whole, and later ones change nothing even if no urgent one fits" (
+  drawn: DrawnLots,
+  through: Day,
+  meters: Tenths,
+  most: Near?,
+) {
+  roll = Roll { color: "red", batch: "A", width: 620, margin: 10, length: meters * 300 }
+  terms = Terms { urgent_through: march(through), max_length: most.map(it => it.mm()) }
+  lots = lots_from(drawn)
+  filled = gang(roll, lots, terms)
+
+  for lot in lots {
+    placed = filled.placements.count(it => it.id.sign == lot[0].id.sign)
+    expect placed == 0 or placed == lot.size
+  }
+
+  would_fit = lots.filter(lot => not gang(roll, [lot], terms).placements.is_empty())
+  earliest = would_fit.flat_map(lot => lot.map(piece => piece.due)).min()
+  expect filled.placements.is_empty() == (earliest is none)
+
+  cutoff = if earliest is some(date) and date > march(through) { date } else { march(through) }
+  alone = gang(roll, lots.filter(lot => lot.any(piece => piece.due <= cutoff)), terms)
+  expect filled.urgent_through == cutoff and filled.length == alone.length
+  expect filled.placements.first_items(alone.placements.size) == alone.placements[..]
+}
+
+test "a full layout has no later piece in place of an urgent one" {
+  orders = List.filled(5, order(5, 5, 9)) + List.filled(1000, order(5, 5, 1))
+  expect gang_of(orders).pieces().first() == 5
+}
