@@ -1,12 +1,26 @@
 // Runs generated days in the shop, and checks every reply against books that are kept here, from
 // the spec's words and with none of the server's code.
 import json { Json }
-import server/scenarios { Reply, TestClient, kill, start }
-import ./scenes { claim_on, enter_sign, manager, piece, report_on, roll, stock, with_server }
+import random
+import server/scenarios { Reply, TestClient, kill, start, wait }
+import ./scenes { enter_sign, manager, piece, report_on, roll, stock, with_server }
 
+// Sizes are near whole hundreds, so that pieces often just fit, or miss by a millimeter.
 type Hundreds = Int where 1 <= it <= 7
-type Day = Int where 1 <= it <= 4
-data Order { width: Hundreds, length: Hundreds, is_blue: Bool, day: Day, is_directional: Bool }
+
+table Nudge | mm: Int {
+  exact     | 0
+  over      | 1
+  under     | -1
+  odd       | -37
+}
+
+data Span { hundreds: Hundreds, nudge: Nudge }
+
+fn Span.mm(self) -> Int { @hundreds * 100 + @nudge.mm }
+
+type Day = Int where 1 <= it <= 6
+data Order { width: Span, length: Span, is_blue: Bool, day: Day, is_directional: Bool }
 type Orders = List<Order> where 1 <= it.size <= 4
 
 table Vinyl | color: Str | batch: Str | width: Int | margin: Int | length: Int {
@@ -14,10 +28,22 @@ table Vinyl | color: Str | batch: Str | width: Int | margin: Int | length: Int {
   red_wide  | "red"      | "A"        | 750        | 25          | 2000
   red_other | "red"      | "B"        | 700        | 0           | 3000
   blue      | "blue"     | "A"        | 620        | 10          | 3000
+  red_full  | "red"      | "C"        | 715        | 7           | 50_000
 }
 
-// `spoils` has a bit for each of a layout's first pieces.
-type Action = enter(Orders) | claim_work(Vinyl) | finish_oldest(spoils: u8) | ruin(u8) | crash
+data Ask { vinyl: Vinyl, through: Day?, most: Span? }
+
+// `spoils` has a bit for each of a layout's first pieces. Any other u8 picks a piece.
+type Action =
+  | enter(Orders)
+  | claim_work(Ask)
+  | finish_oldest(spoils: u8)
+  | ruin(u8)
+  | withdraw(u8)
+  | retire(Vinyl)
+  | next_day
+  | crash
+
 type Actions = List<Action> where it.size <= 24
 
 type Status = waiting | claimed | cut
@@ -27,10 +53,43 @@ fn Order.color(self) -> Str {
   if @is_blue { "blue" } else { "red" }
 }
 
+// The ways that it may lie, as its sizes across and along.
+fn Order.turns(self) -> List<(Int, Int)> {
+  (width, length) = (@width.mm(), @length.mm())
+  if @is_directional { [(width, length)] } else { [(width, length), (length, width)] }
+}
+
+fn Order.longest_side(self) -> Int { max(@width.mm(), @length.mm()) }
+
+// A piece as it lies on a layout, and the day that it counts as due.
+data Patch { x: Int, y: Int, right: Int, end: Int, day: Int }
+
+fn Patch.overlaps(self, other: Patch) -> Bool {
+  @x < other.right and other.x < @right and @y < other.end and other.y < @end
+}
+
+// A piece that fits anywhere can be slid left and back until it touches a margin or other pieces.
+fn has_room(order: Order, vinyl: Vinyl, length: Int, taken: [Patch] = []) -> Bool {
+  for (across, along) in order.turns() {
+    for x in taken.map(it => it.right) + [vinyl.margin] {
+      for y in taken.map(it => it.end) + [0] {
+        patch = Patch { x, y, right: x + across, end: y + along, day: order.day }
+        is_inside = patch.right <= vinyl.width - vinyl.margin and patch.end <= length
+        if is_inside and not taken.any(it => it.overlaps(patch)) { return true }
+      }
+    }
+  }
+
+  false
+}
+
 type Books {
+  today: Int = 1,
   entries: List<Entry> = [],
+  withdrawn: List<Text> = [],
   open: List<Reply> = [],
   remaining: List<Int> = Vinyl.all.map(vinyl => vinyl.length),
+  retired: List<Vinyl> = [],
 }
 
 data Placed is Json { sign: Text, piece: Int, x_mm: Int, y_mm: Int, rotated: Bool }
@@ -43,60 +102,138 @@ fn Books.position(self, placed: Placed) -> Int {
 
 fn Books.enter(edit self, client: TestClient, orders: Orders) {
   pieces =
-    orders.map(it => piece(it.width * 100, it.length * 100, it.color(), it.day, it.is_directional))
+    orders.map(it => piece(it.width.mm(), it.length.mm(), it.color(), it.day, it.is_directional))
   sign = enter_sign(client, pieces)
   for number, order in orders { @entries.push(Entry { sign, number, order }) }
 }
 
-fn Books.claim_work(edit self, client: TestClient, vinyl: Vinyl) {
-  reply = claim_on(client, vinyl.name)
-  if @remaining[Int(vinyl)] == 0 {
+fn Books.left_on(self, vinyl: Vinyl) -> Int {
+  if @retired.has(vinyl) { 0 } else { @remaining[Int(vinyl)] }
+}
+
+fn Books.suits(self, entry: Entry, vinyl: Vinyl) -> Bool {
+  entry.status is :waiting
+    and entry.order.color() == vinyl.color
+    and @kin(entry).all(other => other.status is :waiting or other.batch == vinyl.batch)
+}
+
+fn batch_of(vinyl: Vinyl) -> List<Vinyl> {
+  Vinyl.all.filter(it => it.color == vinyl.color and it.batch == vinyl.batch)
+}
+
+// The books don't repeat the server's estimate, and judge only where the answer is plain. There's
+// plenty if one roll is wide enough for `job`, and long enough for all of `queue` in single file.
+fn Books.has_plenty(self, vinyl: Vinyl, job: [Entry], queue: [Entry]) -> Bool {
+  batch_of(vinyl).any(it => {
+    queue.sum(entry => entry.order.longest_side()) <= @left_on(it)
+      and job.all(entry => has_room(entry.order, it, @left_on(it)))
+  })
+}
+
+// There's too little if a piece fits none of a batch's rolls, or their area is too small.
+fn Books.has_too_little(self, vinyl: Vinyl, job: [Entry]) -> Bool {
+  rolls = batch_of(vinyl)
+  job.any(entry => not rolls.any(it => has_room(entry.order, it, @left_on(it))))
+    or job.sum(entry => entry.order.width.mm() * entry.order.length.mm())
+      > rolls.sum(it => (it.width - 2 * it.margin) * @left_on(it))
+}
+
+// Whether nothing keeps a piece together with the rest of its sign's color.
+fn Books.goes_alone(self, entry: Entry, vinyl: Vinyl) -> Bool {
+  kin = @kin(entry)
+  kin.size == 1
+    or kin.any(other => other.status is not :waiting)
+    or @has_plenty(vinyl, kin, @entries.filter(other => @suits(other, vinyl)))
+}
+
+fn Books.claim_work(edit self, client: TestClient, ask: Ask) {
+  vinyl = ask.vinyl
+  var body = json.object().put("roll", vinyl.name)
+  if ask.through is some(day) { body = body.put("urgent_through", "2027-03-0{day}") }
+  if ask.most is some(most) { body = body.put("max_length_mm", most.mm()) }
+  reply = client.post("/layouts", body.finish())
+  if @left_on(vinyl) == 0 {
     expect reply.status() == 409
     return
   }
 
-  if reply.status() == 204 {
-    // A sign's last waiting piece in a color can't strand the others, so nothing holds it back.
-    for entry in @entries {
-      is_last =
-        @kin(entry).count(other => other.status is :waiting) == 1 and entry.status is :waiting
-      suits = entry.order.color() == vinyl.color
-        and @kin(entry).all(other => other.status is :waiting or other.batch == vinyl.batch)
-      fits = entry.order.width * 100 <= vinyl.width - 2 * vinyl.margin
-        and entry.order.length * 100 <= @remaining[Int(vinyl)]
-      expect not (is_last and suits and fits)
-    }
+  limit = min(@left_on(vinyl), ask.most.map(it => it.mm()) else vinyl.length)
+  if reply.status() == 204 { return @check_no_work(vinyl, limit) }
 
-    return
-  }
-
+  expect reply.status() == 201
   layout = json.decode<Claimed>(reply.body)
+  patches = @measure(layout, vinyl)
+  expect patches.map(it => it.end).max() == layout.length_mm and layout.length_mm <= limit
+  @check_choice(layout, patches, ask, limit)
 
-  // Every size is in hundreds, and so every position.
-  var squares = Set<(Int, Int)>(), farthest = 0
   for placed in layout.placements {
     edit entry = @entries[@position(placed)]
-    Order { width, length, is_directional, .. } = entry.order
-    expect entry.status is :waiting and entry.order.color() == vinyl.color
-    expect not (is_directional and placed.rotated)
+    expect entry.status is :waiting
     entry.status = :claimed
     entry.batch = vinyl.batch
-
-    (across, along) = if placed.rotated { (length, width) } else { (width, length) }
-    expect vinyl.margin <= placed.x_mm and placed.x_mm + across * 100 <= vinyl.width - vinyl.margin
-    expect (placed.x_mm - vinyl.margin) % 100 == 0 and placed.y_mm % 100 == 0 and placed.y_mm >= 0
-    for i in 0..across {
-      for j in 0..along {
-        expect squares.add((placed.x_mm + i * 100, placed.y_mm + j * 100))
-      }
-    }
-
-    farthest = max(farthest, placed.y_mm + along * 100)
   }
 
-  expect layout.length_mm == farthest and 0 < farthest <= @remaining[Int(vinyl)]
-  @remaining[Int(vinyl)] -= farthest
+  @remaining[Int(vinyl)] -= layout.length_mm
   @open.push(reply)
+}
+
+// No piece that goes alone fits, and no sign's color fits whole, even in single file.
+fn Books.check_no_work(self, vinyl: Vinyl, limit: Int) {
+  for entry in @entries.filter(it => @suits(it, vinyl)) {
+    together = if @goes_alone(entry, vinyl) { [entry] } else { @kin(entry) }
+    expect not together.all(it => has_room(it.order, vinyl, limit))
+      or (together.size > 1 and together.sum(it => it.order.longest_side()) > limit)
+  }
+}
+
+// Checks where each piece lies, from the sizes that were ordered.
+fn Books.measure(self, layout: Claimed, vinyl: Vinyl) -> List<Patch> {
+  on_layout = layout.placements.map(placed => @entries[@position(placed)])
+  var patches = List<Patch>()
+  for i, placed in layout.placements {
+    entry = on_layout[i]
+    expect @suits(entry, vinyl) and not (entry.order.is_directional and placed.rotated)
+
+    kin = @kin(entry)
+    may_be_kept_together = not @goes_alone(entry, vinyl)
+    is_whole = kin.all(other => on_layout.has(other))
+    if may_be_kept_together and @has_too_little(vinyl, kin) { expect is_whole }
+    earliest = kin.map(other => Int(other.order.day)).min() else panic("a piece is its own kin")
+    day = if may_be_kept_together and is_whole { earliest } else { entry.order.day }
+
+    (across, along) = entry.order.turns()[if placed.rotated { 1 } else { 0 }]
+    patch = Patch {
+      x: placed.x_mm,
+      y: placed.y_mm,
+      right: placed.x_mm + across,
+      end: placed.y_mm + along,
+      day,
+    }
+
+    expect vinyl.margin <= patch.x and patch.right <= vinyl.width - vinyl.margin and patch.y >= 0
+    expect not patches.any(other => other.overlaps(patch))
+    patches.push(patch)
+  }
+
+  patches
+}
+
+// Urgent pieces set the length, and whatever is left had no room among those due as soon.
+fn Books.check_choice(self, layout: Claimed, patches: [Patch], ask: Ask, limit: Int) {
+  on_layout = layout.placements.map(placed => @entries[@position(placed)])
+  earliest = on_layout.map(it => Int(it.order.day)).min() else panic("a layout has a piece")
+  urgent_through = max(earliest, ask.through.map(day => Int(day)) else @today + 1)
+  expect patches.any(it => it.end == layout.length_mm and it.day <= urgent_through)
+
+  for entry in @entries {
+    if on_layout.has(entry) or not @suits(entry, ask.vinyl) or not @goes_alone(entry, ask.vinyl) {
+      continue
+    }
+
+    length = if entry.order.day <= urgent_through { limit } else { layout.length_mm }
+    as_urgent = patches.filter(it => it.day <= entry.order.day)
+    expect not has_room(entry.order, ask.vinyl, length, as_urgent)
+  }
 }
 
 // Returns the pieces of the same sign and color, including this one.
@@ -125,25 +262,66 @@ fn Books.ruin(edit self, client: TestClient, choice: u8) {
   if entry.status is :cut { entry.status = :waiting }
 }
 
+fn Books.withdraw(edit self, client: TestClient, choice: u8) {
+  if @entries.is_empty() { return }
+  sign = copy @entries[Int(choice) % @entries.size].sign
+  is_being_cut = @entries.any(entry => entry.sign == sign and entry.status is :claimed)
+  expect client.delete("/signs/{sign}").status() == if is_being_cut { 409 } else { 204 }
+  if is_being_cut { return }
+
+  @entries.retain(entry => entry.sign != sign)
+  @withdrawn.push(sign)
+}
+
+data Listed is Json { id: Text }
+
+fn ids_at(client: TestClient, path: Str, field: Str) -> List<Text> {
+  json.decode<List<Listed>>(client.get(path).json_at(field)).map(it => copy it.id).sorted()
+}
+
 fn Books.audit(self, client: TestClient) {
   for vinyl in Vinyl.all {
     expect client.get("/rolls/{vinyl.name}").int_at("remaining_mm") == @remaining[Int(vinyl)]
   }
 
+  in_stock = Vinyl.all.filter(it => @left_on(it) > 0).map(it => "{it.name}")
+  expect ids_at(client, "/rolls", "rolls") == in_stock.sorted()
+  expect ids_at(client, "/layouts?limit=200", "layouts")
+    == @open.map(it => it.text_at("id")).sorted()
+  for sign in @withdrawn { expect client.get("/signs/{sign}").status() == 404 }
+
+  var released = List<Text>()
   for sign, entries in @entries.group_by(entry => copy entry.sign) {
     shown = client.get("/signs/{sign}")
-    expect (shown.text_at("status") == "released") == entries.all(entry => entry.status is :cut)
+    is_released = entries.all(entry => entry.status is :cut)
+    expect (shown.text_at("status") == "released") == is_released
+    if is_released { released.push(sign) }
+
     for entry in entries {
       expect shown.text_at("pieces.{entry.number}.status") == entry.status.name
+      @audit_shortage(entry, shown.json_at("short_of_vinyl").contains(entry.order.color()))
       if entry.status is :waiting { continue }
+      expect shown.text_at("pieces.{entry.number}.batch") == entry.batch
       expect @kin(entry).all(other => other.status is :waiting or other.batch == entry.batch)
     }
   }
+
+  expect ids_at(client, "/signs?status=released&limit=200", "signs") == released.sorted()
 }
 
-test "the server agrees with the shop's own books" (first: Orders, actions: Actions)
-    with scenarios {
-  set_time_limit(2m)
+fn Books.audit_shortage(self, entry: Entry, is_shown_short: Bool) {
+  job = @kin(entry).filter(other => other.status is :waiting)
+  if job.is_empty() {
+    expect not is_shown_short
+    return
+  }
+
+  usable = Vinyl.all.filter(it => @suits(job[0], it))
+  if usable.any(it => @has_plenty(it, job, job)) { expect not is_shown_short }
+  if usable.all(it => @has_too_little(it, job)) { expect is_shown_short }
+}
+
+fn run_shop(actions: [Action]) {
   with_server(() => {
     meg = manager()
     stock(
@@ -151,13 +329,21 @@ test "the server agrees with the shop's own books" (first: Orders, actions: Acti
       Vinyl.all.map(it => roll(it.name, it.color, it.batch, it.width, it.margin, it.length)),
     )
     var books = Books {}
-    books.enter(meg, first)
     for action in actions {
       match action {
         :enter(orders) => books.enter(meg, orders)
-        :claim_work(vinyl) => books.claim_work(meg, vinyl)
+        :claim_work(ask) => books.claim_work(meg, ask)
         :finish_oldest(spoils) => books.finish_oldest(meg, spoils)
         :ruin(choice) => books.ruin(meg, choice)
+        :withdraw(choice) => books.withdraw(meg, choice)
+        :retire(vinyl) => {
+          expect meg.post("/rolls/{vinyl.name}/retire", "").status() == 200
+          books.retired.push(vinyl)
+        }
+        :next_day => {
+          wait(24h)
+          books.today += 1
+        }
         :crash => {
           kill()
           start([])
@@ -167,4 +353,49 @@ test "the server agrees with the shop's own books" (first: Orders, actions: Acti
       books.audit(meg)
     }
   })
+}
+
+test "the server agrees with the shop's own books" (first: Orders, actions: Actions)
+    with scenarios {
+  set_time_limit(2m)
+  run_shop([Action.enter(first)] + actions)
+}
+
+fn any_span(edit rng: random.Rng) -> Span {
+  Span { hundreds: 1 + min(rng.below(7), rng.below(7)), nudge: Nudge.all[rng.below(4)] }
+}
+
+fn any_order(edit rng: random.Rng) -> Order {
+  Order {
+    width: any_span(edit rng),
+    length: any_span(edit rng),
+    is_blue: rng.below(5) == 0,
+    day: 1 + rng.below(6),
+    is_directional: rng.below(2) == 0,
+  }
+}
+
+fn any_action(edit rng: random.Rng) -> Action {
+  (vinyl, choice) = (Vinyl.all[rng.below(Vinyl.all.size)], u8(rng.below(256)))
+  match rng.below(40) {
+    0..=13 => :enter(List.filled_by(1 + rng.below(4), _ => any_order(edit rng)))
+    14..=27 => :claim_work(Ask {
+      vinyl,
+      through: if rng.below(3) == 0 { Day(1 + rng.below(6)) } else { none },
+      most: if rng.below(3) == 0 { any_span(edit rng) } else { none },
+    })
+    28..=33 => :finish_oldest(choice)
+    34 | 35 => :ruin(choice)
+    36 => :withdraw(choice)
+    37 => :retire(vinyl)
+    38 => :next_day
+    else => :crash
+  }
+}
+
+// Generated lists are short, and seldom build up a queue or run a batch down.
+test "it agrees with them through a long, busy spell" with scenarios {
+  set_time_limit(2m)
+  var rng = random.new(each(0..12))
+  run_shop(List.filled_by(60, _ => any_action(edit rng)))
 }
