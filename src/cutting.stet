@@ -118,13 +118,8 @@ fn hand_out(edit state: State, roll: Roll, placements: [Placement], layout_id: S
 
   source = Source { layout: layout_id, batch: roll.batch }
   for at, placed in placements {
-    invariant state.has_same_orders(old state)
     invariant every i in 0..at {
       state.piece(placements[i].id)?.progress == some(:claimed(source))
-    }
-
-    invariant every id: PieceId {
-      is_placed(placements[..at], id) or state.piece(id) == (old state).piece(id)
     }
 
     invariant every i in at..placements.size {
@@ -175,9 +170,7 @@ pub fn finish(edit state: State, layout_id: Str, report: Report) -> Layout {
   take_back(edit state, layout.placements, spoiled, report.at)
   layout.report = Report { ..report, spoiled: spoiled.keys() }
   state.layouts.put(layout_id, layout)
-  prove if (old state).is_valid() { checks.moves_are_explained(old state, state) } by {
-    checks.explain_moves(old state, state)
-  }
+  prove if (old state).is_valid() { checks.moves_are_explained(old state, state) }
 
   layout
 }
@@ -264,6 +257,5 @@ pub fn spoil_cut(edit state: State, sign_id: Str, numbers: [Size]) -> Sign {
   }
 
   state.signs.put(sign_id, sign)
-  proof checks.explain_moves(old state, state)
   sign
 }

@@ -37,7 +37,6 @@ fn queue_of(lots: [Lot]) -> List<Entry> {
   claim every id: PieceId { times_queued(result, id) == times_offered(lots, id) }
 
   entries = lots.map(lot => queued(lot))
-  prove every id: PieceId { times_queued(entries, id) == times_offered(lots, id) }
   entries.sorted_by(entry => (entry.due, -entry.longest_side))
 }
 
@@ -122,8 +121,6 @@ proof fn urgent_end_is_kept(urgent: Draft, filled: Draft) {
   require urgent.is_all_due_by(filled.urgent_through) and urgent.pieces.is_prefix_of(filled.pieces)
   require filled.sheet.extends(urgent.sheet) and filled.sheet.length == urgent.sheet.length
   claim filled.ends_with_urgent()
-
-  prove filled.pieces.is_empty() or far_y(filled.sheet.spots[0]) > 0
 }
 
 spec fn Gang.shows(self, draft: Draft, lots: [Lot]) -> Bool {
@@ -141,10 +138,6 @@ proof fn end_is_urgent(draft: Draft, made: Gang, lots: [Lot]) {
   require made.shows(draft, lots) and draft.ends_with_urgent()
   claim made.placements.is_empty() or any last in made.placements {
     far_y(last.spot) == made.length and is_due_by(lots, last.id, made.urgent_through)
-  }
-
-  prove every i, own in draft.pieces {
-    own.due > made.urgent_through or is_due_by(lots, made.placements[i].id, made.urgent_through)
   }
 }
 
@@ -171,10 +164,6 @@ proof fn weighing_is_fair(
     },
   )
   claim made.is_fair_to(piece, roll, lots, terms)
-
-  prove every i, own in draft.pieces {
-    own.due > piece.due or is_due_by(lots, made.placements[i].id, piece.due)
-  }
 }
 
 fn pack_urgent(area: Area, stance: Stance, queue: [Entry], urgent_through: Date) -> Draft {
@@ -194,9 +183,6 @@ fn pack_urgent(area: Area, stance: Stance, queue: [Entry], urgent_through: Date)
 
   var draft = Draft { sheet: Sheet(area, stance), urgent_through }
   for at, entry in queue {
-    invariant draft.sheet.area == area
-    invariant draft.is_all_due_by(draft.urgent_through)
-    invariant draft.is_urgent_as_asked(urgent_through)
     invariant every i in at..queue.size { draft.is_all_due_by(queue[i].due) }
     invariant draft.urgent_through == urgent_through
       or every i in at..queue.size { draft.urgent_through <= queue[i].due }
@@ -205,7 +191,6 @@ fn pack_urgent(area: Area, stance: Stance, queue: [Entry], urgent_through: Date)
         or draft.has_tried(queue[i], area.end)
     }
 
-    invariant every piece in draft.pieces { is_queued(queue, piece) }
     invariant every id: PieceId {
       times_in(draft.pieces, id) <= times_due_by(queue[..at], id, draft.urgent_through)
     }
@@ -247,12 +232,6 @@ fn Draft.fill_gaps(edit self, queue: [Entry]) {
   }
 
   for at, entry in queue {
-    invariant @urgent_through == old @urgent_through
-    invariant @grew_from(old self) and @sheet.length == old @sheet.length
-    invariant every piece in @pieces {
-      (old @pieces).has(piece) or (is_queued(queue, piece) and piece.due > @urgent_through)
-    }
-
     invariant every i in at..queue.size {
       queue[i].due <= @urgent_through or @is_all_due_by(queue[i].due)
     }

@@ -46,11 +46,7 @@ pub fn lots_for(jobs: [Job], rolls: [Roll]) -> List<Lot> {
   var supply = Supply(rolls), lots = List<Lot>()
   in_turn = jobs.sorted_by(it => (not it.is_begun, ganging.due_of(it.pieces)))
   for at, job in in_turn {
-    invariant every lot in lots { lot.size == 1 or is_whole_new_job(jobs, lot) }
     invariant every i in 0..at { is_offered(in_turn[i], lots) }
-    invariant every lot in lots {
-      every piece in lot { is_in(jobs, piece) }
-    }
 
     invariant every id: PieceId { times_offered(lots, id) == times_wanted(in_turn[..at], id) }
 

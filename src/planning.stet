@@ -85,11 +85,7 @@ pub fn plan(state: State, roll: Roll, terms: Terms) -> Gang {
   jobs = jobs_for(state, roll)
   lots = dye_batch.lots_for(jobs, batch)
   gang = ganging.gang(roll, lots, terms)
-  prove every id: PieceId { ganging.times_placed(gang.placements, id) <= 1 }
   proof placed_once(gang.placements)
-  prove every lot in lots {
-    every piece in lot { is_in_queue(state, roll, piece) }
-  }
 
   proof lots_have_true_dates(state, roll, jobs, lots)
   prove every piece: Waiting {
@@ -137,14 +133,6 @@ proof fn goes_alone(state: State, roll: Roll, jobs: [Job], lots: [Lot], piece: W
 
   require dye_batch.is_in(jobs, piece) and may_go_alone(state, piece.id, roll.color)
   claim dye_batch.is_alone_in(lots, piece)
-
-  prove every job in jobs {
-    not job.pieces.has(piece) or job.is_begun or job.pieces.size == 1
-  } by {
-    if job.pieces.has(piece) and not job.is_begun and job.pieces.size > 1 {
-      prove job.pieces[0].id == piece.id and job.pieces[1].id == piece.id
-    }
-  }
 }
 
 proof fn placed_once(placements: [Placement]) {
@@ -163,14 +151,12 @@ fn jobs_for(state: State, roll: Roll) -> List<Job> {
 
   var jobs = List<Job>()
   for row in state.signs.all_with_key(it => it.waiting_for, roll.color) {
-    invariant every job in jobs { is_true_job(state, roll, job) }
     invariant every piece: Waiting {
       if is_in_queue(state, roll, piece) {
         dye_batch.is_in(jobs, piece) or _rest.rows_left().has(piece.id.sign)
       }
     }
 
-    invariant every id: PieceId { dye_batch.times_wanted(jobs, id) <= 1 }
     invariant every id: PieceId {
       dye_batch.times_wanted(jobs, id) == 0 or not _rest.rows_left().has(id.sign)
     }
@@ -214,15 +200,6 @@ fn waiting_pieces(sign_id: Str, sign: Sign, color: Str) -> List<Waiting> {
   for index, piece in sign.pieces {
     invariant waiting.all_distinct(found => found.id)
       and every found in waiting { found.id.piece < index }
-    invariant every i in 0..index {
-      sign.pieces[i].color != color
-        or sign.pieces[i].progress is not :waiting
-        or lists(waiting, sign_id, i, sign.pieces[i])
-    }
-
-    invariant every id: PieceId {
-      ganging.times_in(waiting, id) <= if id.sign == sign_id and id.piece < index { 1 } else { 0 }
-    }
 
     if piece.color != color or piece.progress is not :waiting { continue }
     waiting.push(Waiting {

@@ -77,7 +77,6 @@ fn has_no_repeats(placements: [Placement]) -> Bool {
 
   var seen = Set<PieceId>()
   for at, placed in placements {
-    invariant placements[..at].all_distinct(earlier => earlier.id)
     invariant every id: PieceId { seen.has(id) == ganging.is_placed(placements[..at], id) }
 
     if not seen.add(placed.id) { return false }
