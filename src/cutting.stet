@@ -126,7 +126,7 @@ fn hand_out(edit state: State, roll: Roll, placements: [Placement], layout_id: S
       is_wanted(state, roll, placements[i].id, placements[i].spot.shape)
     }
 
-    // allow(slow-guard): it looks at one sign's pieces, and is what keeps their batches unmixed.
+    // allow(slow-guard): it only looks at one sign's pieces.
     is_found = state.signs.update(placed.id.sign, sign => sign.hand_out(placed.id.piece, source))
     if not is_found { panic("a placed piece has a sign") }
   }

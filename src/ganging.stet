@@ -1,6 +1,6 @@
 // Chooses which waiting pieces go on a roll next. Urgent ones set the layout's length, and later
 // ones fill its gaps.
-part draft
+part draft, proofs/ganging
 
 import json { Json }
 import time { Date }
@@ -157,6 +157,8 @@ pub fn gang(roll: Roll, lots: [Lot], terms: Terms) -> Gang {
   lying = pack_urgent(area, :lying, queue, terms.urgent_through)
   standing = pack_urgent(area, :standing, queue, terms.urgent_through)
   var draft = if standing.is_better_than(lying) { standing } else { lying }
+
+  // The two passes take different entries, so neither repeats a piece of the other's.
   spec through = draft.urgent_through
   prove every id: PieceId {
     times_due_by(queue, id, through) + times_due_after(queue, id, through)
@@ -179,6 +181,7 @@ pub fn gang(roll: Roll, lots: [Lot], terms: Terms) -> Gang {
     urgent_through: draft.urgent_through,
   }
 
+  // The rest restates what's known of the draft and the queue, of the gang and the lots.
   prove every i, piece in draft.pieces {
     is_from(lots, made.placements[i])
       and is_due_by(lots, piece.id, piece.due)

@@ -1,4 +1,6 @@
 // Reads the queue and the stock, and works out what a roll should cut. Nothing here edits them.
+part proofs/planning
+
 import time { Date }
 import ./dye_batch { Job }
 import ./ganging { Gang, Lot, PieceId, Placement, Terms, Waiting }
@@ -52,12 +54,12 @@ spec fn is_fair(state: State, roll: Roll, terms: Terms, gang: Gang, piece: Waiti
     }
 }
 
+// Returns the layout that a claim on this roll would get. It has no placements if there's no work.
 pub fn plan(state: State, roll: Roll, terms: Terms) -> Gang {
   require roll.used < roll.length
   claim ganging.fits(roll, result.placements, result.length)
   claim result.placements.all_distinct(placed => placed.id)
   claim every placed in result.placements { is_wanted(state, roll, placed.id, placed.spot.shape) }
-
   claim if terms.max_length is some(most) { result.length <= most }
 
   // Later pieces never lengthen it: an urgent piece reaches its very end.
@@ -102,44 +104,6 @@ pub fn plan(state: State, roll: Roll, terms: Terms) -> Gang {
   gang
 }
 
-// Whether a job's pieces are all waiting for this roll, and are one sign's.
-spec fn is_true_job(state: State, roll: Roll, job: Job) -> Bool {
-  job.pieces.all_distinct(piece => piece.id)
-    and state.signs.row(job.pieces[0].id.sign) is some(sign)
-    and job.is_begun == sign.has_begun(roll.color)
-    and every piece in job.pieces {
-      is_in_queue(state, roll, piece) and piece.id.sign == job.pieces[0].id.sign
-    }
-}
-
-proof fn lots_have_true_dates(state: State, roll: Roll, jobs: [Job], lots: [Lot]) {
-  require every job in jobs { is_true_job(state, roll, job) }
-  require every lot in lots {
-    every piece in lot { is_in_queue(state, roll, piece) }
-  }
-
-  require every lot in lots { lot.size == 1 or dye_batch.is_whole_new_job(jobs, lot) }
-  claim every id: PieceId {
-    every date: Date {
-      if ganging.is_due_by(lots, id, date) { may_count_as_due_by(state, id, date) }
-    }
-  }
-}
-
-proof fn goes_alone(state: State, roll: Roll, jobs: [Job], lots: [Lot], piece: Waiting) {
-  require every job in jobs {
-    is_true_job(state, roll, job) and dye_batch.is_offered(job, lots)
-  }
-
-  require dye_batch.is_in(jobs, piece) and may_go_alone(state, piece.id, roll.color)
-  claim dye_batch.is_alone_in(lots, piece)
-}
-
-proof fn placed_once(placements: [Placement]) {
-  require every id: PieceId { ganging.times_placed(placements, id) <= 1 }
-  claim placements.all_distinct(placed => placed.id)
-}
-
 // Returns the work that may be cut from this roll's color and batch.
 fn jobs_for(state: State, roll: Roll) -> List<Job> {
   claim every job in result { is_true_job(state, roll, job) }
@@ -169,14 +133,6 @@ fn jobs_for(state: State, roll: Roll) -> List<Job> {
   }
 
   jobs
-}
-
-spec fn lists(found: [Waiting], sign_id: Str, index: Size, piece: Piece) -> Bool {
-  found.has(Waiting {
-    id: PieceId { sign: sign_id, piece: index },
-    due: piece.due,
-    shape: piece.shape,
-  })
 }
 
 fn waiting_pieces(sign_id: Str, sign: Sign, color: Str) -> List<Waiting> {
