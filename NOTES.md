@@ -11,6 +11,8 @@
 - **What if a dye batch runs out partway through a sign?** The batch rule wins. The rest of that
   color waits until more of the batch arrives, or an operator spoils the pieces that were cut, which
   frees the color for any batch.
+- **Should the batch estimate keep some vinyl spare?** Taken as no, so that the ends of rolls get used.
+  With nothing to spare, the real packing now and then takes more than the estimate, and strands a sign.
 - **Does a layout that was never cut give its vinyl back?** Taken as no, since every layout deducts
   its length. To correct a roll, retire it and enter what's really left as a new one.
 
