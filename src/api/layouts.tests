@@ -168,3 +168,22 @@ test "at the end of a batch, a gap is filled only by a sign that it finishes" {
       and layout.text_at("placements.2.sign") == small
   })
 }
+
+test "a begun sign that's short of vinyl still counts against the next one" {
+  with_server(() => {
+    meg = manager()
+    stock(meg, [roll("end", length: 600), roll("wide", width: 920)])
+    _ = enter_sign(meg, [
+      piece(600, 100),
+      piece(600, 400, day: 5, directional: true),
+      piece(900, 100, day: 5, directional: true),
+    ])
+    expect claim_on(meg, "end").int_at("length_mm") == 100
+    expect meg.post("/rolls/wide/retire", "").status() == 200
+
+    // Of the 500 mm that are left, the first sign would take 400 between this one's two pieces.
+    id = enter_sign(meg, [piece(600, 100), piece(600, 100, day: 9)])
+    for _ in 0..3 { _ = claim_on(meg, "end") }
+    expect meg.get("/signs/{id}").body.count(`"claimed"`) == 2
+  })
+}
