@@ -150,8 +150,11 @@ test "the new jobs that may be split all fit the batch at once" (
   promised = split.flat_map(it => copy it.pieces)
   expect holds(rolls, promised)
 
-  // They leave enough for the job that's begun, too, if the batch ever looked enough for that.
-  if jobs.filter(it => it.is_begun) is [begun] and covers(rolls, begun.pieces) {
-    expect holds(rolls, promised + begun.pieces)
+  // They leave enough for the job that's begun, too. If the batch can't finish that, it still takes
+  // whatever it can, a day at a time.
+  [begun] = jobs.filter(it => it.is_begun) else return
+  for day in 1..=3 {
+    taken = begun.pieces.filter(it => it.due <= march(day) and holds(rolls, [it]))
+    if covers(rolls, taken) { expect holds(rolls, promised + taken) }
   }
 }
