@@ -50,8 +50,11 @@ pub fn lots_for(jobs: [Job], rolls: [Roll]) -> List<Lot> {
 
     invariant every id: PieceId { times_offered(lots, id) == times_wanted(in_turn[..at], id) }
 
-    is_covered = supply.set_aside(job.pieces)
-    if is_covered or job.is_begun {
+    if job.is_begun {
+      // It takes what it can, even if the batch can't finish it.
+      _ = supply.set_aside_what_fits(job.pieces)
+      lots.append(one_by_one(job.pieces))
+    } else if supply.set_aside(job.pieces) {
       lots.append(one_by_one(job.pieces))
     } else {
       lots.push(job.pieces)
@@ -90,16 +93,23 @@ fn Supply.new(rolls: [Roll]) -> Supply {
   Supply { strips: strips.sorted_by(strip => strip.width) }
 }
 
-// Sets vinyl aside for all of the pieces, or returns false and sets none aside. They go by date, as
-// they'll be cut, since an urgent piece doesn't wait to share a row with a longer, later one.
+// Sets vinyl aside for all of the pieces, or returns false and sets none aside.
 fn Supply.set_aside(edit self, pieces: [Waiting]) -> Bool {
-  var strips = copy @strips
+  var trial = copy self
+  if not trial.set_aside_what_fits(pieces) { return false }
+  self = trial
+  true
+}
+
+// Returns whether they all fit. They go by date, as they'll be cut, since an urgent piece doesn't
+// wait to share a row with a longer, later one.
+fn Supply.set_aside_what_fits(edit self, pieces: [Waiting]) -> Bool {
+  var do_all_fit = true
   for piece in pieces.sorted_by(it => (it.due, -turns(it.shape)[0].1)) {
-    if not add_to_some_strip(edit strips, piece.shape) { return false }
+    if not add_to_some_strip(edit @strips, piece.shape) { do_all_fit = false }
   }
 
-  @strips = strips
-  true
+  do_all_fit
 }
 
 // The ways that a shape may lie, as its sizes across and along, with the shorter way first.
