@@ -187,3 +187,33 @@ test "a begun sign that's short of vinyl still counts against the next one" {
     expect meg.get("/signs/{id}").body.count(`"claimed"`) == 2
   })
 }
+
+test "a sign's first piece doesn't take the only roll that's wide enough for its next" {
+  with_server(() => {
+    meg = manager()
+    stock(meg, [roll("narrow", length: 50_000), roll("wide", width: 920, length: 150)])
+    _ = enter_sign(meg, [
+      piece(600, 100, directional: true),
+      piece(900, 100, day: 9, directional: true),
+    ])
+
+    expect claim_on(meg, "wide").status() == 204
+    expect claim_on(meg, "narrow").int_at("placements.0.piece") == 0
+    expect claim_on(meg, "wide").int_at("placements.0.piece") == 1
+  })
+}
+
+test "a sign isn't begun on a layout whose other signs use up the batch" {
+  with_server(() => {
+    meg = manager()
+    stock(meg, [roll("end", length: 400)])
+    _ = enter_sign(meg, [
+      piece(300, 100, directional: true),
+      piece(200, 400, day: 9, directional: true),
+    ])
+    id = enter_sign(meg, [piece(100, 100, day: 2), piece(600, 100, day: 2)])
+
+    expect claim_on(meg, "end").int_at("length_mm") == 400
+    expect meg.get("/signs/{id}").body.count(`"waiting"`) == 2
+  })
+}
