@@ -1,5 +1,9 @@
+import random
 import time { Date }
-import ./ganging { PieceId }
+import ./ganging { PieceId, Terms }
+import ./planning
+import ./sign { Piece, Sign }
+import ./state { State }
 import ./vinyl { Extent }
 
 fn roll(width: Extent, length: Extent) -> Roll {
@@ -156,5 +160,54 @@ test "the new jobs that may be split all fit the batch at once" (
   for day in 1..=3 {
     taken = begun.pieces.filter(it => it.due <= march(day) and holds(rolls, [it]))
     if covers(rolls, taken) { expect holds(rolls, promised + taken) }
+  }
+}
+
+// Plans a layout on each roll in turn, as if it were the first. For every sign that the layout
+// begins, the search has to find room for the rest in what's left of the batch.
+fn expect_none_stranded(jobs: [Job], rolls: [Roll], max_length: Extent?) {
+  var state = State {}
+  for number, vinyl in rolls { state.rolls.insert("R{number}", vinyl) }
+  for Job { pieces, .. } in jobs {
+    ordered = pieces.map(it => Piece { label: "", color: "red", due: it.due, shape: it.shape })
+    state.signs.insert(pieces[0].id.sign, Sign("Cafe", ordered))
+  }
+
+  for number, loaded in rolls {
+    gang = planning.plan(state, loaded, Terms { urgent_through: march(1), max_length })
+    var left = copy rolls
+    left[number].used += gang.length
+    for Job { pieces, .. } in jobs {
+      rest = pieces.filter(piece => not gang.placements.any(placed => placed.id == piece.id))
+      expect rest.size == pieces.size or holds(left, rest)
+    }
+  }
+}
+
+test "a layout leaves enough to finish every sign that it begins" (
+  drawn: Drawn,
+  width: Side,
+  length: Side,
+  end: (Side, Side)?,
+  most: Side?,
+) {
+  expect_none_stranded(jobs_from(drawn), stock_of(width, 2 * length, end), most)
+}
+
+// With this many signs, keeping one whole often strands another.
+test "it does so in a crowded queue too" {
+  var rng = random.new(1)
+  for _ in 0..3000 {
+    jobs = List.filled_by(8, number => Job {
+      pieces: List.filled_by(1 + rng.below(3), piece => Waiting {
+        id: PieceId { sign: "S{number}", piece },
+        due: march(1 + rng.below(3)),
+        shape: shape(1 + rng.below(4), 1 + rng.below(4), rng.below(2) == 0),
+      }),
+      is_begun: false,
+    })
+
+    rolls = List.filled_by(1 + rng.below(3), _ => roll(2 + rng.below(5), 1 + rng.below(16)))
+    expect_none_stranded(jobs, rolls, if rng.below(3) == 0 { 1 + rng.below(8) } else { none })
   }
 }

@@ -166,6 +166,8 @@ fn Books.claim_work(edit self, client: TestClient, ask: Ask) {
   expect patches.map(it => it.end).max() == layout.length_mm and layout.length_mm <= limit
   @check_choice(layout, patches, ask, limit)
 
+  on_layout = layout.placements.map(placed => @entries[@position(placed)])
+  firsts = on_layout.filter(entry => @kin(entry).all(other => other.status is :waiting))
   for placed in layout.placements {
     edit entry = @entries[@position(placed)]
     expect entry.status is :waiting
@@ -175,6 +177,11 @@ fn Books.claim_work(edit self, client: TestClient, ask: Ask) {
 
   @remaining[Int(vinyl)] -= layout.length_mm
   @open.push(reply)
+
+  // It hasn't used up what's needed to finish a color that it began.
+  for entry in firsts {
+    expect not @has_too_little(vinyl, @kin(entry).filter(other => other.status is :waiting))
+  }
 }
 
 // No piece that goes alone fits, and no sign's color fits whole, even in single file.
