@@ -29,8 +29,9 @@
 
 ## Other rules
 - A sign's color is split over layouts only if its batch's stock looks enough to finish it, after the
-  signs already begun on that batch and those due sooner. Otherwise all its pieces in that color go
-  on one layout, or all wait.
+  signs already begun on that batch and those due sooner, and if what the first layout leaves still looks
+  enough for the rest. Otherwise all its pieces in that color go on one layout, or all wait. If keeping
+  one sign together would strand another, that claim splits only those that the batch's other rolls cover.
 - That estimate lays a sign's pieces in rows, by due date. It holds no vinyl back from urgent work, and
   the real packing can take more than the rows do, so a batch can still run out.
 - A sign's `short_of_vinyl` uses the same estimate, for that sign alone. It can name a color that would

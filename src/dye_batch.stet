@@ -1,11 +1,13 @@
 // Keeps a sign from being begun on a dye batch that can't finish it. Once one piece is cut, the
 // rest of its color has to come from the same batch.
-import ./ganging { Lot, PieceId, Waiting, times_in, times_offered }
+import ./ganging { Lot, PieceId, Placement, Waiting, times_in, times_offered }
 import ./sheet { Shape }
 import ./vinyl { Roll }
 
 // One sign's waiting pieces in one color. It's begun if others are already claimed or cut.
 pub data Job { pieces: Lot, is_begun: Bool }
+
+fn Job.sign(self) -> Str { @pieces[0].id.sign }
 
 pub spec fn is_in(jobs: [Job], piece: Waiting) -> Bool {
   any job in jobs { job.pieces.has(piece) }
@@ -30,8 +32,9 @@ pub spec fn is_alone_in(lots: [Lot], piece: Waiting) -> Bool {
 
 // Returns the lots to offer a roll, whose batch has `rolls` in stock. Vinyl is set aside for the
 // jobs that are begun, and then for the others, earliest first. A new job that it doesn't stretch
-// to is one lot, so it's cut whole or not at all. Any other job may be cut a piece at a time.
-pub fn lots_for(jobs: [Job], rolls: [Roll]) -> List<Lot> {
+// to, or whose sign is `at_risk`, is one lot, so it's cut whole or not at all. Any other job may be
+// cut a piece at a time.
+pub fn lots_for(jobs: [Job], rolls: [Roll], at_risk: Set<Text> = Set()) -> List<Lot> {
   // Each of the jobs' pieces is offered once, and nothing else is.
   claim every lot in result {
     every piece in lot { is_in(jobs, piece) }
@@ -54,7 +57,7 @@ pub fn lots_for(jobs: [Job], rolls: [Roll]) -> List<Lot> {
       // It takes what it can, even if the batch can't finish it.
       _ = supply.set_aside_what_fits(job.pieces)
       lots.append(one_by_one(job.pieces))
-    } else if supply.set_aside(job.pieces) {
+    } else if supply.set_aside(job.pieces) and not at_risk.has(job.sign()) {
       lots.append(one_by_one(job.pieces))
     } else {
       lots.push(job.pieces)
@@ -74,9 +77,37 @@ fn one_by_one(pieces: [Waiting]) -> List<Lot> {
 }
 
 // Whether these rolls look enough for the pieces, if nothing else is cut from them.
-pub fn covers(rolls: [Roll], pieces: [Waiting]) -> Bool {
-  var supply = Supply(rolls)
-  supply.set_aside(pieces)
+pub fn covers(rolls: [Roll], pieces: [Waiting]) -> Bool { Supply(rolls).covers(pieces) }
+
+// Returns the signs that a layout on one roll could strand, since their jobs need more than the
+// batch's `other_rolls`.
+pub fn signs_it_could_strand(jobs: [Job], other_rolls: [Roll]) -> Set<Text> {
+  others = Supply(other_rolls)
+  var signs = Set<Text>()
+  for job in jobs {
+    if not others.covers(job.pieces) { _ = signs.add(job.sign()) }
+  }
+
+  signs
+}
+
+// Returns those of them that these placements do strand: they begin the job, and what's `left` of
+// their roll doesn't look enough for the rest, even with the other rolls.
+pub fn signs_stranded_by(
+  placements: [Placement],
+  jobs: [Job],
+  left: Roll,
+  other_rolls: [Roll],
+) -> Set<Text> {
+  placed = Set.of(placements.map(it => it.id))
+  stock = Supply(other_rolls + [left])
+  short = jobs.filter(job => {
+    not job.is_begun
+      and job.pieces.any(piece => placed.has(piece.id))
+      and not stock.covers(job.pieces.filter(piece => not placed.has(piece.id)))
+  })
+
+  signs_it_could_strand(short, other_rolls)
 }
 
 // An estimate of what some rolls can still give. It lays shapes in plain rows, which is quick, and
@@ -91,6 +122,11 @@ fn Supply.new(rolls: [Roll]) -> Supply {
   strips =
     rolls.map(roll => Strip { width: roll.width - 2 * roll.margin, length_left: roll.remaining() })
   Supply { strips: strips.sorted_by(strip => strip.width) }
+}
+
+fn Supply.covers(self, pieces: [Waiting]) -> Bool {
+  var trial = copy self
+  trial.set_aside_what_fits(pieces)
 }
 
 // Sets vinyl aside for all of the pieces, or returns false and sets none aside.

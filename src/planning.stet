@@ -84,24 +84,44 @@ pub fn plan(state: State, roll: Roll, terms: Terms) -> Gang {
   }
 
   batch = state.rolls.all_with_key(it => it.in_stock, (roll.color, roll.batch)).values()
+  other_rolls = without(batch, roll)
   jobs = jobs_for(state, roll)
-  lots = dye_batch.lots_for(jobs, batch)
-  gang = ganging.gang(roll, lots, terms)
-  proof placed_once(gang.placements)
 
-  proof lots_have_true_dates(state, roll, jobs, lots)
-  prove every piece: Waiting {
-    if is_in_queue(state, roll, piece) and may_go_alone(state, piece.id, roll.color) {
-      is_fair(state, roll, terms, gang, piece)
+  // If a layout would strand signs, it's drawn up again with those kept whole. If that strands
+  // others, every sign that it could strand is kept whole, so there's never a fourth try.
+  var at_risk = Set<Text>()
+  loop {
+    lots = dye_batch.lots_for(jobs, batch, at_risk)
+    gang = ganging.gang(roll, lots, terms)
+    proof placed_once(gang.placements)
+
+    proof lots_have_true_dates(state, roll, jobs, lots)
+    prove every piece: Waiting {
+      if is_in_queue(state, roll, piece) and may_go_alone(state, piece.id, roll.color) {
+        is_fair(state, roll, terms, gang, piece)
+      }
+    } by {
+      if is_in_queue(state, roll, piece) and may_go_alone(state, piece.id, roll.color) {
+        goes_alone(state, roll, jobs, lots, piece)
+        prove gang.is_fair_to(piece, roll, lots, terms)
+      }
     }
-  } by {
-    if is_in_queue(state, roll, piece) and may_go_alone(state, piece.id, roll.color) {
-      goes_alone(state, roll, jobs, lots, piece)
-      prove gang.is_fair_to(piece, roll, lots, terms)
+
+    left = Roll { ..roll, used: roll.used + gang.length }
+    stranded = dye_batch.signs_stranded_by(gang.placements, jobs, left, other_rolls)
+    if stranded.is_empty() { return gang }
+    at_risk = if at_risk.is_empty() {
+      stranded
+    } else {
+      dye_batch.signs_it_could_strand(jobs, other_rolls)
     }
   }
+}
 
-  gang
+// Rolls that are alike in every way can stand in for each other, so it doesn't matter which goes.
+fn without(rolls: [Roll], roll: Roll) -> List<Roll> {
+  at = rolls.find(roll) else return rolls
+  rolls[..at] + rolls[at + 1..]
 }
 
 // Returns the work that may be cut from this roll's color and batch.

@@ -47,5 +47,5 @@ test "a sign that has its batch to itself is seldom stranded, even with nothing 
     if is_stranded(Sign("Cafe", pieces)) { stranded += 1 }
   }
 
-  expect stranded <= 6
+  expect stranded <= 2
 }
