@@ -24,7 +24,15 @@ data Roll is Json {
   remaining_mm: Int? = none,
 }
 
-data Piece is Json { label: Text, color: Text, due: Text, width_mm: Int, length_mm: Int }
+data Piece is Json {
+  label: Text = "",
+  color: Text,
+  due: Text,
+  width_mm: Int,
+  length_mm: Int,
+  directional: Bool = false,
+}
+
 data Sign is Json { title: Text, pieces: List<Piece> }
 
 const most_pieces = 20_000
@@ -79,11 +87,56 @@ fn cut(api: web.Client, roll: Str) -> Layout {
   layout
 }
 
+// Enters pieces of these widths and lengths, 200 to a sign, in a color of their own. The first
+// 1,000 are each due before the next. A claim has to get a layout, and then they're all cleared
+// away.
+fn claim_awkward(api: web.Client, name: Str, roll_length: Int, sizes: [(Int, Int)]) {
+  _ = api.post_json<Saved>("/rolls", json.encode(Roll {
+    id: name,
+    color: name,
+    length_mm: roll_length,
+  }))
+
+  pieces = List.filled_by(sizes.size, i => Piece {
+    color: name,
+    due: "{1000 + min(i, 1000)}-01-01",
+    width_mm: sizes[i].0,
+    length_mm: sizes[i].1,
+    directional: true,
+  })
+
+  var signs = List<Text>()
+  for part in pieces.chunks(200) {
+    signs.push(api.post_json<Saved>("/signs", json.encode(Sign { title: name, pieces: part })).id)
+  }
+
+  began = Clock.monotonic()
+  layout = api.post_json<Layout>("/layouts", json.object().put("roll", name).finish())
+  Console.print("{name}: {layout.placements.size} pieces in {Clock.monotonic() - began}")
+
+  _ = api.post_json<Saved>("/layouts/{layout.id}/finish", `{}`)
+  for id in signs {
+    _ = api.request("/signs/{id}", web.Request { method: "DELETE" })
+  }
+
+  _ = api.post_json<Saved>("/rolls/{name}/retire", `{}`)
+}
+
+// These make two flights of steps that face each other, with a gap between every pair of steps.
+fn facing_steps() -> List<(Int, Int)> {
+  var sizes: List<(Int, Int)> = [(600, 3000), (200, 1)]
+  for step in 0..400 { sizes.push((1, 2 + step)) }
+  for step in 0..400 { sizes.push((601 + step, 1)) }
+  sizes
+}
+
 fn main() {
   url = settings.url("URL") else panic("URL isn't set")
   var api = web.Client { site: web.site(url) }, server = start()
   token = api.post_json<Session>("/login", `{"name":"meg","password":"a long password"}`).token
   api.auth = web.bearer_from_secret(copy token, url)
+
+  claim_awkward(api, "steps", 50_000, facing_steps())
 
   for number in 0..most_rolls {
     roll = Roll {
