@@ -130,6 +130,37 @@ fn facing_steps() -> List<(Int, Int)> {
   sizes
 }
 
+// Draws strips that grow or shrink by a millimeter each.
+fn any_flight(
+  edit rng: random.Rng,
+  count: Int,
+  shortest: Int,
+  lies_along: Bool,
+) -> List<(Int, Int)> {
+  grows = rng.below(2) == 0
+  List.filled_by(count, step => {
+    size = shortest + if grows { step } else { count - step }
+    if lies_along { (1, size) } else { (size, 1) }
+  })
+}
+
+// Draws a full queue. Two flights break the layout up, and 94 more signs are tried in its gaps.
+// Their squares are placed last, so on a short roll each is nearly placed and then given up.
+fn any_awkward_queue(edit rng: random.Rng) -> List<(Int, Int)> {
+  var sizes: List<(Int, Int)> = if rng.below(2) == 0 { [(600, 1900)] } else { [] }
+  for lies_along in [true, false] {
+    (count, shortest) = (200 + rng.below(290), 1 + 600 * rng.below(2))
+    sizes.append(any_flight(edit rng, count, shortest, lies_along))
+  }
+
+  sizes.grow_to(sizes.size.round_up(200), (5000, 5000))  // These fit nowhere.
+  lies_along = rng.below(2) == 0
+  crowd = any_flight(edit rng, 170, 301, lies_along) + List.filled(30, (300, 300))
+  for _ in 0..94 { sizes.extend(crowd) }
+  sizes.push((1, 1))  // So there's always some work.
+  sizes
+}
+
 fn main() {
   url = settings.url("URL") else panic("URL isn't set")
   var api = web.Client { site: web.site(url) }, server = start()
@@ -137,6 +168,15 @@ fn main() {
   api.auth = web.bearer_from_secret(copy token, url)
 
   claim_awkward(api, "steps", 50_000, facing_steps())
+  var rng = random.new(1)
+  for number in 0..48 {
+    claim_awkward(
+      api,
+      "drawn-{number}",
+      [2500, 3500, 1_000_000][number % 3],
+      any_awkward_queue(edit rng),
+    )
+  }
 
   for number in 0..most_rolls {
     roll = Roll {
