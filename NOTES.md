@@ -37,6 +37,8 @@
 - A sign's `short_of_vinyl` uses the same estimate, for that sign alone. It can name a color that would
   just fit, or that would fit if all of it were cut at once.
 - Urgent pieces go by due date, and the longest first within a date. One that doesn't fit is passed over.
+- Packing has a fixed allowance of work, far more than everyday sizes need. Once it's spent, pieces that
+  are kept together are passed over, and the layout ends as soon as it has 100 pieces. The rest wait.
 - Colors ignore case and surrounding spaces, and are shown in lower case. Batches keep their case.
 - A roll may have several open layouts. They never expire, and any operator may finish one. For a layout
   that won't be cut, report every piece as spoiled.

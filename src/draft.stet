@@ -46,6 +46,7 @@ fn queued(lot: Lot) -> Entry {
 type Draft {
   sheet: Sheet,
   urgent_through: Date,
+  effort: Effort = Effort {},
   pieces: List<Waiting> = [],
   is_left_out: List<Bool> = [],  // one for each entry of the queue
 }
@@ -136,16 +137,25 @@ fn Draft.fill_gaps(edit self, queue: [Entry]) {
   }
 }
 
+fn Draft.is_full(self) -> Bool {
+  @pieces.size == max_placements or (@effort.is_spent() and @pieces.size >= enough_placements)
+}
+
 fn Draft.add(edit self, entry: Entry, reach: Reach) -> Bool {
   claim @sheet.area == old @sheet.area and @sheet.extends(old @sheet)
   claim @urgent_through == old @urgent_through
-  claim if result { @pieces == old @pieces + entry.pieces } else { identical(self, old self) }
+  claim if result {
+    @pieces == old @pieces + entry.pieces
+  } else {
+    @pieces == old @pieces and identical(@sheet, old @sheet)
+  }
+
   claim if reach is :gaps_only { @sheet.length == old @sheet.length }
   claim @grew_from(old self)
   claim if (old self).is_all_due_by(entry.due) { @has_tried(entry, (old @sheet).limit(reach)) }
 
-  if @pieces.size + entry.pieces.size > max_placements { return false }
-  if not @sheet.place_all(entry.shapes, reach) { return false }
+  if @is_full() or @pieces.size + entry.pieces.size > max_placements { return false }
+  if not @sheet.place_all(entry.shapes, reach, edit @effort) { return false }
   @pieces.extend(entry.pieces)
   true
 }

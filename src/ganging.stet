@@ -4,11 +4,16 @@ part draft, proofs/ganging
 
 import json { Json }
 import time { Date }
-import ./sheet { Area, Reach, Shape, Sheet, Spot, Stance, far_x, far_y, is_allowed, overlap }
+import ./sheet {
+  Area, Effort, Reach, Shape, Sheet, Spot, Stance, far_x, far_y, is_allowed, overlap,
+}
 import ./vinyl { Distance, Extent, Roll }
 
 // Packing takes longer with every piece that's placed. What's left over goes on the next layout.
 pub const max_placements = 1000
+
+// A layout whose packing has taken too much effort ends early, but not before it has this many.
+const enough_placements = 100
 
 pub data PieceId is Json { sign: Text, piece: Size }
 pub data Waiting { id: PieceId, due: Date, shape: Shape }
@@ -111,10 +116,10 @@ pub spec fn Gang.could_take(self, piece: Waiting, spot: Spot, roll: Roll, terms:
 }
 
 // Whether a piece is placed, or else has lost out only to pieces that are due no later than it is.
-// Either those have filled the layout's count, or one is in the way wherever it could lie.
+// Either the layout ended with 100 or more of those, or one is in the way wherever it could lie.
 pub spec fn Gang.is_fair_to(self, piece: Waiting, roll: Roll, lots: [Lot], terms: Terms) -> Bool {
   is_placed(@placements, piece.id)
-    or (@placements.size == 1000
+    or (@placements.size >= 100
       and every placed in @placements { is_due_by(lots, placed.id, piece.due) })
     or every spot: Spot {
       not @could_take(piece, spot, roll, terms) or any placed in @placements {

@@ -1,3 +1,5 @@
+import random
+
 fn march(day: Int) -> Date { Date.of(2027, 3, day) else panic("that's a date") }
 
 data Order { width: Extent, length: Extent, day: Int, is_directional: Bool = true }
@@ -120,4 +122,49 @@ test "lots go whole, and later ones change nothing even if no urgent one fits" (
 test "a full layout has no later piece in place of an urgent one" {
   orders = List.filled(5, order(5, 5, 9)) + List.filled(1000, order(5, 5, 1))
   expect gang_of(orders).pieces().first() == 5
+}
+
+// The claims would let a layout end at 100 pieces, so this is what shows that it seldom does.
+test "a full queue of everyday sizes takes under a quarter of a layout's effort" {
+  var rng = random.new(1)
+  (largest, urgent_count) = (each(40, 300, 600), each(400, 20_000))
+  lots: List<Lot> = List.filled_by(20_000, piece => [
+    Waiting {
+      id: PieceId { sign: "S", piece },
+      due: march(if piece < urgent_count { 1 + rng.below(2) } else { 3 + rng.below(20) }),
+      shape: Shape {
+        width: 10 + rng.below(largest),
+        length: 10 + rng.below(largest),
+        is_directional: rng.below(2) == 0,
+      },
+    },
+  ])
+
+  queue = queue_of(lots)
+  area = Area { left: 10, right: 1510, start: 0, end: 1_000_000 }
+  var draft = pack_urgent(area, each(Stance.all), queue, march(2))
+  draft.fill_gaps(queue)
+  expect draft.effort.looks_left > Effort {}.looks_left * 3 / 4
+}
+
+test "a layout that takes too much effort ends early, and no later piece gets ahead" {
+  // A pillar, a floor, and two flights of steps that face each other.
+  var orders: List<Order> = [order(300, 3000, 1), order(50, 1, 1)]
+  for step in 0..250 { orders.push(order(1, 2 + step, 1)) }
+  for step in 0..250 { orders.push(order(301 + step, 1, 1)) }
+  lots: List<Lot> = List.filled_by(orders.size, piece => [
+    Waiting {
+      id: PieceId { sign: "S", piece },
+      due: time.date(Moment.epoch() + 24h * piece),
+      shape: Shape {
+        width: orders[piece].width,
+        length: orders[piece].length,
+        is_directional: true,
+      },
+    },
+  ])
+
+  roll = Roll { color: "red", batch: "A", width: 620, margin: 10, length: 5000 }
+  placed = gang(roll, lots, Terms { urgent_through: march(1) }).pieces()
+  expect 100 <= placed.size < orders.size and placed == List.filled_by(placed.size, i => i)
 }

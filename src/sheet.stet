@@ -65,6 +65,14 @@ pub type Stance = lying | standing
 // Whether a shape may make the sheet longer.
 pub type Reach = anywhere | gaps_only
 
+// How many more times a packing may look at a gap. Some shapes leave far more gaps than there are
+// pieces, and lots can be tried and given up, so a limit on pieces doesn't limit the time.
+pub data Effort { looks_left: Size = 100_000_000 }
+
+pub fn Effort.is_spent(self) -> Bool { @looks_left == 0 }
+
+fn Effort.look_at(edit self, gaps: [Area]) { @looks_left = max(@looks_left - gaps.size, 0) }
+
 pub type Sheet {
   pub readonly area: Area,
   stance: Stance,
@@ -117,8 +125,9 @@ pub spec fn Sheet.extends(self, earlier: Sheet) -> Bool {
   earlier.spots.size <= @spots.size and every i, spot in earlier.spots { @spots[i] == spot }
 }
 
-// Adds a spot for each shape, in order. If one doesn't fit, adds none and returns false.
-pub fn Sheet.place_all(edit self, shapes: [Shape], reach: Reach) -> Bool {
+// Adds a spot for each shape, in order. Adds none and returns false if one doesn't fit, or if there
+// are several and the effort runs out.
+pub fn Sheet.place_all(edit self, shapes: [Shape], reach: Reach, edit effort: Effort) -> Bool {
   claim @area == old @area and @extends(old self)
   claim if not result { identical(self, old self) }
   claim if result {
@@ -132,21 +141,25 @@ pub fn Sheet.place_all(edit self, shapes: [Shape], reach: Reach) -> Bool {
 
   // These two save copying the sheet, since most lots have one shape and most of a long queue
   // doesn't fit.
-  if shapes is [only] { return @place(only, reach) }
-  if shapes.any(shape => @best_spot(shape, reach) is none) { return false }
+  if shapes is [only] { return @place(only, reach, edit effort) }
+  for shape in shapes {
+    effort.look_at(@gaps)
+    if effort.is_spent() or @best_spot(shape, reach) is none { return false }
+  }
 
   var trial = copy self
   for shape in shapes {
-    if not trial.place(shape, reach) { return false }
+    if effort.is_spent() or not trial.place(shape, reach, edit effort) { return false }
   }
 
   self = trial
   true
 }
 
-fn Sheet.place(edit self, shape: Shape, reach: Reach) -> Bool {
+fn Sheet.place(edit self, shape: Shape, reach: Reach, edit effort: Effort) -> Bool {
+  effort.look_at(@gaps)
   spot = @best_spot(shape, reach) else return false
-  @gaps = gaps_around(spot, @gaps)
+  @gaps = gaps_around(spot, @gaps, edit effort)
   @spots.push(spot)
   @length = max(@length, spot.end())
   true
@@ -192,7 +205,7 @@ fn cost(spot: Spot, stance: Stance) -> (Int, Int, Int) {
 }
 
 // Returns the gaps that are left once `spot` is taken.
-fn gaps_around(spot: Spot, gaps: [Area]) -> List<Area> {
+fn gaps_around(spot: Spot, gaps: [Area], edit effort: Effort) -> List<Area> {
   claim every part in result { is_still_free(part, spot, gaps) }
   claim every other: Spot {
     if is_in_a_gap(other, gaps) and not overlap(other, spot) { is_in_a_gap(other, result) }
@@ -220,6 +233,7 @@ fn gaps_around(spot: Spot, gaps: [Area]) -> List<Area> {
       }
     }
 
+    effort.look_at(left_over)
     if not left_over.any(gap => gap.contains(part)) { left_over.push(part) }
   }
 

@@ -36,12 +36,10 @@ spec fn Draft.is_all_due_by(self, date: Date) -> Bool {
 
 // The draft's side of `Gang.is_fair_to`, for a piece that may reach as far as `end`.
 spec fn Draft.has_weighed(self, piece: Waiting, end: Int) -> Bool {
-  @pieces.has(piece)
-    or (@pieces.size == max_placements and @is_all_due_by(piece.due))
-    or every spot: Spot {
-      not (spot.shape == piece.shape and is_allowed(spot, @sheet.area) and far_y(spot) <= end)
-        or @blocks(spot, piece.due)
-    }
+  @pieces.has(piece) or (@is_full() and @is_all_due_by(piece.due)) or every spot: Spot {
+    not (spot.shape == piece.shape and is_allowed(spot, @sheet.area) and far_y(spot) <= end)
+      or @blocks(spot, piece.due)
+  }
 }
 
 spec fn Draft.blocks(self, spot: Spot, date: Date) -> Bool {
