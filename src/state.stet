@@ -132,6 +132,13 @@ pub State is saved_state.Stored {
     kept_same_vinyl = tx.keeps_rule("a roll stays the same vinyl", same_vinyl)
     proved require kept_same_vinyl
 
+    stays_retired = rolls.all_changes(before.rolls, (_, was, now) => {
+      was is not some(roll) or not roll.is_retired or now == was
+    })
+
+    kept_stays_retired = tx.keeps_rule("a retired roll stays as it is", stays_retired)
+    proved require kept_stays_retired
+
     lengths_add_up = layouts.totals_match(
       before.layouts,
       key: layout => layout.roll,

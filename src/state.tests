@@ -62,6 +62,21 @@ test "a roll stays the same vinyl" {
   }
 }
 
+test "a retired roll stays as it is" {
+  rule = "a retired roll stays as it is"
+  retired_roll = Roll { ..red_roll(), is_retired: true }
+  expect broken_by(shop(), state => state.rolls.put("R1", retired_roll)) == ""
+
+  var retired = shop()
+  retired.rolls.put("R1", retired_roll)
+  expect broken_by(retired, state => state.rolls.put("R1", red_roll())) == rule
+  expect broken_by(retired, state => {
+    state.rolls.put("R1", red_roll())
+    claim_first(edit state)
+    _ = state.rolls.update("R1", roll => roll.is_retired = true)
+  }) == rule
+}
+
 test "a roll loses just its layouts' lengths" {
   rule = "a roll loses just its layouts' lengths"
   expect broken_by(shop(), state => state.rolls.put("R1", Roll { ..red_roll(), used: 1 })) == rule
