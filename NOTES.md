@@ -1,6 +1,12 @@
 # Notes
 
 ## Open questions about the spec
+- **May other signs use up the batch that a begun sign still needs?** Taken as yes, so that urgent work
+  isn't held up. In a simulated shop with 25 m rolls, about 1 sign in 20 was stranded that way.
+  Always cutting a sign's color on one layout stranded none, but the pieces covered 78% of the vinyl
+  instead of 87%, and a tenth fewer signs were begun. Or new signs could be made to wait for another batch.
+- **How is a manager dismissed?** They can't be, so one who leaves, or whose password gets out, keeps full
+  access until that password is changed. Managers could be allowed to dismiss each other instead.
 - **Which pieces are urgent?** Taken as those due by tomorrow (UTC), unless the claim names another
   date. If nothing that the roll can take is due by then, the earliest date that's waiting is urgent,
   so a cutter isn't left idle.
@@ -32,8 +38,10 @@
   signs already begun on that batch and those due sooner, and if what the first layout leaves still looks
   enough for the rest. Otherwise all its pieces in that color go on one layout, or all wait. If keeping
   one sign together would strand another, that claim splits only those that the batch's other rolls cover.
-- That estimate lays a sign's pieces in rows, by due date. It holds no vinyl back from urgent work, and
-  the real packing can take more than the rows do, so a batch can still run out.
+- That estimate lays a sign's pieces in rows, by due date. It only decides what's kept together. Later
+  layouts may take the vinyl that it counted on, or more than its rows do, so a batch can still run out.
+- Pieces that are kept together wait if they don't fit the roll or `max_length_mm` at once, even if they're
+  urgent. `short_of_vinyl` doesn't show that when it's other signs that make the batch look short.
 - A sign's `short_of_vinyl` uses the same estimate, for that sign alone. It can name a color that would
   just fit, or that would fit if all of it were cut at once.
 - Urgent pieces go by due date, and the longest first within a date. One that doesn't fit is passed over.
@@ -45,7 +53,7 @@
 - Spoiling a piece of a released sign takes the release back, until that piece is cut again.
 - A sign can't be edited. Withdraw it and enter it again. Its old layouts stay, without its title and labels.
 - A roll's id is never used again, even after it's retired.
-- A manager can't add or dismiss a manager. Someone who forgets their password is dismissed and added again.
+- A manager can't add or dismiss a manager. Anyone else who forgets their password is dismissed and added again.
 - Sizes are whole millimeters, up to 1,000,000. Names and labels take 200 bytes. A sign has up to 200
   pieces and a layout up to 1,000.
 - A new sign gets 409 if open signs would have over 20,000 pieces, and a new roll if 1,000 are in
