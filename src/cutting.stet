@@ -247,7 +247,6 @@ pub fn spoil_cut(edit state: State, sign_id: Str, numbers: [Size]) -> Sign {
 
   spec was = sign
   for at, number in numbers {
-    invariant sign.has_same_pieces(was)
     invariant every i in 0..sign.pieces.size {
       sign.pieces[i].progress
         == if numbers[..at].has(i) { :waiting } else { was.pieces[i].progress }

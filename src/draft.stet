@@ -124,6 +124,7 @@ fn Draft.fill_gaps(edit self, queue: [Entry]) {
       queue[i].due <= @urgent_through or @is_all_due_by(queue[i].due)
     }
 
+    // Each later piece so far is placed, or has a reason to wait that placing more won't undo.
     invariant every i in 0..at {
       queue[i].due <= @urgent_through or @has_tried(queue[i], @sheet.length)
     }
