@@ -41,7 +41,7 @@
 - That estimate lays a sign's pieces in rows, by due date. It only decides what's kept together. Later
   layouts may take the vinyl that it counted on, or more than its rows do, so a batch can still run out.
 - Pieces that are kept together wait if they don't fit the roll or `max_length_mm` at once, even if they're
-  urgent. `short_of_vinyl` doesn't show that when it's other signs that make the batch look short.
+  urgent. `short_of_vinyl` may not show that, since it ignores other signs and which roll is loaded.
 - A sign's `short_of_vinyl` uses the same estimate, for that sign alone. It can name a color that would
   just fit, or that would fit if all of it were cut at once.
 - Urgent pieces go by due date, and the longest first within a date. One that doesn't fit is passed over.
