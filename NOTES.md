@@ -5,22 +5,6 @@
   isn't held up. In a simulated shop with 25 m rolls, about 1 sign in 20 was stranded that way.
   Always cutting a sign's color on one layout stranded none, but the pieces covered 78% of the vinyl
   instead of 87%, and a tenth fewer signs were begun. Or new signs could be made to wait for another batch.
-- **How is a manager dismissed?** They can't be, so one who leaves, or whose password gets out, keeps full
-  access until that password is changed. Managers could be allowed to dismiss each other instead.
-- **Which pieces are urgent?** Taken as those due by tomorrow (UTC), unless the claim names another
-  date. If nothing that the roll can take is due by then, the earliest date that's waiting is urgent,
-  so a cutter isn't left idle.
-- **Where are a roll's margins?** Taken as a strip of the same width along each of its two edges.
-  There's no leader or trailer, and no space between pieces, so sales include any weeding border in
-  a piece's size.
-- **Is the due date the sign's or the piece's?** Taken as the piece's. A sign is due with its earliest.
-- **What if a dye batch runs out partway through a sign?** The batch rule wins. The rest of that
-  color waits until more of the batch arrives, or an operator spoils the pieces that were cut, which
-  frees the color for any batch.
-- **Should the batch estimate keep some vinyl spare?** Taken as no, so that the ends of rolls get used.
-  With nothing to spare, the real packing now and then takes more than the estimate, and strands a sign.
-- **Does a layout that was never cut give its vinyl back?** Taken as no, since every layout deducts
-  its length. To correct a roll, retire it and enter what's really left as a new one.
 
 ## Rules that must always hold
 1. No two pieces of a layout overlap, and none crosses the roll's margins or runs past its end.
@@ -32,8 +16,20 @@
 6. A sign is released for assembly when every piece is cut, and never before.
 7. Later pieces only fill gaps. They never lengthen a layout or take an urgent piece's place.
    Pieces that are kept together to protect rule 3 (see below) all count as due with the earliest.
+8. A dismissed manager can do nothing.
 
 ## Other rules
+- A due date is the piece's, and a sign is due with its earliest.
+- Urgent pieces are those due by tomorrow (UTC), unless the claim names another date. If nothing that
+  the roll can take is due by then, the earliest date that's waiting is urgent, so a cutter isn't left idle.
+- A roll's margins are a strip of the same width along each of its two edges. There's no leader or
+  trailer, and no space between pieces, so sales include any weeding border in a piece's size.
+- If a dye batch runs out partway through a sign, rule 3 wins. The rest of that color waits until more of
+  the batch arrives, or an operator spoils the pieces that were cut, which frees the color for any batch.
+- The batch estimate keeps no vinyl spare, so that the ends of rolls get used. The real packing now and
+  then takes more than the estimate, and strands a sign.
+- A layout that was never cut doesn't give its vinyl back. To correct a roll, retire it and enter what's
+  really left as a new one.
 - A sign's color is split over layouts only if its batch's stock looks enough to finish it, after the
   signs already begun on that batch and those due sooner, and if what the first layout leaves still looks
   enough for the rest. Otherwise all its pieces in that color go on one layout, or all wait. If keeping
@@ -53,7 +49,9 @@
 - Spoiling a piece of a released sign takes the release back, until that piece is cut again.
 - A sign can't be edited. Withdraw it and enter it again. Its old layouts stay, without its title and labels.
 - A roll's id is never used again, even after it's retired.
-- A manager can't add or dismiss a manager. Anyone else who forgets their password is dismissed and added again.
+- No route adds or dismisses a manager. Anyone else who forgets their password is dismissed and added again.
+- `DISMISS_MANAGER` ignores case, as logging in does. It wins if `MANAGER_NAME` is the same name, and may
+  dismiss the last manager. That name can never be a manager's again, but may be given to other staff.
 - Sizes are whole millimeters, up to 1,000,000. Names and labels take 200 bytes. A sign has up to 200
   pieces and a layout up to 1,000.
 - A new sign gets 409 if open signs would have over 20,000 pieces, and a new roll if 1,000 are in
