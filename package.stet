@@ -8,3 +8,6 @@ limits src/main.stet
   may edit ($DATA or data) including $MORE_DATA
   // A change that called this would be left out of the proofs in src/state.stet.
   nobody may use saved_state.Tx.skip_proof
+  // No route may dismiss a manager, and `members.as_staff` is the only permission that can't.
+  only src/managers may use members.allowed_by_app, members.as_self, members.delete_account
+  only src/main may use src/managers.stet

@@ -14,6 +14,7 @@ import ./api/accounts
 import ./api/layouts
 import ./api/rolls
 import ./api/signs
+import ./managers
 import ./state { database }
 
 fn add_routes(edit router: http.Router<Text>) {
@@ -33,6 +34,7 @@ pub fn main() {
   system.private_file_modes()  // so that this machine's other users can't read what it saves
   host = settings.host("HOST") else "127.0.0.1"
   port = settings.port("PORT") else 8080
+  dismissed = settings.text("DISMISS_MANAGER")
   http_config = http.Config {
     max_body: 512 * 1024,
     logged_params: ["id"],
@@ -43,6 +45,9 @@ pub fn main() {
   http_config.validate(host)
   with saved_state.Store = database.open() {
     members.add_admin_from_env("MANAGER_NAME", "MANAGER_PASSWORD", database, Role.manager.rank)
+
+    // This comes second, so that it holds even if both settings have the same name.
+    if dismissed is some(name) { managers.dismiss(name) }
     cores.each(config.core_count(port), _ => {
       http.serve(
         host,
