@@ -31,8 +31,13 @@ pub fn due_of(lot: Lot) -> Date {
 pub data Placement { id: PieceId, spot: Spot }
 
 // It has no placements if nothing fits. `urgent_through` is the date that was asked for, unless
-// nothing that's due by then fits.
-pub data Gang { placements: List<Placement>, length: Distance, urgent_through: Date }
+// nothing that's due by then fits. `effort` is what's left of the allowance of work.
+pub data Gang {
+  placements: List<Placement>,
+  length: Distance,
+  urgent_through: Date,
+  effort: Effort,
+}
 
 // What the operator asks for. A cutter may only keep vinyl straight for so long a run.
 pub data Terms { urgent_through: Date, max_length: Extent? = none }
@@ -115,12 +120,16 @@ pub spec fn Gang.could_take(self, piece: Waiting, spot: Spot, roll: Roll, terms:
     and (piece.due <= @urgent_through or @placements.is_empty() or far_y(spot) <= @length)
 }
 
+// A layout may stop taking pieces at 1,000, or from 100 on if its allowance of work is spent.
+pub spec fn Gang.may_stop(self) -> Bool {
+  @placements.size == 1000 or (@effort.looks_left == 0 and @placements.size >= 100)
+}
+
 // Whether a piece is placed, or else has lost out only to pieces that are due no later than it is.
-// Either the layout ended with 100 or more of those, or one is in the way wherever it could lie.
+// Either the layout has enough of those to stop, or one is in the way wherever it could lie.
 pub spec fn Gang.is_fair_to(self, piece: Waiting, roll: Roll, lots: [Lot], terms: Terms) -> Bool {
   is_placed(@placements, piece.id)
-    or (@placements.size >= 100
-      and every placed in @placements { is_due_by(lots, placed.id, piece.due) })
+    or (@may_stop() and every placed in @placements { is_due_by(lots, placed.id, piece.due) })
     or every spot: Spot {
       not @could_take(piece, spot, roll, terms) or any placed in @placements {
         overlap(spot, placed.spot) and is_due_by(lots, placed.id, piece.due)
@@ -184,6 +193,7 @@ pub fn gang(roll: Roll, lots: [Lot], terms: Terms) -> Gang {
     placements: draft.placements(),
     length: draft.sheet.length,
     urgent_through: draft.urgent_through,
+    effort: draft.effort,
   }
 
   // The rest restates what's known of the draft and the queue, of the gang and the lots.

@@ -31,8 +31,9 @@ test "when the roll is too short for all the urgent pieces, the earliest go" {
   orders = [order(600, 400, 2), order(600, 300, 1), order(600, 200, 2)]
   expect gang_of(orders, remaining: 500).pieces() == [1, 2]
   expect gang_of(orders, max_length: 499).pieces() == [1]
-  expect gang_of(orders, remaining: 199, max_length: 900)
-    == Gang { placements: [], length: 0, urgent_through: march(2) }
+  nothing = gang_of(orders, remaining: 199, max_length: 900)
+  expect nothing.placements.is_empty() and nothing.length == 0
+  expect nothing.urgent_through == march(2)
 }
 
 test "with no urgent piece that fits, the earliest date that does is urgent" {
@@ -124,7 +125,7 @@ test "a full layout has no later piece in place of an urgent one" {
   expect gang_of(orders).pieces().first() == 5
 }
 
-// The claims would let a layout end at 100 pieces, so this is what shows that it seldom does.
+// The claims let a layout end at 100 pieces once its effort is spent. This shows that it seldom is.
 test "a full queue of everyday sizes takes under a quarter of a layout's effort" {
   var rng = random.new(1)
   (largest, urgent_count) = (each(40, 300, 600), each(400, 20_000))

@@ -45,7 +45,7 @@ spec fn is_in_queue(state: State, roll: Roll, piece: Waiting) -> Bool {
 // `Gang.is_fair_to`, with the dates that the signs have.
 spec fn is_fair(state: State, roll: Roll, terms: Terms, gang: Gang, piece: Waiting) -> Bool {
   ganging.is_placed(gang.placements, piece.id)
-    or (gang.placements.size >= 100
+    or (gang.may_stop()
       and every placed in gang.placements { may_count_as_due_by(state, placed.id, piece.due) })
     or every spot: Spot {
       not gang.could_take(piece, spot, roll, terms) or any placed in gang.placements {

@@ -217,3 +217,15 @@ test "a sign isn't begun on a layout whose other signs use up the batch" {
     expect meg.get("/signs/{id}").body.count(`"waiting"`) == 2
   })
 }
+
+test "a layout goes on to 1,000 pieces" {
+  with_server(() => {
+    meg = manager()
+    stock(meg, [roll("R1", length: 50_000)])
+    for _ in 0..6 {
+      _ = enter_sign(meg, List.filled(200, piece(20, 20, directional: true)))
+    }
+
+    expect claim_on(meg, "R1").int_at("placements.size") == 1000
+  })
+}

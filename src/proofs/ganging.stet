@@ -84,6 +84,7 @@ proof fn urgent_end_is_kept(urgent: Draft, filled: Draft) {
 spec fn Gang.shows(self, draft: Draft, lots: [Lot]) -> Bool {
   @length == draft.sheet.length
     and @urgent_through == draft.urgent_through
+    and @effort == draft.effort
     and @placements.size == draft.pieces.size
     and every i, own in draft.pieces {
       @placements[i].id == own.id
