@@ -2,7 +2,7 @@ import random
 import time { Date }
 import ./ganging { PieceId, Terms }
 import ./planning
-import ./sign { Piece, Sign }
+import ./sign { Piece, Sign, Source }
 import ./state { State }
 import ./vinyl { Extent }
 
@@ -163,16 +163,28 @@ test "the new jobs that may be split all fit the batch at once" (
   }
 }
 
+// A job that's begun has another piece at the end, which is claimed from batch A.
+fn shop_of(jobs: [Job], rolls: [Roll]) -> State {
+  var state = State {}
+  for number, vinyl in rolls { state.rolls.insert("R{number}", vinyl) }
+  for Job { pieces, is_begun } in jobs {
+    var ordered = pieces.map(it => Piece { label: "", color: "red", due: it.due, shape: it.shape })
+    if is_begun { ordered.push(ordered[0]) }
+    var sign = Sign("Cafe", ordered)
+    if is_begun {
+      sign.hand_out(pieces.size, Source { layout: "earlier", batch: "A" })
+    }
+
+    state.signs.insert(pieces[0].id.sign, sign)
+  }
+
+  state
+}
+
 // Plans a layout on each roll in turn, as if it were the first. For every sign that the layout
 // begins, the search has to find room for the rest in what's left of the batch.
 fn expect_none_stranded(jobs: [Job], rolls: [Roll], max_length: Extent?) {
-  var state = State {}
-  for number, vinyl in rolls { state.rolls.insert("R{number}", vinyl) }
-  for Job { pieces, .. } in jobs {
-    ordered = pieces.map(it => Piece { label: "", color: "red", due: it.due, shape: it.shape })
-    state.signs.insert(pieces[0].id.sign, Sign("Cafe", ordered))
-  }
-
+  state = shop_of(jobs.map(it => Job { ..it, is_begun: false }), rolls)
   for number, loaded in rolls {
     gang = planning.plan(state, loaded, Terms { urgent_through: march(1), max_length })
     var left = copy rolls
@@ -194,20 +206,44 @@ test "a layout leaves enough to finish every sign that it begins" (
   expect_none_stranded(jobs_from(drawn), stock_of(width, 2 * length, end), most)
 }
 
+fn any_job(edit rng: random.Rng, sign: Str, is_begun: Bool) -> Job {
+  pieces = List.filled_by(1 + rng.below(3), piece => Waiting {
+    id: PieceId { sign, piece },
+    due: march(1 + rng.below(3)),
+    shape: shape(1 + rng.below(4), 1 + rng.below(4), rng.below(2) == 0),
+  })
+
+  Job { pieces, is_begun }
+}
+
 // With this many signs, keeping one whole often strands another.
 test "it does so in a crowded queue too" {
   var rng = random.new(1)
   for _ in 0..3000 {
-    jobs = List.filled_by(8, number => Job {
-      pieces: List.filled_by(1 + rng.below(3), piece => Waiting {
-        id: PieceId { sign: "S{number}", piece },
-        due: march(1 + rng.below(3)),
-        shape: shape(1 + rng.below(4), 1 + rng.below(4), rng.below(2) == 0),
-      }),
-      is_begun: false,
-    })
-
+    jobs = List.filled_by(8, number => any_job(edit rng, "S{number}", is_begun: false))
     rolls = List.filled_by(1 + rng.below(3), _ => roll(2 + rng.below(5), 1 + rng.below(16)))
     expect_none_stranded(jobs, rolls, if rng.below(3) == 0 { 1 + rng.below(8) } else { none })
+  }
+}
+
+// Returns what a layout on the first roll leaves of batch A, and of the first job.
+fn after_claim(jobs: [Job], rolls: [Roll], terms: Terms) -> (List<Roll>, List<Waiting>) {
+  gang = planning.plan(shop_of(jobs, rolls), rolls[0], terms)
+  var left = rolls.filter(it => it.batch == "A")
+  left[0].used += gang.length
+  (left, jobs[0].pieces.filter(piece => not gang.placements.any(placed => placed.id == piece.id)))
+}
+
+test "new signs that another batch could do leave room to finish a begun one" {
+  var rng = random.new(1)
+  for _ in 0..5000 {
+    jobs = List.filled_by(6, number => any_job(edit rng, "S{number}", is_begun: number == 0))
+    rolls = List.filled_by(1 + rng.below(3), _ => roll(2 + rng.below(5), 1 + rng.below(10)))
+      + [Roll { ..roll(4, 100), batch: "B" }]
+    terms = Terms { urgent_through: march(1 + rng.below(3)) }
+
+    (left_alone, rest_alone) = after_claim(jobs[..1], rolls, terms)
+    (left, rest) = after_claim(jobs, rolls, terms)
+    if covers(left_alone, rest_alone) { expect holds(left, rest) }
   }
 }

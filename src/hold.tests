@@ -1,8 +1,15 @@
 // Vinyl is held for begun signs, if a new sign could be cut from another batch.
 import json
+import random
+import time { Date }
 import server/scenarios { Reply, TestClient }
-import ./ganging { PieceId }
+import ./cutting { Ticket }
+import ./ganging { PieceId, Terms }
 import ./scenes { enter_sign, manager, piece, report_on, roll, stock, with_server }
+import ./sheet { Shape }
+import ./sign { Piece, Sign, Source }
+import ./state { State }
+import ./vinyl { Extent, Roll }
 
 // A piece that takes the whole width of a roll.
 fn band(length: Int, day: Int) -> Text { piece(600, length, day: day, directional: true) }
@@ -121,4 +128,176 @@ test "a new sign doesn't take the gap that a begun sign's last piece needs" with
     _ = enter_sign(meg, [piece(300, 400, day: 3, directional: true)])
     expect has_just(claim_through(meg, "A", 2), [(x, 0), (x, 1)])
   })
+}
+
+// In the drawn shops below, every piece takes the whole width and each batch is one roll. So what a
+// batch is enough for is a matter of adding lengths, with none of the server's estimate.
+type Length = Int where 1 <= it <= 6
+type Day = Int where 1 <= it <= 4
+type Stock = Int where 1 <= it <= 24
+type Batch = a | b
+data Band { length: Length, day: Int }
+data Order { bands: List<Band>, begun_on: Batch? = none }
+
+fn date_of(day: Int) -> Date { time.date(Moment.epoch() + 24h * day) }
+
+fn roll_of(batch: Batch, length: Extent) -> Roll {
+  Roll { color: "red", batch: batch.name, width: 620, margin: 10, length }
+}
+
+// A sign's id is its position. One that's begun has another piece at the end, which is claimed.
+fn shop_of(orders: [Order], rolls: [Roll]) -> State {
+  var state = State {}
+  for vinyl in rolls { state.rolls.insert(vinyl.batch, vinyl) }
+  for number, Order { bands, begun_on } in orders {
+    pieces = (bands + if begun_on is none { [] } else { [bands[0]] }).map(it => Piece {
+      label: "",
+      color: "red",
+      due: date_of(it.day),
+      shape: Shape { width: 600, length: it.length, is_directional: true },
+    })
+
+    var sign = Sign("Cafe", pieces)
+    if begun_on is some(batch) {
+      sign.hand_out(bands.size, Source { layout: "earlier", batch: batch.name })
+    }
+
+    state.signs.insert(number.zero_pad(5), sign)
+  }
+
+  state
+}
+
+// Claims on batch A's roll, and returns each piece as its sign's position and its own.
+fn claim_on_a(orders: [Order], rolls: [Roll], terms: Terms) -> List<(Int, Int)> {
+  var state = shop_of(orders, rolls)
+  ticket = Ticket { layout_id: "L", operator: "oli", now: Moment.epoch() }
+  layout = cutting.claim_work(edit state, "a", terms, ticket) else return []
+  layout.placements.map(
+    it => (it.id.sign.to_int() else panic("an id is a number"), Int(it.id.piece))
+  )
+}
+
+// Cuts these pieces from a batch's roll, and shares the rest among its begun signs, earliest first.
+// Returns what's left over, and the signs that were begun already and are now short.
+fn share_out(orders: [Order], batch: Batch, length: Int, cut: [(Int, Int)]) -> (Int, List<Int>) {
+  var left = length - cut.sum(((sign, piece)) => orders[sign].bands[piece].length)
+  var begun = List<(Int, List<Band>)>(), short = List<Int>()
+  for sign, order in orders {
+    var rest = List<Band>()
+    for piece, it in order.bands {
+      if not cut.has((sign, piece)) { rest.push(it) }
+    }
+
+    if not rest.is_empty() and (order.begun_on == batch or rest.size < order.bands.size) {
+      begun.push((sign, rest.sorted_by(it => (it.day, -it.length))))
+    }
+  }
+
+  for (sign, rest) in begun.sorted_by(it => it.1[0].day) {
+    for it in rest {
+      if it.length <= left {
+        left -= it.length
+      } else if orders[sign].begun_on is not none {
+        short.push(sign)
+      }
+    }
+  }
+
+  (left, short)
+}
+
+fn expect_vinyl_is_held(orders: [Order], a: Stock, b: Stock, terms: Terms) {
+  cut = claim_on_a(orders, [roll_of(:a, a), roll_of(:b, b)], terms)
+  spare_of_b = share_out(orders, :b, b, []).0
+  needs_a = (List.filled_by(orders.size, sign => sign)).filter(sign => {
+    orders[sign].begun_on == :a or orders[sign].bands.sum(it => it.length) > spare_of_b
+  })
+
+  // Whoever is short would be without the pieces that batch B could have done.
+  short_anyway = share_out(orders, :a, a, cut.filter(it => needs_a.has(it.0))).1
+  expect share_out(orders, :a, a, cut).1.all(sign => short_anyway.has(sign))
+
+  // A shop with no other batch holds nothing. That layout stands if it leaves nobody short, or if
+  // none of it could move.
+  unheld = claim_on_a(orders, [roll_of(:a, a)], terms)
+  if share_out(orders, :a, a, unheld).1.is_empty() or unheld.all(it => needs_a.has(it.0)) {
+    expect cut == unheld
+  }
+
+  // A begun sign's urgent piece waits only for lack of room.
+  room = min(Int(a), terms.max_length else a) - cut.sum(it => orders[it.0].bands[it.1].length)
+  for sign, order in orders {
+    for piece, it in order.bands {
+      if order.begun_on == :a and date_of(it.day) <= terms.urgent_through and it.length <= room {
+        expect cut.has((sign, piece))
+      }
+    }
+  }
+}
+
+type DrawnBands = List<(Length, Day)> where 1 <= it.size <= 3
+type DrawnOrders = List<(DrawnBands, Batch?)> where it.size <= 8
+
+test "no begun sign is left short by a new one that another batch could do" (
+  drawn: DrawnOrders,
+  a: Stock,
+  b: Stock,
+  through: Day,
+  most: Stock?,
+) {
+  orders = drawn.map(((bands, begun_on)) => Order {
+    bands: bands.map(((length, day)) => Band { length, day }),
+    begun_on,
+  })
+
+  expect_vinyl_is_held(orders, a, b, Terms { urgent_through: date_of(through), max_length: most })
+}
+
+fn any_band(edit rng: random.Rng) -> Band {
+  Band { length: 1 + rng.below(6), day: 1 + rng.below(4) }
+}
+
+test "nor is one in a crowded shop" {
+  var rng = random.new(1)
+  for _ in 0..5000 {
+    orders = List.filled_by(2 + rng.below(8), _ => Order {
+      bands: List.filled_by(1 + rng.below(3), _ => any_band(edit rng)),
+      begun_on: match rng.below(8) {
+        0 | 1 => Batch.a
+        2 => Batch.b
+        else => none
+      },
+    })
+
+    expect_vinyl_is_held(orders, 1 + rng.below(24), 1 + rng.below(24), Terms {
+      urgent_through: date_of(1 + rng.below(4)),
+      max_length: if rng.below(4) == 0 { 1 + rng.below(12) } else { none },
+    })
+  }
+}
+
+test "every new sign that the spare vinyl stretches to is cut, earliest first" {
+  var rng = random.new(1)
+  for _ in 0..300 {
+    (count, spare) = (1 + rng.below(150), rng.below(300))
+    var orders = List.filled_by(count, sign => Order {
+      bands: List.filled_by(1 + rng.below(3), _ => Band {
+        ..any_band(edit rng),
+        day: count - sign,
+      }),
+    })
+
+    var expected = List<(Int, Int)>(), left = spare
+    for sign, order in reverse orders {
+      if order.bands.sum(it => it.length) > left { continue }
+      left -= order.bands.sum(it => it.length)
+      for piece in 0..order.bands.size { expected.push((sign, piece)) }
+    }
+
+    orders.push(Order { bands: List.filled(5, Band { length: 4, day: 999 }), begun_on: :a })
+    rolls = [roll_of(:a, 20 + spare), roll_of(:b, 1000)]
+    cut = claim_on_a(orders, rolls, Terms { urgent_through: date_of(count) })
+    expect cut.filter(it => it.0 < count).sorted() == expected.sorted()
+  }
 }
