@@ -1,11 +1,5 @@
 # Notes
 
-## Open questions about the spec
-- **May other signs use up the batch that a begun sign still needs?** Taken as yes, so that urgent work
-  isn't held up. In a simulated shop with 25 m rolls, about 1 sign in 20 was stranded that way.
-  Always cutting a sign's color on one layout stranded none, but the pieces covered 78% of the vinyl
-  instead of 87%, and a tenth fewer signs were begun. Or new signs could be made to wait for another batch.
-
 ## Rules that must always hold
 1. No two pieces of a layout overlap, and none crosses the roll's margins or runs past its end.
 2. A directional piece is never rotated.
@@ -16,7 +10,9 @@
 6. A sign is released for assembly when every piece is cut, and never before.
 7. Later pieces only fill gaps. They never lengthen a layout or take an urgent piece's place.
    Pieces that are kept together to protect rule 3 (see below) all count as due with the earliest.
+   A sign that's passed over for rule 9 is an exception, and counts as if it weren't in the queue.
 8. A dismissed manager can do nothing.
+9. A new sign that another batch could do never takes the vinyl that a begun sign looks to need.
 
 ## Other rules
 - A due date is the piece's, and a sign is due with its earliest.
@@ -34,8 +30,17 @@
   signs already begun on that batch and those due sooner, and if what the first layout leaves still looks
   enough for the rest. Otherwise all its pieces in that color go on one layout, or all wait. If keeping
   one sign together would strand another, that claim splits only those that the batch's other rolls cover.
-- That estimate lays a sign's pieces in rows, by due date. It only decides what's kept together. Later
-  layouts may take the vinyl that it counted on, or more than its rows do, so a batch can still run out.
+- That estimate lays a sign's pieces in rows, by due date. It only decides what's kept together or passed over.
+- A sign is begun on a batch once a piece in that color is claimed or cut from it. It's short if the
+  estimate doesn't find enough of the batch for its waiting pieces, after the begun signs that are due
+  sooner. Each goes by its earliest waiting piece in that color, and then by which was entered first.
+- A new sign is passed over, whole, if it would leave a begun sign short that otherwise wouldn't be, and
+  another batch, after its own begun signs, looks enough for all of its pieces in that color. That holds
+  even if it's urgent, or only fills a gap. A layout that leaves nobody short passes nobody over.
+- Vinyl beyond what the begun signs need goes to new signs, earliest first. One that no other batch looks
+  enough for is cut as usual, even if that strands a begun sign. A begun sign is never held back.
+- Nothing is held for a begun sign that would be short anyway. Nor is the other batch held for a sign that's
+  passed over, so several may count on the same vinyl.
 - Pieces that are kept together wait if they don't fit the roll or `max_length_mm` at once, even if they're
   urgent. `short_of_vinyl` may not show that, since it ignores other signs and which roll is loaded.
 - A sign's `short_of_vinyl` uses the same estimate, for that sign alone. It can name a color that would
@@ -43,6 +48,8 @@
 - Urgent pieces go by due date, and the longest first within a date. One that doesn't fit is passed over.
 - Packing has a fixed allowance of work, far more than everyday sizes need. Once it's spent, pieces that
   are kept together are passed over, and the layout ends as soon as it has 100 pieces. The rest wait.
+- Holding vinyl has a smaller allowance, for all the layouts that it tries. Once that's spent, which takes
+  a queue of thousands of pieces, the new signs that could move and haven't been tried are passed over too.
 - Colors ignore case and surrounding spaces, and are shown in lower case. Batches keep their case.
 - A roll may have several open layouts. They never expire, and any operator may finish one. For a layout
   that won't be cut, report every piece as spoiled.

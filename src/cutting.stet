@@ -42,7 +42,8 @@ pub fn claim_work(edit state: State, roll_id: Str, terms: Terms, ticket: Ticket)
   claim if succeeds
       and (old state).rolls.row(roll_id) is some(roll)
       and planning.plan(old state, roll, terms) returns planned {
-    planned.placements == (result?.placements else []) and planned.length == (result?.length else 0)
+    planned.gang.placements == (result?.placements else [])
+      and planned.gang.length == (result?.length else 0)
   }
 
   // Its pieces are recorded as being on it, and no others change.
@@ -77,7 +78,7 @@ pub fn claim_work(edit state: State, roll_id: Str, terms: Terms, ticket: Ticket)
     fail error.conflict("that roll is used up or retired", code: "out_of_stock")
   }
 
-  gang = planning.plan(state, roll, terms)
+  gang = planning.plan(state, roll, terms).gang
   if gang.placements.is_empty() { return none }
 
   hand_out(edit state, roll, gang.placements, ticket.layout_id)

@@ -46,7 +46,7 @@ fn queued(lot: Lot) -> Entry {
 type Draft {
   sheet: Sheet,
   urgent_through: Date,
-  effort: Effort = Effort {},
+  effort: Effort,
   pieces: List<Waiting> = [],
   is_left_out: List<Bool> = [],  // one for each entry of the queue
 }
@@ -54,7 +54,13 @@ type Draft {
   claim @pieces.size == @sheet.spots.size <= max_placements
   claim every i, piece in @pieces { @sheet.spots[i].shape == piece.shape }
 
-fn pack_urgent(area: Area, stance: Stance, queue: [Entry], urgent_through: Date) -> Draft {
+fn pack_urgent(
+  area: Area,
+  stance: Stance,
+  queue: [Entry],
+  urgent_through: Date,
+  effort: Effort,
+) -> Draft {
   proved require is_in_order(queue)
   claim result.sheet.area == area
   claim result.is_all_due_by(result.urgent_through)
@@ -69,7 +75,7 @@ fn pack_urgent(area: Area, stance: Stance, queue: [Entry], urgent_through: Date)
     times_in(result.pieces, id) <= times_due_by(queue, id, result.urgent_through)
   }
 
-  var draft = Draft { sheet: Sheet(area, stance), urgent_through }
+  var draft = Draft { sheet: Sheet(area, stance), urgent_through, effort }
   for at, entry in queue {
     invariant every i in at..queue.size { draft.is_all_due_by(queue[i].due) }
     invariant draft.urgent_through == urgent_through

@@ -2,12 +2,12 @@
 // rest of its color has to come from the same batch.
 import ./ganging { Lot, PieceId, Placement, Waiting, times_in, times_offered }
 import ./sheet { Shape }
-import ./vinyl { Roll }
+import ./vinyl { Distance, Roll }
 
 // One sign's waiting pieces in one color. It's begun if others are already claimed or cut.
 pub data Job { pieces: Lot, is_begun: Bool }
 
-fn Job.sign(self) -> Str { @pieces[0].id.sign }
+pub fn Job.sign(self) -> Str { @pieces[0].id.sign }
 
 pub spec fn is_in(jobs: [Job], piece: Waiting) -> Bool {
   any job in jobs { job.pieces.has(piece) }
@@ -110,9 +110,62 @@ pub fn signs_stranded_by(
   signs_it_could_strand(short, other_rolls)
 }
 
+// Returns the begun signs that are short once these placements are cut, and `rolls` are left. The
+// signs that the placements begin take their turns too.
+pub fn signs_left_short(placements: [Placement], jobs: [Job], rolls: [Roll]) -> Set<Text> {
+  placed = Set.of(placements.map(it => it.id))
+  var begun = List<Job>()
+  for job in jobs {
+    if not job.is_begun and not job.pieces.any(piece => placed.has(piece.id)) { continue }
+    rest = job.pieces.filter(piece => not placed.has(piece.id))
+    if not rest.is_empty() { begun.push(Job { pieces: rest, is_begun: job.is_begun }) }
+  }
+
+  var supply = Supply(rolls), short = Set<Text>()
+  for job in begun.sorted_by(it => (ganging.due_of(it.pieces), it.sign())) {
+    if not supply.set_aside_what_fits(job.pieces) and job.is_begun { _ = short.add(job.sign()) }
+  }
+
+  short
+}
+
+// Returns how much of a roll the placed pieces look to take by themselves.
+pub fn length_in_rows(placements: [Placement], jobs: [Job], roll: Roll) -> Distance {
+  placed = Set.of(placements.map(it => it.id))
+  var supply = Supply([roll])
+  _ = supply.set_aside_what_fits(jobs.flat_map(job => job.pieces.filter(it => placed.has(it.id))))
+  roll.remaining() - supply.strips[0].length_left
+}
+
+// Returns what a batch's rolls can give after its begun signs, whose waiting pieces these are.
+pub fn spare(rolls: [Roll], begun: [Lot]) -> Supply {
+  var supply = Supply(rolls)
+  for pieces in begun.sorted_by(it => ganging.due_of(it)) { _ = supply.set_aside_what_fits(pieces) }
+  supply
+}
+
+// Returns the signs that aren't begun, and that one of these supplies looks enough for.
+pub fn new_signs_covered(jobs: [Job], supplies: [Supply]) -> Set<Text> {
+  // There may be millions of pairs, so nothing is sorted or allocated for each.
+  var signs = Set<Text>(), strips = List<Strip>()
+  for job in jobs {
+    if job.is_begun { continue }
+    shapes = in_cutting_order(job.pieces)
+    is_covered = supplies.any(supply => {
+      strips.clear()
+      strips.extend(supply.strips)
+      shapes.all(shape => add_to_some_strip(edit strips, shape))
+    })
+
+    if is_covered { _ = signs.add(job.sign()) }
+  }
+
+  signs
+}
+
 // An estimate of what some rolls can still give. It lays shapes in plain rows, which is quick, and
 // seldom takes less vinyl than the real packing does.
-type Supply { strips: List<Strip> }
+pub type Supply { strips: List<Strip> }
 
 // A roll between its margins, with the last row that was begun on it.
 data Strip { width: Int, length_left: Int, row_length: Int = 0, row_width_left: Int = 0 }
@@ -137,15 +190,19 @@ fn Supply.set_aside(edit self, pieces: [Waiting]) -> Bool {
   true
 }
 
-// Returns whether they all fit. They go by date, as they'll be cut, since an urgent piece doesn't
-// wait to share a row with a longer, later one.
+// Returns whether they all fit.
 fn Supply.set_aside_what_fits(edit self, pieces: [Waiting]) -> Bool {
   var do_all_fit = true
-  for piece in pieces.sorted_by(it => (it.due, -turns(it.shape)[0].1)) {
-    if not add_to_some_strip(edit @strips, piece.shape) { do_all_fit = false }
+  for shape in in_cutting_order(pieces) {
+    if not add_to_some_strip(edit @strips, shape) { do_all_fit = false }
   }
 
   do_all_fit
+}
+
+// They go by date, since an urgent piece doesn't wait to share a row with a longer, later one.
+fn in_cutting_order(pieces: [Waiting]) -> List<Shape> {
+  pieces.sorted_by(it => (it.due, -turns(it.shape)[0].1)).map(it => it.shape)
 }
 
 // The ways that a shape may lie, as its sizes across and along, with the shorter way first.

@@ -186,7 +186,7 @@ fn shop_of(jobs: [Job], rolls: [Roll]) -> State {
 fn expect_none_stranded(jobs: [Job], rolls: [Roll], max_length: Extent?) {
   state = shop_of(jobs.map(it => Job { ..it, is_begun: false }), rolls)
   for number, loaded in rolls {
-    gang = planning.plan(state, loaded, Terms { urgent_through: march(1), max_length })
+    gang = planning.plan(state, loaded, Terms { urgent_through: march(1), max_length }).gang
     var left = copy rolls
     left[number].used += gang.length
     for Job { pieces, .. } in jobs {
@@ -228,7 +228,7 @@ test "it does so in a crowded queue too" {
 
 // Returns what a layout on the first roll leaves of batch A, and of the first job.
 fn after_claim(jobs: [Job], rolls: [Roll], terms: Terms) -> (List<Roll>, List<Waiting>) {
-  gang = planning.plan(shop_of(jobs, rolls), rolls[0], terms)
+  gang = planning.plan(shop_of(jobs, rolls), rolls[0], terms).gang
   var left = rolls.filter(it => it.batch == "A")
   left[0].used += gang.length
   (left, jobs[0].pieces.filter(piece => not gang.placements.any(placed => placed.id == piece.id)))

@@ -31,12 +31,14 @@ pub fn due_of(lot: Lot) -> Date {
 pub data Placement { id: PieceId, spot: Spot }
 
 // It has no placements if nothing fits. `urgent_through` is the date that was asked for, unless
-// nothing that's due by then fits. `effort` is what's left of the allowance of work.
+// nothing that's due by then fits. `effort` is what's left of its allowance of work, and `looks`
+// is all the work that was done for it, including drafts that were given up.
 pub data Gang {
   placements: List<Placement>,
   length: Distance,
   urgent_through: Date,
   effort: Effort,
+  looks: Int,
 }
 
 // What the operator asks for. A cutter may only keep vinyl straight for so long a run.
@@ -137,7 +139,7 @@ pub spec fn Gang.is_fair_to(self, piece: Waiting, roll: Roll, lots: [Lot], terms
     }
 }
 
-pub fn gang(roll: Roll, lots: [Lot], terms: Terms) -> Gang {
+pub fn gang(roll: Roll, lots: [Lot], terms: Terms, allowance: Effort = Effort {}) -> Gang {
   require roll.used < roll.length
   claim fits(roll, result.placements, result.length)
   claim if terms.max_length is some(most) { result.length <= most }
@@ -168,9 +170,11 @@ pub fn gang(roll: Roll, lots: [Lot], terms: Terms) -> Gang {
   area = Area { left: roll.margin, right: roll.width - roll.margin, start: 0, end }
   queue = queue_of(lots)
 
-  lying = pack_urgent(area, :lying, queue, terms.urgent_through)
-  standing = pack_urgent(area, :standing, queue, terms.urgent_through)
-  var draft = if standing.is_better_than(lying) { standing } else { lying }
+  lying = pack_urgent(area, :lying, queue, terms.urgent_through, allowance)
+  standing = pack_urgent(area, :standing, queue, terms.urgent_through, allowance)
+  is_standing = standing.is_better_than(lying)
+  unused = if is_standing { lying.effort } else { standing.effort }
+  var draft = if is_standing { standing } else { lying }
 
   // The two passes take different entries, so neither repeats a piece of the other's.
   spec through = draft.urgent_through
@@ -194,6 +198,7 @@ pub fn gang(roll: Roll, lots: [Lot], terms: Terms) -> Gang {
     length: draft.sheet.length,
     urgent_through: draft.urgent_through,
     effort: draft.effort,
+    looks: 2 * allowance.looks_left - draft.effort.looks_left - unused.looks_left,
   }
 
   // The rest restates what's known of the draft and the queue, of the gang and the lots.

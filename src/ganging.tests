@@ -143,7 +143,7 @@ test "a full queue of everyday sizes takes under a quarter of a layout's effort"
 
   queue = queue_of(lots)
   area = Area { left: 10, right: 1510, start: 0, end: 1_000_000 }
-  var draft = pack_urgent(area, each(Stance.all), queue, march(2))
+  var draft = pack_urgent(area, each(Stance.all), queue, march(2), Effort {})
   draft.fill_gaps(queue)
   expect draft.effort.looks_left > Effort {}.looks_left * 3 / 4
 }

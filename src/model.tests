@@ -146,6 +146,29 @@ fn Books.goes_alone(self, entry: Entry, vinyl: Vinyl) -> Bool {
     or @has_plenty(vinyl, kin, @entries.filter(other => @suits(other, vinyl)))
 }
 
+// Returns the waiting pieces of the signs that are begun on a roll's batch.
+fn Books.begun_on(self, vinyl: Vinyl) -> List<Entry> {
+  @entries.filter(it => @suits(it, vinyl) and @kin(it).any(other => other.status is not :waiting))
+}
+
+// Returns the rolls of other batches that a piece may be cut from. A begun sign has none.
+fn Books.elsewhere(self, entry: Entry, vinyl: Vinyl) -> List<Vinyl> {
+  Vinyl.all.filter(it => it.batch != vinyl.batch and @suits(entry, it))
+}
+
+// It can't be if there's plenty for the begun signs whatever is cut, or no other batch could do it.
+fn Books.may_be_passed_over(self, entry: Entry, vinyl: Vinyl) -> Bool {
+  begun = @begun_on(vinyl)
+  not begun.is_empty()
+    and not @has_plenty(vinyl, begun, @entries.filter(other => @suits(other, vinyl)))
+    and @elsewhere(entry, vinyl).any(it => not @has_too_little(it, @kin(entry)))
+}
+
+fn Books.has_plenty_elsewhere(self, entry: Entry, vinyl: Vinyl) -> Bool {
+  kin = @kin(entry)
+  @elsewhere(entry, vinyl).any(it => @has_plenty(it, kin, kin + @begun_on(it)))
+}
+
 fn Books.claim_work(edit self, client: TestClient, ask: Ask) {
   vinyl = ask.vinyl
   var body = json.object().put("roll", vinyl.name)
@@ -168,6 +191,9 @@ fn Books.claim_work(edit self, client: TestClient, ask: Ask) {
 
   on_layout = layout.placements.map(placed => @entries[@position(placed)])
   firsts = on_layout.filter(entry => @kin(entry).all(other => other.status is :waiting))
+  begun = @begun_on(vinyl)
+  is_held =
+    @has_plenty(vinyl, begun, begun) and on_layout.all(entry => @has_plenty_elsewhere(entry, vinyl))
   for placed in layout.placements {
     edit entry = @entries[@position(placed)]
     expect entry.status is :waiting
@@ -182,11 +208,15 @@ fn Books.claim_work(edit self, client: TestClient, ask: Ask) {
   for entry in firsts {
     expect not @has_too_little(vinyl, @kin(entry).filter(other => other.status is :waiting))
   }
+
+  // Nor have signs that another batch could do used up what the begun ones need.
+  if is_held { expect not @has_too_little(vinyl, begun) }
 }
 
 // No piece that goes alone fits, and no sign's color fits whole, even in single file.
 fn Books.check_no_work(self, vinyl: Vinyl, limit: Int) {
   for entry in @entries.filter(it => @suits(it, vinyl)) {
+    if @may_be_passed_over(entry, vinyl) { continue }
     together = if @goes_alone(entry, vinyl) { [entry] } else { @kin(entry) }
     expect not together.all(it => has_room(it.order, vinyl, limit))
       or (together.size > 1 and together.sum(it => it.order.longest_side()) > limit)
@@ -237,6 +267,8 @@ fn Books.check_choice(self, layout: Claimed, patches: [Patch], ask: Ask, limit: 
       continue
     }
 
+    is_on_layout = @kin(entry).any(other => on_layout.has(other))
+    if not is_on_layout and @may_be_passed_over(entry, ask.vinyl) { continue }
     length = if entry.order.day <= urgent_through { limit } else { layout.length_mm }
     as_urgent = patches.filter(it => it.day <= entry.order.day)
     expect not has_room(entry.order, ask.vinyl, length, as_urgent)
@@ -366,6 +398,19 @@ test "the server agrees with the shop's own books" (first: Orders, actions: Acti
     with scenarios {
   set_time_limit(2m)
   run_shop([Action.enter(first)] + actions)
+}
+
+test "it agrees with them when a new sign is passed over" with scenarios {
+  spans = [2, 4, 6].map(hundreds => Span { hundreds, nudge: :exact })
+  first = Order { width: spans[2], length: spans[0], is_blue: false, day: 1, is_directional: true }
+  claim_on_end = Action.claim_work(Ask { vinyl: :red_end, through: none, most: none })
+  run_shop([
+    :retire(:red_wide),
+    :enter([first, Order { ..first, length: spans[1], day: 6 }]),
+    claim_on_end,
+    :enter([first]),
+    claim_on_end,
+  ])
 }
 
 fn any_span(edit rng: random.Rng) -> Span {

@@ -1,13 +1,13 @@
 // Reads the queue and the stock, and works out what a roll should cut. Nothing here edits them.
-part proofs/planning
+part hold, proofs/planning
 
 import time { Date }
 import ./dye_batch { Job }
 import ./ganging { Gang, Lot, PieceId, Placement, Terms, Waiting }
-import ./sheet { Shape, Spot, far_y, overlap }
+import ./sheet { Effort, Shape, Spot, far_y, overlap }
 import ./sign { Piece, Sign }
 import ./state { State }
-import ./vinyl { Roll }
+import ./vinyl { Distance, Roll }
 
 // Whether a piece is waiting with this shape, in the roll's color, and its sign has used no other
 // batch of that color.
@@ -55,61 +55,79 @@ spec fn is_fair(state: State, roll: Roll, terms: Terms, gang: Gang, piece: Waiti
 }
 
 // Returns the layout that a claim on this roll would get. It has no placements if there's no work.
-pub fn plan(state: State, roll: Roll, terms: Terms) -> Gang {
+pub fn plan(state: State, roll: Roll, terms: Terms) -> Plan {
   require roll.used < roll.length
-  claim ganging.fits(roll, result.placements, result.length)
-  claim result.placements.all_distinct(placed => placed.id)
-  claim every placed in result.placements { is_wanted(state, roll, placed.id, placed.spot.shape) }
-  claim if terms.max_length is some(most) { result.length <= most }
+  claim ganging.fits(roll, result.gang.placements, result.gang.length)
+  claim result.gang.placements.all_distinct(placed => placed.id)
+  claim every placed in result.gang.placements {
+    is_wanted(state, roll, placed.id, placed.spot.shape)
+  }
+
+  claim if terms.max_length is some(most) { result.gang.length <= most }
 
   // Later pieces never lengthen it: an urgent piece reaches its very end.
-  claim result.placements.is_empty() or any last in result.placements {
-    far_y(last.spot) == result.length and may_count_as_due_by(state, last.id, result.urgent_through)
+  claim result.gang.placements.is_empty() or any last in result.gang.placements {
+    far_y(last.spot) == result.gang.length
+      and may_count_as_due_by(state, last.id, result.gang.urgent_through)
   }
 
   // A later date counts as urgent only if nothing on the layout is due before it.
-  claim result.urgent_through == terms.urgent_through
-    or (result.urgent_through > terms.urgent_through
-      and not result.placements.is_empty()
-      and every placed in result.placements {
-        state.piece(placed.id) is some(piece) and piece.due >= result.urgent_through
+  claim result.gang.urgent_through == terms.urgent_through
+    or (result.gang.urgent_through > terms.urgent_through
+      and not result.gang.placements.is_empty()
+      and every placed in result.gang.placements {
+        state.piece(placed.id) is some(piece) and piece.due >= result.gang.urgent_through
       })
 
   // No piece in the whole queue that may go alone loses its place to a later one, or is left out of
-  // a gap.
+  // a gap, unless its sign is passed over.
   claim every piece: Waiting {
-    if is_in_queue(state, roll, piece) and may_go_alone(state, piece.id, roll.color) {
-      is_fair(state, roll, terms, result, piece)
+    if is_in_queue(state, roll, piece)
+        and may_go_alone(state, piece.id, roll.color)
+        and not result.passed_over.has(piece.id.sign) {
+      is_fair(state, roll, terms, result.gang, piece)
     }
   }
 
   batch = state.rolls.all_with_key(it => it.in_stock, (roll.color, roll.batch)).values()
-  other_rolls = without(batch, roll)
+  loaded = Loaded { roll, terms, other_rolls: without(batch, roll), batch }
   jobs = jobs_for(state, roll)
 
-  // If a layout would strand signs, it's drawn up again with those kept whole. If that strands
-  // others, every sign that it could strand is kept whole, so there's never a fourth try.
-  var at_risk = Set<Text>()
+  usual = lay_out(loaded, jobs, Effort {})
+  if loaded.signs_left_short(usual.placements, usual.length, jobs).is_empty() {
+    return Plan { gang: usual }
+  }
+
+  hold_vinyl(loaded, jobs, movable_signs(state, roll, jobs), usual)
+}
+
+// The roll that a claim names and its terms, with its batch's stock, with and without that roll.
+data Loaded { roll: Roll, terms: Terms, batch: List<Roll>, other_rolls: List<Roll> }
+
+fn Loaded.left_after(self, length: Distance) -> Roll { Roll { ..@roll, used: @roll.used + length } }
+
+fn Loaded.signs_left_short(
+  self,
+  placements: [Placement],
+  length: Distance,
+  jobs: [Job],
+) -> Set<Text> {
+  dye_batch.signs_left_short(placements, jobs, @other_rolls + [@left_after(length)])
+}
+
+// If a layout would strand signs that it begins, it's drawn up again with those kept whole. If that
+// strands others, every sign that it could strand is kept whole, so there's never a fourth try.
+fn lay_out(loaded: Loaded, jobs: [Job], allowance: Effort) -> Gang {
+  Loaded { roll, terms, batch, other_rolls } = loaded
+  var at_risk = Set<Text>(), looks = 0
   loop {
     lots = dye_batch.lots_for(jobs, batch, at_risk)
-    gang = ganging.gang(roll, lots, terms)
-    proof placed_once(gang.placements)
+    gang = ganging.gang(roll, lots, terms, allowance)
+    looks += gang.looks
 
-    proof lots_have_true_dates(state, roll, jobs, lots)
-    prove every piece: Waiting {
-      if is_in_queue(state, roll, piece) and may_go_alone(state, piece.id, roll.color) {
-        is_fair(state, roll, terms, gang, piece)
-      }
-    } by {
-      if is_in_queue(state, roll, piece) and may_go_alone(state, piece.id, roll.color) {
-        goes_alone(state, roll, jobs, lots, piece)
-        prove gang.is_fair_to(piece, roll, lots, terms)
-      }
-    }
-
-    left = Roll { ..roll, used: roll.used + gang.length }
+    left = loaded.left_after(gang.length)
     stranded = dye_batch.signs_stranded_by(gang.placements, jobs, left, other_rolls)
-    if stranded.is_empty() { return gang }
+    if stranded.is_empty() { return Gang { ..gang, looks } }
     at_risk = if at_risk.is_empty() {
       stranded
     } else {
