@@ -62,7 +62,7 @@ fn pack_urgent(
   effort: Effort,
 ) -> Draft {
   proved require is_in_order(queue)
-  claim result.sheet.area == area
+  claim result.sheet.area == area and result.effort.looks_left <= effort.looks_left
   claim result.is_all_due_by(result.urgent_through)
   claim result.is_urgent_as_asked(urgent_through)
   claim every entry in queue {
@@ -110,7 +110,7 @@ fn Draft.fill_gaps(edit self, queue: [Entry]) {
 
   // A later piece never lengthens the layout, or moves a piece that's already on it.
   claim @sheet.area == old @sheet.area and @sheet.length == old @sheet.length
-  claim @sheet.extends(old @sheet)
+  claim @sheet.extends(old @sheet) and @effort.looks_left <= old @effort.looks_left
   claim @grew_from(old self) and @urgent_through == old @urgent_through
   claim every piece in @pieces {
     (old @pieces).has(piece) or (is_queued(queue, piece) and piece.due > @urgent_through)
@@ -150,7 +150,7 @@ fn Draft.is_full(self) -> Bool {
 
 fn Draft.add(edit self, entry: Entry, reach: Reach) -> Bool {
   claim @sheet.area == old @sheet.area and @sheet.extends(old @sheet)
-  claim @urgent_through == old @urgent_through
+  claim @urgent_through == old @urgent_through and @effort.looks_left <= old @effort.looks_left
   claim if result {
     @pieces == old @pieces + entry.pieces
   } else {

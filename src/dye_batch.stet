@@ -30,6 +30,12 @@ pub spec fn is_alone_in(lots: [Lot], piece: Waiting) -> Bool {
   any lot in lots { lot.size == 1 and lot[0] == piece }
 }
 
+pub spec fn are_new(signs: Set<Text>, jobs: [Job]) -> Bool {
+  every id: Text {
+    not signs.has(id) or any job in jobs { not job.is_begun and job.sign() == id }
+  }
+}
+
 // Returns the lots to offer a roll, whose batch has `rolls` in stock. Vinyl is set aside for the
 // jobs that are begun, and then for the others, earliest first. A new job that it doesn't stretch
 // to, or whose sign is `at_risk`, is one lot, so it's cut whole or not at all. Any other job may be
@@ -113,9 +119,15 @@ pub fn signs_stranded_by(
 // Returns the begun signs that are short once these placements are cut, and `rolls` are left. The
 // signs that the placements begin take their turns too.
 pub fn signs_left_short(placements: [Placement], jobs: [Job], rolls: [Roll]) -> Set<Text> {
+  claim result.is_empty() or any job in jobs { job.is_begun }
+
   placed = Set.of(placements.map(it => it.id))
   var begun = List<Job>()
   for job in jobs {
+    invariant every kept in begun {
+      not kept.is_begun or any own in jobs { own.is_begun }
+    }
+
     if not job.is_begun and not job.pieces.any(piece => placed.has(piece.id)) { continue }
     rest = job.pieces.filter(piece => not placed.has(piece.id))
     if not rest.is_empty() { begun.push(Job { pieces: rest, is_begun: job.is_begun }) }
@@ -123,6 +135,8 @@ pub fn signs_left_short(placements: [Placement], jobs: [Job], rolls: [Roll]) -> 
 
   var supply = Supply(rolls), short = Set<Text>()
   for job in begun.sorted_by(it => (ganging.due_of(it.pieces), it.sign())) {
+    invariant short.is_empty() or any own in jobs { own.is_begun }
+
     if not supply.set_aside_what_fits(job.pieces) and job.is_begun { _ = short.add(job.sign()) }
   }
 
@@ -146,9 +160,14 @@ pub fn spare(rolls: [Roll], begun: [Lot]) -> Supply {
 
 // Returns the signs that aren't begun, and that one of these supplies looks enough for.
 pub fn new_signs_covered(jobs: [Job], supplies: [Supply]) -> Set<Text> {
+  claim are_new(result, jobs)
+  claim result.is_empty() or not supplies.is_empty()
+
   // There may be millions of pairs, so nothing is sorted or allocated for each.
   var signs = Set<Text>(), strips = List<Strip>()
   for job in jobs {
+    invariant are_new(signs, jobs)
+
     if job.is_begun { continue }
     shapes = in_cutting_order(job.pieces)
     is_covered = supplies.any(supply => {

@@ -38,7 +38,7 @@ pub data Gang {
   length: Distance,
   urgent_through: Date,
   effort: Effort,
-  looks: Int,
+  looks: Size,
 }
 
 // What the operator asks for. A cutter may only keep vinyl straight for so long a run.
@@ -140,7 +140,7 @@ pub spec fn Gang.is_fair_to(self, piece: Waiting, roll: Roll, lots: [Lot], terms
 }
 
 pub fn gang(roll: Roll, lots: [Lot], terms: Terms, allowance: Effort = Effort {}) -> Gang {
-  require roll.used < roll.length
+  require roll.used < roll.length and allowance.looks_left <= Effort {}.looks_left
   claim fits(roll, result.placements, result.length)
   claim if terms.max_length is some(most) { result.length <= most }
 

@@ -1,65 +1,128 @@
 // Holds a batch's vinyl for its begun signs, by passing over new ones that another batch could do.
 part of planning
 
-// The allowance of work for all of a claim's extra layouts together, in the packer's looks.
+// The allowance of work for all of the layouts that are tried, in the packer's looks.
 const most_looks = 50_000_000
-
-// What it takes to sort and copy one piece or roll for a try, in the same units.
-const looks_per_item = 150
 
 // A layout, and the new signs that were left out of the queue for it.
 pub data Plan { gang: Gang, passed_over: Set<Text> = Set() }
 
 // Returns the signs that aren't begun, and that another batch looks enough for after its own.
 fn movable_signs(state: State, roll: Roll, jobs: [Job]) -> Set<Text> {
+  claim dye_batch.are_new(result, jobs)
+  claim result.is_empty() or has_other_batch(state, roll)
+
   var begun = Map<Text, List<Lot>>()
   for row in state.signs.all_with_key(it => it.waiting_for, roll.color) {
     batch = row.value().batch_of(roll.color) else continue
     begun.get_or_insert(batch, []).push(waiting_pieces(row.key(), row.value(), roll.color))
   }
 
-  rolls = state.rolls.all_by(it => it.in_stock).under(roll.color).values()
-  others = rolls.filter(it => it.batch != roll.batch).group_by(it => copy it.batch)
+  others = rolls_of_other_batches(state, roll).group_by(it => copy it.batch)
   spare = others.map((batch, its_rolls) => dye_batch.spare(its_rolls, begun.get(batch) else []))
   dye_batch.new_signs_covered(jobs, spare)
+}
+
+fn rolls_of_other_batches(state: State, roll: Roll) -> List<Roll> {
+  claim result.is_empty() or has_other_batch(state, roll)
+
+  var rolls = List<Roll>()
+  for row in state.rolls.all_by(it => it.in_stock).under(roll.color) {
+    invariant rolls.is_empty() or has_other_batch(state, roll)
+
+    other = row.value()
+    prove state.rolls.row(row.key()) == some(other)
+    prove other.is_in_stock()
+    prove other.color == roll.color
+    if other.batch != roll.batch { rolls.push(other) }
+  }
+
+  rolls
 }
 
 // Starts from the layout with no movable sign, and lets each in, earliest first, unless that leaves
 // a begun sign short. Only the real packing can tell, so every step draws the layout up again. Once
 // the work is spent, the signs that haven't been tried are passed over too.
-fn hold_vinyl(loaded: Loaded, jobs: [Job], movable: Set<Text>, usual: Gang) -> Plan {
+fn hold_vinyl(state: State, loaded: Loaded, jobs: [Job], usual: Gang) -> Plan {
+  proved require are_true_jobs(state, loaded.roll, jobs)
+    and is_right_for(state, loaded, jobs, usual)
+  claim is_sound(state, loaded, result.gang)
+  claim every job in jobs {
+    result.passed_over.has(job.sign()) or is_fair_to_job(state, loaded, result.gang, job)
+  }
+
+  claim dye_batch.are_new(result.passed_over, jobs)
+  claim result.passed_over.is_empty() or has_other_batch(state, loaded.roll)
+
+  movable = movable_signs(state, loaded.roll, jobs)
   if not usual.placements.any(placed => movable.has(placed.id.sign)) { return Plan { gang: usual } }
 
-  var admitted = jobs.filter(job => not movable.has(job.sign()))
-  waiting = jobs.filter(job => movable.has(job.sign())).sorted_by(job => ganging.due_of(job.pieces))
+  (staying, leaving) = split(jobs, movable)
+  waiting = leaving.sorted_by(job => ganging.due_of(job.pieces))
 
-  var looks_left = most_looks
-  var best = lay_out(loaded, admitted, allowance(looks_left))
-  looks_left -= looks_for(best, admitted, loaded)
+  var admitted = staying, effort = Effort { looks_left: most_looks }
+  var best = lay_out(state, loaded, admitted, edit effort)
   short_anyway = loaded.signs_left_short(best.placements, best.length, admitted)
   if not takes_held_vinyl(usual, loaded, jobs, movable, short_anyway) {
     return Plan { gang: usual }
   }
 
-  var turns = Turns {}, passed_over = copy movable
-  while turns.at < waiting.size and looks_left > 0 {
-    group = waiting[turns.at..].first_items(turns.size)
-    admitted.extend(group)
-    trial = lay_out(loaded, admitted, allowance(looks_left))
-    looks_left -= looks_for(trial, admitted, loaded)
+  var at = 0, stride = Stride {}, passed_over = Set<Text>()
+  while at < waiting.size and not effort.is_spent() {
+    invariant is_right_for(state, loaded, admitted, best)
+    invariant every job in admitted { is_true_job(state, loaded.roll, job) }
+    invariant every id: PieceId {
+      dye_batch.times_wanted(admitted, id) + dye_batch.times_wanted(waiting[at..], id) <= 1
+    }
+
+    invariant every job in jobs { admitted.has(job) or waiting.has(job) }
+    invariant every i in 0..at {
+      admitted.has(waiting[i]) or passed_over.has(waiting[i].sign())
+    }
+
+    invariant every id: Text { not passed_over.has(id) or movable.has(id) }
+
+    group = waiting[at..min(at + stride.size, waiting.size)]
+    tried = admitted + group
+    trial = lay_out(state, loaded, tried, edit effort)
     if trial.effort.is_spent() { break }
 
-    if takes_held_vinyl(trial, loaded, admitted, movable, short_anyway) {
-      admitted.truncate(admitted.size - group.size)
-      turns.refuse(group.size)
-    } else {
-      best = trial
-      for job in group { _ = passed_over.swap_remove(job.sign()) }
-      turns.admit(group.size)
+    is_refused = takes_held_vinyl(trial, loaded, tried, movable, short_anyway)
+    stride = stride.next(group.size, is_refused)
+    if not is_refused {
+      (admitted, best) = (tried, trial)
+      at += group.size
+    } else if group is [job] {
+      _ = passed_over.add(job.sign())
+      at += 1
     }
   }
 
+  passed_over.extend(waiting[at..].map(job => copy job.sign()))
+  prove every i in 0..waiting.size {
+    admitted.has(waiting[i]) or passed_over.has(waiting[i].sign())
+  }
+
+  prove every job in jobs { admitted.has(job) or passed_over.has(job.sign()) }
   Plan { gang: best, passed_over }
+}
+
+// Returns the jobs that aren't these signs', and those that are.
+fn split(jobs: [Job], signs: Set<Text>) -> (List<Job>, List<Job>) {
+  claim every job in result.0 { jobs.has(job) }
+  claim every job in result.1 { jobs.has(job) and signs.has(job.sign()) }
+  claim every job in jobs { result.0.has(job) or result.1.has(job) }
+  claim every id: PieceId {
+    dye_batch.times_wanted(result.0, id) + dye_batch.times_wanted(result.1, id)
+      == dye_batch.times_wanted(jobs, id)
+  }
+
+  var outside = List<Job>(), inside = List<Job>()
+  for job in jobs {
+    if signs.has(job.sign()) { inside.push(job) } else { outside.push(job) }
+  }
+
+  (outside, inside)
 }
 
 // Whether a layout's movable signs leave a begun one short. They aren't to blame if it's short
@@ -72,6 +135,8 @@ fn takes_held_vinyl(
   movable: Set<Text>,
   short_anyway: Set<Text>,
 ) -> Bool {
+  proved require gang.length <= loaded.roll.remaining()
+
   others = gang.placements.filter(placed => not movable.has(placed.id.sign))
   if others.size == gang.placements.size { return false }
 
@@ -83,26 +148,11 @@ fn takes_held_vinyl(
   not loaded.signs_left_short(others, length, jobs).has_all(short)
 }
 
-// A layout is packed in two stances, and each has an allowance of its own.
-fn allowance(looks_left: Int) -> Effort { Effort { looks_left: looks_left / 2 } }
+// How many signs to try at once. A try for each would take too long, so groups double until one is
+// refused, and then halve to find the sign that's to blame.
+data Stride { size: Size = 1, is_halving: Bool = false }
 
-// The estimate may look at every roll of the batch for each piece.
-fn looks_for(gang: Gang, jobs: [Job], loaded: Loaded) -> Int {
-  (pieces, rolls) = (jobs.sum(job => job.pieces.size), loaded.batch.size)
-  gang.looks + looks_per_item * (pieces + rolls) + pieces * rolls
-}
-
-// Which signs to try next. A try for each would take too long, so groups double in size until one
-// is refused, and then halve to find the sign that's to blame.
-data Turns { at: Size = 0, size: Size = 1, is_halving: Bool = false }
-
-fn Turns.admit(edit self, size: Size) {
-  @at += size
-  @is_halving = @is_halving and size > 1
-  @size = if @is_halving { size / 2 } else { size * 2 }
-}
-
-fn Turns.refuse(edit self, size: Size) {
-  @is_halving = size > 1
-  if @is_halving { @size = size / 2 } else { (@at, @size) = (@at + 1, 1) }
+fn Stride.next(self, tried: Size, is_refused: Bool) -> Stride {
+  if not is_refused and not @is_halving { return Stride { size: 2 * tried } }
+  if tried > 1 { Stride { size: tried / 2, is_halving: true } } else { Stride {} }
 }

@@ -42,6 +42,24 @@ spec fn is_in_queue(state: State, roll: Roll, piece: Waiting) -> Bool {
   is_wanted(state, roll, piece.id, piece.shape) and state.piece(piece.id)?.due == some(piece.due)
 }
 
+// Whether a sign that's begun on this roll's batch has a piece waiting.
+spec fn has_begun_work(state: State, roll: Roll) -> Bool {
+  any piece: Waiting {
+    is_in_queue(state, roll, piece)
+      and state.signs.row(piece.id.sign) is some(sign)
+      and sign.has_begun(roll.color)
+  }
+}
+
+spec fn has_other_batch(state: State, roll: Roll) -> Bool {
+  any id: Text {
+    state.rolls.row(id) is some(other)
+      and other.color == roll.color
+      and other.batch != roll.batch
+      and other.is_in_stock()
+  }
+}
+
 // `Gang.is_fair_to`, with the dates that the signs have.
 spec fn is_fair(state: State, roll: Roll, terms: Terms, gang: Gang, piece: Waiting) -> Bool {
   ganging.is_placed(gang.placements, piece.id)
@@ -89,20 +107,33 @@ pub fn plan(state: State, roll: Roll, terms: Terms) -> Plan {
     }
   }
 
+  // A begun sign is never passed over. Nor is any, unless a begun one is waiting for this batch and
+  // another batch is in stock.
+  claim every id: Text {
+    not result.passed_over.has(id)
+      or (state.signs.row(id) is some(sign) and not sign.has_begun(roll.color))
+  }
+
+  claim result.passed_over.is_empty()
+    or (has_begun_work(state, roll) and has_other_batch(state, roll))
+
   batch = state.rolls.all_with_key(it => it.in_stock, (roll.color, roll.batch)).values()
   loaded = Loaded { roll, terms, other_rolls: without(batch, roll), batch }
   jobs = jobs_for(state, roll)
 
-  usual = lay_out(loaded, jobs, Effort {})
+  var unlimited = Effort { looks_left: 1 << 56 }
+  usual = lay_out(state, loaded, jobs, edit unlimited)
   if loaded.signs_left_short(usual.placements, usual.length, jobs).is_empty() {
     return Plan { gang: usual }
   }
 
-  hold_vinyl(loaded, jobs, movable_signs(state, roll, jobs), usual)
+  proof begun_job_is_waiting(state, roll, jobs)
+  hold_vinyl(state, loaded, jobs, usual)
 }
 
 // The roll that a claim names and its terms, with its batch's stock, with and without that roll.
 data Loaded { roll: Roll, terms: Terms, batch: List<Roll>, other_rolls: List<Roll> }
+  where roll.used < roll.length
 
 fn Loaded.left_after(self, length: Distance) -> Roll { Roll { ..@roll, used: @roll.used + length } }
 
@@ -117,22 +148,45 @@ fn Loaded.signs_left_short(
 
 // If a layout would strand signs that it begins, it's drawn up again with those kept whole. If that
 // strands others, every sign that it could strand is kept whole, so there's never a fourth try.
-fn lay_out(loaded: Loaded, jobs: [Job], allowance: Effort) -> Gang {
+// All of the work is taken off `effort`.
+fn lay_out(state: State, loaded: Loaded, jobs: [Job], edit effort: Effort) -> Gang {
+  proved require are_true_jobs(state, loaded.roll, jobs)
+  claim is_right_for(state, loaded, jobs, result)
+
   Loaded { roll, terms, batch, other_rolls } = loaded
-  var at_risk = Set<Text>(), looks = 0
+  var at_risk = Set<Text>()
   loop {
     lots = dye_batch.lots_for(jobs, batch, at_risk)
+
+    // It's packed in two stances, and each has an allowance of its own.
+    allowance = Effort { looks_left: min(effort.looks_left / 2, Effort {}.looks_left) }
     gang = ganging.gang(roll, lots, terms, allowance)
-    looks += gang.looks
+    effort.spend(gang.looks)
+    charge_for_preparing(edit effort, jobs, batch)
+
+    proof placed_once(gang.placements)
+    proof lots_have_true_dates(state, roll, jobs, lots)
+    prove every job in jobs { is_fair_to_job(state, loaded, gang, job) } by {
+      goes_alone(state, loaded, job, lots, gang)
+    }
 
     left = loaded.left_after(gang.length)
     stranded = dye_batch.signs_stranded_by(gang.placements, jobs, left, other_rolls)
-    if stranded.is_empty() { return Gang { ..gang, looks } }
+    if stranded.is_empty() { return gang }
     at_risk = if at_risk.is_empty() {
       stranded
     } else {
       dye_batch.signs_it_could_strand(jobs, other_rolls)
     }
+  }
+}
+
+// Sorting and copying a piece or a roll takes as long as 150 of the packer's looks, and the
+// estimate may look at every roll for each piece.
+fn charge_for_preparing(edit effort: Effort, jobs: [Job], rolls: [Roll]) {
+  effort.spend(150 * rolls.size)
+  for job in jobs {
+    for _ in job.pieces { effort.spend(150 + rolls.size) }
   }
 }
 

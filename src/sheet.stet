@@ -71,7 +71,9 @@ pub data Effort { looks_left: Size = 100_000_000 }
 
 pub fn Effort.is_spent(self) -> Bool { @looks_left == 0 }
 
-fn Effort.look_at(edit self, gaps: [Area]) { @looks_left = max(@looks_left - gaps.size, 0) }
+pub fn Effort.spend(edit self, looks: Size) { @looks_left = max(@looks_left - looks, 0) }
+
+fn Effort.look_at(edit self, gaps: [Area]) { @spend(gaps.size) }
 
 pub type Sheet {
   pub readonly area: Area,

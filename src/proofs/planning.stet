@@ -33,13 +33,65 @@ proof fn lots_have_true_dates(state: State, roll: Roll, jobs: [Job], lots: [Lot]
   }
 }
 
-proof fn goes_alone(state: State, roll: Roll, jobs: [Job], lots: [Lot], piece: Waiting) {
-  require every job in jobs {
-    is_true_job(state, roll, job) and dye_batch.is_offered(job, lots)
+spec fn are_true_jobs(state: State, roll: Roll, jobs: [Job]) -> Bool {
+  (every job in jobs { is_true_job(state, roll, job) })
+    and every id: PieceId { dye_batch.times_wanted(jobs, id) <= 1 }
+}
+
+// The claims of `plan` on the pieces that a layout has, whichever jobs it was drawn up from.
+spec fn is_sound(state: State, loaded: Loaded, gang: Gang) -> Bool {
+  ganging.fits(loaded.roll, gang.placements, gang.length)
+    and gang.placements.all_distinct(placed => placed.id)
+    and (every placed in gang.placements {
+      is_wanted(state, loaded.roll, placed.id, placed.spot.shape)
+    })
+    and (loaded.terms.max_length is not some(most) or gang.length <= most)
+    and (gang.placements.is_empty() or any last in gang.placements {
+      far_y(last.spot) == gang.length and may_count_as_due_by(state, last.id, gang.urgent_through)
+    })
+    and (gang.urgent_through == loaded.terms.urgent_through
+      or (gang.urgent_through > loaded.terms.urgent_through
+        and not gang.placements.is_empty()
+        and every placed in gang.placements {
+          state.piece(placed.id) is some(piece) and piece.due >= gang.urgent_through
+        }))
+}
+
+spec fn is_fair_to_job(state: State, loaded: Loaded, gang: Gang, job: Job) -> Bool {
+  every piece in job.pieces {
+    not may_go_alone(state, piece.id, loaded.roll.color)
+      or is_fair(state, loaded.roll, loaded.terms, gang, piece)
+  }
+}
+
+spec fn is_right_for(state: State, loaded: Loaded, jobs: [Job], gang: Gang) -> Bool {
+  is_sound(state, loaded, gang) and every job in jobs { is_fair_to_job(state, loaded, gang, job) }
+}
+
+proof fn goes_alone(state: State, loaded: Loaded, job: Job, lots: [Lot], gang: Gang) {
+  require is_true_job(state, loaded.roll, job) and dye_batch.is_offered(job, lots)
+  require every lot in lots {
+    lot.size > 1 or gang.is_fair_to(lot[0], loaded.roll, lots, loaded.terms)
   }
 
-  require dye_batch.is_in(jobs, piece) and may_go_alone(state, piece.id, roll.color)
-  claim dye_batch.is_alone_in(lots, piece)
+  require every id: PieceId {
+    every date: Date {
+      if ganging.is_due_by(lots, id, date) { may_count_as_due_by(state, id, date) }
+    }
+  }
+
+  claim is_fair_to_job(state, loaded, gang, job)
+
+  prove every piece in job.pieces {
+    not may_go_alone(state, piece.id, loaded.roll.color) or dye_batch.is_alone_in(lots, piece)
+  }
+}
+
+proof fn begun_job_is_waiting(state: State, roll: Roll, jobs: [Job]) {
+  require are_true_jobs(state, roll, jobs) and any job in jobs { job.is_begun }
+  claim has_begun_work(state, roll)
+
+  prove every job in jobs { is_in_queue(state, roll, job.pieces[0]) }
 }
 
 proof fn placed_once(placements: [Placement]) {
