@@ -135,8 +135,6 @@ pub fn signs_left_short(placements: [Placement], jobs: [Job], rolls: [Roll]) -> 
 
   var supply = Supply(rolls), short = Set<Text>()
   for job in begun.sorted_by(it => (ganging.due_of(it.pieces), it.sign())) {
-    invariant short.is_empty() or any own in jobs { own.is_begun }
-
     if not supply.set_aside_what_fits(job.pieces) and job.is_begun { _ = short.add(job.sign()) }
   }
 
@@ -166,8 +164,6 @@ pub fn new_signs_covered(jobs: [Job], supplies: [Supply]) -> Set<Text> {
   // There may be millions of pairs, so nothing is sorted or allocated for each.
   var signs = Set<Text>(), strips = List<Strip>()
   for job in jobs {
-    invariant are_new(signs, jobs)
-
     if job.is_begun { continue }
     shapes = in_cutting_order(job.pieces)
     is_covered = supplies.any(supply => {

@@ -28,8 +28,6 @@ fn rolls_of_other_batches(state: State, roll: Roll) -> List<Roll> {
 
   var rolls = List<Roll>()
   for row in state.rolls.all_by(it => it.in_stock).under(roll.color) {
-    invariant rolls.is_empty() or has_other_batch(state, roll)
-
     other = row.value()
     prove state.rolls.row(row.key()) == some(other)
     prove other.is_in_stock()

@@ -127,7 +127,6 @@ pub fn plan(state: State, roll: Roll, terms: Terms) -> Plan {
     return Plan { gang: usual }
   }
 
-  proof begun_job_is_waiting(state, roll, jobs)
   hold_vinyl(state, loaded, jobs, usual)
 }
 

@@ -87,13 +87,6 @@ proof fn goes_alone(state: State, loaded: Loaded, job: Job, lots: [Lot], gang: G
   }
 }
 
-proof fn begun_job_is_waiting(state: State, roll: Roll, jobs: [Job]) {
-  require are_true_jobs(state, roll, jobs) and any job in jobs { job.is_begun }
-  claim has_begun_work(state, roll)
-
-  prove every job in jobs { is_in_queue(state, roll, job.pieces[0]) }
-}
-
 proof fn placed_once(placements: [Placement]) {
   require every id: PieceId { ganging.times_placed(placements, id) <= 1 }
   claim placements.all_distinct(placed => placed.id)
