@@ -1,6 +1,7 @@
 // Vinyl is held for begun signs, if a new sign could be cut from another batch.
 import json
 import random
+import tasks
 import time { Date }
 import server/scenarios { Reply, TestClient }
 import ./cutting { Ticket }
@@ -130,6 +131,39 @@ test "a new sign doesn't take the gap that a begun sign's last piece needs" with
   })
 }
 
+test "claims on both batches at once finish the begun sign and the new one" with scenarios {
+  with_server(() => {
+    meg = manager()
+    x = begin_x(meg)
+    y = enter_sign(meg, [band(500, 2)])
+
+    ids = ["A", "B"]
+    layouts = simulate(only: [], () => tasks.map_index(2, i => claim_through(meg, ids[i], 2)))
+    expect has_just(layouts[0], [(x, 1)]) and has_just(layouts[1], [(y, 0)])
+  })
+}
+
+// This is short of vinyl by the estimate's rows, though the packer can finish it.
+test "a begun sign keeps the gap that it can only just be finished in" with scenarios {
+  with_server(() => {
+    meg = manager()
+    stock(meg, [roll("A", length: 700), full_roll_of_b()])
+    quarter = piece(300, 200, day: 10, directional: true)
+    x = enter_sign(meg, [
+      band(100, 1),
+      piece(300, 400, day: 2, directional: true),
+      quarter,
+      quarter,
+    ])
+    expect has_just(claim_through(meg, "A", 1), [(x, 0)])
+    stock(meg, [roll("end", length: 400)])
+    expect meg.post("/rolls/A/retire", "").status() == 200 and short_colors(meg, x) == `["red"]`
+
+    _ = enter_sign(meg, [piece(300, 400, day: 3, directional: true)])
+    expect has_just(claim_through(meg, "end", 2), [(x, 1), (x, 2), (x, 3)])
+  })
+}
+
 // In the drawn shops below, every piece takes the whole width and each batch is one roll. So what a
 // batch is enough for is a matter of adding lengths, with none of the server's estimate.
 type Length = Int where 1 <= it <= 6
@@ -234,6 +268,42 @@ fn expect_vinyl_is_held(orders: [Order], a: Stock, b: Stock, terms: Terms) {
       }
     }
   }
+}
+
+// Sign 0 is begun, and needs 4 mm of batch A. The others have one piece each, given as its length,
+// and are due on days 1, 2 and so on. They're all urgent. Returns the signs that a claim cuts.
+fn signs_cut(a: Extent, b: Extent, lengths: [Length]) -> List<Int> {
+  var orders: List<Order> = [Order { bands: [Band { length: 4, day: 30_000 }], begun_on: :a }]
+  for i, length in lengths { orders.push(Order { bands: [Band { length, day: i + 1 }] }) }
+  rolls = [roll_of(:a, a), roll_of(:b, b)]
+  claim_on_a(orders, rolls, Terms { urgent_through: date_of(lengths.size) })
+    .map(it => it.0)
+    .sorted()
+}
+
+test "a sign that could move gives way to a later one that couldn't" {
+  expect signs_cut(a: 8, b: 2, [2, 3]) == [2]
+
+  // The begun sign is stranded either way, but not by the sign that had a choice.
+  expect signs_cut(a: 6, b: 3, [3, 4]) == [2]
+}
+
+test "nothing is held for a begun sign that would be short anyway" {
+  expect signs_cut(a: 3, b: 9, [2]) == [1]
+  expect signs_cut(a: 8, b: 2, [5, 2]) == [1, 2]
+}
+
+test "a small sign at the end of a full queue gets the spare vinyl" {
+  expect signs_cut(a: 6, b: 9, List.filled(19_997, Length(3)) + [2]) == [19_998]
+}
+
+test "a layout goes on to 1,000 pieces without the sign that's passed over" {
+  expect signs_cut(a: 1004, b: 9, List.filled(999, Length(1)) + [2, 1, 1]).last() == 1001
+}
+
+test "vinyl is still held when there are too many signs to try" {
+  cut = signs_cut(a: 905, b: 9, List.filled(900, Length(1)) + List.filled(19_000, Length(2)))
+  expect cut == List.filled_by(900, i => i + 1)
 }
 
 type DrawnBands = List<(Length, Day)> where 1 <= it.size <= 3
