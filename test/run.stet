@@ -8,13 +8,13 @@ import settings
 import web
 
 data Session is Json { token: Text }
-data Saved is Json { id: Text }
-data Layout is Json { id: Text, length_mm: Int, placements: List<Placement> }
-data Placement is Json { width_mm: Int, length_mm: Int }
+pub data Saved is Json { id: Text }
+pub data Layout is Json { id: Text, length_mm: Int, placements: List<Placement> }
+pub data Placement is Json { width_mm: Int, length_mm: Int }
 data Signs is Json { signs: List<Saved> }
 data Stock is Json { rolls: List<Roll> }
 
-data Roll is Json {
+pub data Roll is Json {
   id: Text,
   color: Text,
   batch: Text = "A",
@@ -24,7 +24,7 @@ data Roll is Json {
   remaining_mm: Int? = none,
 }
 
-data Piece is Json {
+pub data Piece is Json {
   label: Text = "",
   color: Text,
   due: Text,
@@ -33,13 +33,13 @@ data Piece is Json {
   directional: Bool = false,
 }
 
-data Sign is Json { title: Text, pieces: List<Piece> }
+pub data Sign is Json { title: Text, pieces: List<Piece> }
 
-const most_pieces = 20_000
-const most_rolls = 1000
+pub const most_pieces = 20_000
+pub const most_rolls = 1000
 
 // Starts the server, and waits until it says that it's ready.
-fn start() -> exec.Child {
+pub fn start() -> exec.Child {
   program = settings.program("PROGRAM") else panic("PROGRAM isn't set")
   options = exec.Start {
     output: :pipe,
@@ -146,7 +146,7 @@ fn any_flight(
 
 // Draws a full queue. Two flights break the layout up, and 94 more signs are tried in its gaps.
 // Their squares are placed last, so on a short roll each is nearly placed and then given up.
-fn any_awkward_queue(edit rng: random.Rng) -> List<(Int, Int)> {
+pub fn any_awkward_queue(edit rng: random.Rng) -> List<(Int, Int)> {
   var sizes: List<(Int, Int)> = if rng.below(2) == 0 { [(600, 1900)] } else { [] }
   for lies_along in [true, false] {
     (count, shortest) = (200 + rng.below(290), 1 + 600 * rng.below(2))
@@ -161,11 +161,17 @@ fn any_awkward_queue(edit rng: random.Rng) -> List<(Int, Int)> {
   sizes
 }
 
-fn main() {
+pub fn log_in() -> web.Client {
   url = settings.url("URL") else panic("URL isn't set")
-  var api = web.Client { site: web.site(url) }, server = start()
+  var api = web.Client { site: web.site(url) }
   token = api.post_json<Session>("/login", `{"name":"meg","password":"a long password"}`).token
   api.auth = web.bearer_from_secret(copy token, url)
+  api
+}
+
+fn main() {
+  var server = start()
+  api = log_in()
 
   claim_awkward(api, "steps", 50_000, facing_steps())
   var rng = random.new(1)
