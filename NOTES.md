@@ -39,6 +39,7 @@
   even if it's urgent, or only fills a gap. A layout that leaves nobody short passes nobody over.
 - Vinyl beyond what the begun signs need goes to new signs, earliest first. One that no other batch looks
   enough for is cut as usual, even if that strands a begun sign. A begun sign is never held back.
+- A new sign that could move never has the held vinyl, even if one that couldn't then takes it instead.
 - Nothing is held for a begun sign that would be short anyway. Nor is the other batch held for a sign that's
   passed over, so several may count on the same vinyl.
 - Pieces that are kept together wait if they don't fit the roll or `max_length_mm` at once, even if they're
@@ -48,8 +49,8 @@
 - Urgent pieces go by due date, and the longest first within a date. One that doesn't fit is passed over.
 - Packing has a fixed allowance of work, far more than everyday sizes need. Once it's spent, pieces that
   are kept together are passed over, and the layout ends as soon as it has 100 pieces. The rest wait.
-- Holding vinyl has a smaller allowance, for all the layouts that it tries. Once that's spent, which takes
-  a queue of thousands of pieces, the new signs that could move and haven't been tried are passed over too.
+- Holding vinyl has a smaller allowance, for all the layouts that it tries. A queue of hundreds of signs
+  can spend it, and then the new signs that could move and haven't been tried are passed over too.
 - Colors ignore case and surrounding spaces, and are shown in lower case. Batches keep their case.
 - A roll may have several open layouts. They never expire, and any operator may finish one. For a layout
   that won't be cut, report every piece as spoiled.

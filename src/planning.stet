@@ -121,6 +121,7 @@ pub fn plan(state: State, roll: Roll, terms: Terms) -> Plan {
   loaded = Loaded { roll, terms, other_rolls: without(batch, roll), batch }
   jobs = jobs_for(state, roll)
 
+  // Each of this layout's tries has its full allowance.
   var unlimited = Effort { looks_left: 1 << 56 }
   usual = lay_out(state, loaded, jobs, edit unlimited)
   if loaded.signs_left_short(usual.placements, usual.length, jobs).is_empty() {
