@@ -13,11 +13,25 @@
    A sign that's passed over for rule 9 is an exception, and counts as if it weren't in the queue.
 8. A dismissed manager can do nothing.
 9. A new sign that another batch could do never takes the vinyl that a begun sign looks to need.
+10. A claim with a code gets exactly the layout that was shown, or takes nothing.
+11. If nothing has changed, a claim gets what its preview showed.
+12. Looking never changes anything.
 
 ## Other rules
 - A due date is the piece's, and a sign is due with its earliest.
 - Urgent pieces are those due by tomorrow (UTC), unless the claim names another date. If nothing that
   the roll can take is due by then, the earliest date that's waiting is urgent, so a cutter isn't left idle.
+  That doesn't apply to `urgent_only`, `left_out` or the board. There a piece is urgent only if its own date
+  is by then, even if it's kept together with an earlier one.
+- `urgent_only` takes the usual layout or nothing. It never packs a different one.
+- A code stands for a roll and its pieces' positions and turns, in whatever order they were placed. It doesn't
+  carry the preview's terms, so the claim repeats those. It works again if spoilage brings that layout back.
+- A `code` of null is no code. Any other text that isn't the layout's, even an empty one, gets 409 `changed`.
+- In `left_out`, `too_big` goes by what's left of the roll. `kept_together` is only for a sign that this
+  claim wouldn't split, so one that may be split has `no_room`. `held` covers all that are passed over.
+- Colors and rolls' ids are put in order byte by byte, so of rolls that count as one, R10 is listed and not R2.
+- A page of the board goes on from the last one's date and color. So a color whose `due` changes in between
+  may be on both or on neither.
 - A roll's margins are a strip of the same width along each of its two edges. There's no leader or
   trailer, and no space between pieces, so sales include any weeding border in a piece's size.
 - If a dye batch runs out partway through a sign, rule 3 wins. The rest of that color waits until more of
