@@ -4,6 +4,7 @@ import error
 import server/store
 import ./ganging { PieceId, Placement, Terms, is_placed }
 import ./layout { Layout, Report }
+import ./offering
 import ./planning { is_wanted }
 import ./rules as checks
 import ./sign { Sign, Source }
@@ -13,8 +14,8 @@ import ./vinyl { Extent, Roll }
 // Who is claiming, when, and the id for their layout.
 pub data Ticket { layout_id: Text, operator: Text, now: Moment }
 
-// Lays out waiting pieces on a roll, and takes their length off it. Returns none if no piece can go
-// on it.
+// Lays out waiting pieces on a roll, and takes their length off it. Returns none if there's no work
+// for it on these terms.
 pub fn claim_work(edit state: State, roll_id: Str, terms: Terms, ticket: Ticket) -> Layout? {
   require not state.layouts.has(ticket.layout_id)
 
@@ -38,12 +39,18 @@ pub fn claim_work(edit state: State, roll_id: Str, terms: Terms, ticket: Ticket)
       }
   }
 
-  // It's just what was planned, so `plan`'s claims on urgent and later pieces hold of it.
+  // It's just what was planned, so `plan`'s claims on urgent and later pieces hold of it. Only an
+  // urgent-only claim declines that, and just when it has no urgent piece.
   claim if succeeds
       and (old state).rolls.row(roll_id) is some(roll)
       and planning.plan(old state, roll, terms) returns planned {
-    planned.gang.placements == (result?.placements else [])
-      and planned.gang.length == (result?.length else 0)
+    if terms.is_urgent_only
+        and not offering.has_urgent(old state, planned.gang.placements, terms.urgent_through) {
+      result is none
+    } else {
+      planned.gang.placements == (result?.placements else [])
+        and planned.gang.length == (result?.length else 0)
+    }
   }
 
   // Its pieces are recorded as being on it, and no others change.
@@ -73,25 +80,20 @@ pub fn claim_work(edit state: State, roll_id: Str, terms: Terms, ticket: Ticket)
     store.panic_key_has_wrong_type,
   ]
 
-  roll = state.rolls.get(roll_id) else fail error.not_found("no roll has that id")
-  if not roll.is_in_stock() {
-    fail error.conflict("that roll is used up or retired", code: "out_of_stock")
-  }
+  offer = offering.offer(state, roll_id, terms)
+  if offer.placements.is_empty() { return none }
 
-  gang = planning.plan(state, roll, terms).gang
-  if gang.placements.is_empty() { return none }
-
-  hand_out(edit state, roll, gang.placements, ticket.layout_id)
+  hand_out(edit state, offer.roll, offer.placements, ticket.layout_id)
   layout = Layout {
     roll: roll_id,
-    length: gang.length,
-    placements: gang.placements,
+    length: offer.length,
+    placements: offer.placements,
     claimed_by: ticket.operator,
     claimed_at: ticket.now,
   }
 
   state.layouts.insert(ticket.layout_id, layout)
-  state.rolls.put(roll_id, Roll { ..roll, used: roll.used + layout.length })
+  state.rolls.put(roll_id, Roll { ..offer.roll, used: offer.roll.used + layout.length })
   proof checks.explain_moves(old state, state)
   layout
 }

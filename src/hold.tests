@@ -1,32 +1,17 @@
 // Vinyl is held for begun signs, if a new sign could be cut from another batch.
-import json
 import random
 import tasks
 import time { Date }
-import server/scenarios { Reply, TestClient }
+import server/scenarios { TestClient }
 import ./cutting { Ticket }
-import ./ganging { PieceId, Terms }
-import ./scenes { enter_sign, manager, piece, report_on, roll, stock, with_server }
+import ./ganging { Terms }
+import ./scenes {
+  band, claim_through, enter_sign, has_just, manager, piece, report_on, roll, stock, with_server,
+}
 import ./sheet { Shape }
 import ./sign { Piece, Sign, Source }
 import ./state { State }
 import ./vinyl { Extent, Roll }
-
-// A piece that takes the whole width of a roll.
-fn band(length: Int, day: Int) -> Text { piece(600, length, day: day, directional: true) }
-
-fn claim_through(client: TestClient, roll_id: Str, day: Int) -> Reply {
-  through = "2027-03-{day.zero_pad(2)}"
-  client.post(
-    "/layouts",
-    json.object().put("roll", roll_id).put("urgent_through", through).finish(),
-  )
-}
-
-fn has_just(layout: Reply, pieces: [(Text, Int)]) -> Bool {
-  placed = json.decode<List<PieceId>>(layout.json_at("placements"))
-  placed.map(id => (copy id.sign, Int(id.piece))).sorted() == pieces.sorted()
-}
 
 fn short_colors(client: TestClient, sign: Str) -> Text {
   client.get("/signs/{sign}").json_at("short_of_vinyl")

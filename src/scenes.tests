@@ -2,6 +2,7 @@
 // on Monday 2027-03-01.
 import json
 import server/scenarios { Reply, TestClient, anonymous, as_user }
+import ./ganging { PieceId }
 import ./main
 
 pub fn with_server(scene: fn()) {
@@ -42,6 +43,8 @@ pub fn roll(
     .finish()
 }
 
+pub fn march(day: Int) -> Text { "2027-03-{day.zero_pad(2)}" }
+
 // By default it's due today, so it's urgent.
 pub fn piece(
   width: Int,
@@ -52,12 +55,15 @@ pub fn piece(
 ) -> Text {
   json.object()
     .put("color", color)
-    .put("due", "2027-03-{day.zero_pad(2)}")
+    .put("due", march(day))
     .put("width_mm", width)
     .put("length_mm", length)
     .put("directional", directional)
     .finish()
 }
+
+// A piece that takes the whole width of a roll.
+pub fn band(length: Int, day: Int) -> Text { piece(600, length, day: day, directional: true) }
 
 pub fn sign(pieces: [Text], title: Str = "Cafe") -> Text {
   `{"title":` + json.quote(title) + `,"pieces":[` + pieces.join(",") + "]}"
@@ -74,6 +80,26 @@ pub fn enter_sign(client: TestClient, pieces: [Text]) -> Text {
 
 pub fn claim_on(client: TestClient, roll_id: Str) -> Reply {
   client.post("/layouts", json.object().put("roll", roll_id).finish())
+}
+
+pub fn claim_through(
+  client: TestClient,
+  roll_id: Str,
+  day: Int,
+  urgent_only: Bool = false,
+) -> Reply {
+  var body = json.object().put("roll", roll_id).put("urgent_through", march(day))
+  if urgent_only { body = body.put("urgent_only", true) }
+  client.post("/layouts", body.finish())
+}
+
+pub fn left_on(client: TestClient, roll_id: Str) -> Int {
+  client.get("/rolls/{roll_id}").int_at("remaining_mm")
+}
+
+pub fn has_just(layout: Reply, pieces: [(Text, Int)]) -> Bool {
+  placed = json.decode<List<PieceId>>(layout.json_at("placements"))
+  placed.map(id => (copy id.sign, Int(id.piece))).sorted() == pieces.sorted()
 }
 
 // Each spoiled piece is its sign's id and its number.

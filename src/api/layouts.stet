@@ -77,7 +77,12 @@ fn view(state: State, id: Str, layout: Layout) -> LayoutView {
   LayoutView { ..summary(id, layout), placements }
 }
 
-data Claim is Json { roll: RollId, urgent_through: Date? = none, max_length_mm: Extent? = none }
+data Claim is Json {
+  roll: RollId,
+  urgent_through: Date? = none,
+  max_length_mm: Extent? = none,
+  urgent_only: Bool = false,
+}
 
 // The pieces are chosen inside the change, so two cutters can't be given the same one.
 fn claim_work(operator: Operator, request: Request, asked: Claim) -> Response {
@@ -86,6 +91,7 @@ fn claim_work(operator: Operator, request: Request, asked: Claim) -> Response {
     terms = Terms {
       urgent_through: asked.urgent_through else tomorrow,
       max_length: asked.max_length_mm,
+      is_urgent_only: asked.urgent_only,
     }
 
     ticket = Ticket { layout_id: tx.new_id(), operator: tx.user_id, now: tx.now }

@@ -1,5 +1,8 @@
 import server/scenarios { day, wait }
-import /src/scenes { claim_on, enter_sign, manager, piece, report_on, roll, stock, with_server }
+import /src/scenes {
+  band, claim_on, claim_through, enter_sign, has_just, left_on, manager, piece, report_on, roll,
+  stock, with_server,
+}
 
 with scenarios
 
@@ -227,5 +230,30 @@ test "a layout goes on to 1,000 pieces" {
     }
 
     expect claim_on(meg, "R1").int_at("placements.size") == 1000
+  })
+}
+
+test "an urgent-only claim takes nothing until a piece is urgent, and then fills its gaps" {
+  with_server(() => {
+    meg = manager()
+    stock(meg, [roll("A", length: 1000)])
+    y = enter_sign(meg, [piece(300, 300, day: 10, directional: true)])
+    expect claim_through(meg, "A", 1, urgent_only: true).status() == 204
+    expect left_on(meg, "A") == 1000
+
+    x = enter_sign(meg, [piece(300, 400, directional: true)])
+    layout = claim_through(meg, "A", 1, urgent_only: true)
+    expect has_just(layout, [(x, 0), (y, 0)]) and layout.int_at("length_mm") == 400
+  })
+}
+
+test "an urgent piece that doesn't fit doesn't let an urgent-only claim take later ones" {
+  with_server(() => {
+    meg = manager()
+    stock(meg, [roll("A", length: 1000)])
+    _ = enter_sign(meg, [band(1001, 1)])
+    y = enter_sign(meg, [band(300, 2)])
+    expect claim_through(meg, "A", 1, urgent_only: true).status() == 204
+    expect has_just(meg.post("/layouts", `{"roll":"A","urgent_only":true}`), [(y, 0)])
   })
 }

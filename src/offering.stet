@@ -1,0 +1,58 @@
+// Says what a claim on a roll would get, without taking anything.
+import error
+import time { Date }
+import ./ganging { PieceId, Placement, Terms }
+import ./planning { is_wanted }
+import ./state { State }
+import ./vinyl { Distance, Roll }
+
+// It has no placements if the claim would get no work.
+pub data Offer { roll: Roll, placements: List<Placement> = [], length: Distance = 0 }
+
+// Whether a piece's own date is by then, for one of these pieces.
+pub spec fn has_urgent(state: State, placements: [Placement], through: Date) -> Bool {
+  any placed in placements {
+    state.piece(placed.id) is some(piece) and piece.due <= through
+  }
+}
+
+pub fn offer(state: State, roll_id: Str, terms: Terms) -> Offer {
+  claim fails
+    == not (state.rolls.row(roll_id) is some(roll)
+      and not roll.is_retired
+      and roll.used < roll.length)
+  claim if succeeds {
+    state.rolls.row(roll_id) == some(result.roll)
+      and ganging.fits(result.roll, result.placements, result.length)
+      and result.placements.all_distinct(placed => placed.id)
+      and every placed in result.placements {
+        is_wanted(state, result.roll, placed.id, placed.spot.shape)
+      }
+  }
+
+  // It's just what was planned, or nothing if only urgent work will do and that has none.
+  claim if succeeds and planning.plan(state, result.roll, terms) returns planned {
+    if terms.is_urgent_only
+        and not has_urgent(state, planned.gang.placements, terms.urgent_through) {
+      result.placements.is_empty() and result.length == 0
+    } else {
+      result.placements == planned.gang.placements and result.length == planned.gang.length
+    }
+  }
+
+  roll = state.rolls.get(roll_id) else fail error.not_found("no roll has that id")
+  if not roll.is_in_stock() {
+    fail error.conflict("that roll is used up or retired", code: "out_of_stock")
+  }
+
+  gang = planning.plan(state, roll, terms).gang
+  is_declined = terms.is_urgent_only
+    and not gang.placements.any(placed => due_of(state, placed.id) <= terms.urgent_through)
+  if is_declined { return Offer { roll } }
+  Offer { roll, placements: gang.placements, length: gang.length }
+}
+
+pub fn due_of(state: State, id: PieceId) -> Date {
+  state.signs.read(id.sign, sign => sign.pieces[id.piece].due)
+    else panic("a placed piece has a sign")
+}
