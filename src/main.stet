@@ -12,6 +12,7 @@ import server/saved_state
 import ./access { Role }
 import ./api/accounts
 import ./api/layouts
+import ./api/previews
 import ./api/rolls
 import ./api/signs
 import ./managers
@@ -22,6 +23,7 @@ fn add_routes(edit router: http.Router<Text>) {
   rolls.add_routes(edit router)
   signs.add_routes(edit router)
   layouts.add_routes(edit router)
+  previews.add_routes(edit router)
   router.health("/healthz", () => true)
 }
 

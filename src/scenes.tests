@@ -93,6 +93,10 @@ pub fn claim_through(
   client.post("/layouts", body.finish())
 }
 
+pub fn preview(client: TestClient, roll_id: Str, day: Int, more: Str = "") -> Reply {
+  client.get("/rolls/{roll_id}/preview?urgent_through={march(day)}&{more}")
+}
+
 pub fn left_on(client: TestClient, roll_id: Str) -> Int {
   client.get("/rolls/{roll_id}").int_at("remaining_mm")
 }

@@ -5,6 +5,7 @@ import time { Date }
 import server/http { Created, Reply, Request, Response, SignedIn }
 import server/verbs { Verbs }
 import ./paging { PageSize }
+import ./urgency
 import /src/access { Operator }
 import /src/cutting { Ticket }
 import /src/ganging { PieceId, Placement, Terms }
@@ -22,7 +23,7 @@ pub fn add_routes(edit router: http.Router<Text>) {
 }
 
 // The width and length are the piece's own. If it's rotated, its length lies across the roll.
-data PlacementView is Json {
+pub data PlacementView is Json {
   sign: Text,
   piece: Int,
   title: Text?,
@@ -45,7 +46,7 @@ data LayoutView is Json {
   placements: List<PlacementView>? = none,  // Lists leave these out.
 }
 
-fn placement_view(state: State, placed: Placement) -> PlacementView {
+pub fn placement_view(state: State, placed: Placement) -> PlacementView {
   Placement { id, spot } = placed
   PlacementView {
     sign: id.sign,
@@ -87,9 +88,8 @@ data Claim is Json {
 // The pieces are chosen inside the change, so two cutters can't be given the same one.
 fn claim_work(operator: Operator, request: Request, asked: Claim) -> Response {
   database.write(request, operator.caller, (state, tx) => {
-    tomorrow = time.date(tx.now + 24h)
     terms = Terms {
-      urgent_through: asked.urgent_through else tomorrow,
+      urgent_through: urgency.last_date(asked.urgent_through, tx.now),
       max_length: asked.max_length_mm,
       is_urgent_only: asked.urgent_only,
     }

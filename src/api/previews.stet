@@ -1,0 +1,38 @@
+// The route that shows what a claim would get.
+import json { Json }
+import time { Date }
+import server/http { Request, SignedIn }
+import server/verbs { Verbs }
+import ./layouts { PlacementView }
+import ./urgency
+import /src/ganging { Terms }
+import /src/offering
+import /src/state { database }
+import /src/vinyl { Extent }
+
+pub fn add_routes(edit router: http.Router<Text>) { router.read("GET /rolls/:id/preview", show) }
+
+data Asked is http.Query {
+  urgent_through: Date? = none,
+  max_length_mm: Extent? = none,
+  urgent_only: Bool = false,
+}
+
+data PreviewView is Json { roll: Text, length_mm: Int, placements: List<PlacementView> }
+
+fn show(_: SignedIn<Text>, request: Request, id: Str, asked: Asked) -> PreviewView {
+  terms = Terms {
+    urgent_through: urgency.last_date(asked.urgent_through, Clock.now()),
+    max_length: asked.max_length_mm,
+    is_urgent_only: asked.urgent_only,
+  }
+
+  database.read(request, state => {
+    offer = offering.offer(state, id, terms)
+    PreviewView {
+      roll: id,
+      length_mm: offer.length,
+      placements: offer.placements.map(placed => layouts.placement_view(state, placed)),
+    }
+  })
+}
