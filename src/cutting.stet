@@ -15,8 +15,14 @@ import ./vinyl { Extent, Roll }
 pub data Ticket { layout_id: Text, operator: Text, now: Moment }
 
 // Lays out waiting pieces on a roll, and takes their length off it. Returns none if there's no work
-// for it on these terms.
-pub fn claim_work(edit state: State, roll_id: Str, terms: Terms, ticket: Ticket) -> Layout? {
+// for it on these terms. With a preview's `code`, it fails unless the layout is the one shown.
+pub fn claim_work(
+  edit state: State,
+  roll_id: Str,
+  terms: Terms,
+  ticket: Ticket,
+  code: Text? = none,
+) -> Layout? {
   require not state.layouts.has(ticket.layout_id)
 
   // The layout that's returned is the one that's saved. It fits the roll that was named, which
@@ -60,17 +66,31 @@ pub fn claim_work(edit state: State, roll_id: Str, terms: Terms, ticket: Ticket)
       and changes_only(state, old state, claimed.placements)
   }
 
+  // With a code, it never gets another layout, or comes back empty.
+  claim if succeeds and code is not none {
+    result is some(claimed) and offering.code_of(roll_id, claimed.placements) == code
+  }
+
+  claim if fails { identical(state, old state) }
   claim if succeeds and result is none { identical(state, old state) }
   claim if succeeds and (old state).is_valid() {
     state.is_valid() and checks.moves_are_explained(old state, state)
   }
 
-  // It's refused only for a roll that's unknown, retired or used up. All that could panic is the
-  // store's checks of its own tables and indexes.
-  claim fails
-    == not ((old state).rolls.row(roll_id) is some(roll)
-      and not roll.is_retired
-      and roll.used < roll.length)
+  // It's refused only for a roll that's unknown, retired or used up, or a code that isn't that of
+  // the layout on offer.
+  claim if code is none {
+    fails
+      == not ((old state).rolls.row(roll_id) is some(roll)
+        and not roll.is_retired
+        and roll.used < roll.length)
+  }
+
+  claim if code is not none and offering.offer(old state, roll_id, terms) returns offered {
+    succeeds == (offering.code_of(roll_id, offered.placements) == code)
+  }
+
+  // All that could panic is the store's checks of its own tables and indexes.
   claim never panics except [
     store.panic_index_is_not_built,
     store.RawIndexes.check_has_all_entries,
@@ -81,6 +101,10 @@ pub fn claim_work(edit state: State, roll_id: Str, terms: Terms, ticket: Ticket)
   ]
 
   offer = offering.offer(state, roll_id, terms)
+  if code is not none and offering.code_of(roll_id, offer.placements) != code {
+    fail error.conflict("this claim wouldn't give the layout that was shown", code: "changed")
+  }
+
   if offer.placements.is_empty() { return none }
 
   hand_out(edit state, offer.roll, offer.placements, ticket.layout_id)

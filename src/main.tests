@@ -5,7 +5,8 @@ import server/access_test { Customer }
 import server/request_search
 import server/scenarios { Reply, TestClient }
 import ./scenes {
-  claim_on, enter_sign, hire, log_in, manager, piece, report_on, roll, sign, stock, with_server,
+  claim_on, claim_with_code, preview, enter_sign, hire, log_in, manager, piece, report_on, roll,
+  sign, stock, with_server,
 }
 
 with scenarios
@@ -23,7 +24,8 @@ fn set_up_shop(name: Str) -> Customer {
   id = sales.post("/signs", order).text_at("id")
   _ = report_on(operator, claim_on(operator, "{name}-roll"), [(id, 0)])
   _ = operator.post("/signs/{id}/spoil", `{"pieces":[1]}`)
-  _ = claim_on(operator, "{name}-roll")
+  code = preview(operator, "{name}-roll", 2).text_at("code")
+  _ = claim_with_code(operator, "{name}-roll", 2, code)
   _ = sales.post("/signs", order)
 
   Customer {

@@ -1,5 +1,7 @@
 // Says what a claim on a roll would get, without taking anything.
+import codec
 import error
+import sha256
 import time { Date }
 import ./ganging { PieceId, Placement, Terms }
 import ./planning { is_wanted }
@@ -55,4 +57,20 @@ pub fn offer(state: State, roll_id: Str, terms: Terms) -> Offer {
 pub fn due_of(state: State, id: PieceId) -> Date {
   state.signs.read(id.sign, sign => sign.pieces[id.piece].due)
     else panic("a placed piece has a sign")
+}
+
+// Returns a hash of a layout's roll, pieces, positions and turns, so nothing has to be saved for a
+// preview. Sizes are left out, since a piece's never change. An empty layout has no code.
+pub fn code_of(roll_id: Str, placements: [Placement]) -> Text? {
+  claim (result is none) == placements.is_empty()
+
+  if placements.is_empty() { return none }
+
+  // Pieces that are placed in another order can still end up in the same spots.
+  var text = "{roll_id}"
+  for Placement { id, spot } in placements.sorted_by(it => (it.id.sign[..], it.id.piece)) {
+    text.add("\n{id.sign} {id.piece} {spot.x} {spot.y} {spot.is_rotated}")
+  }
+
+  codec.hex(sha256.sha256(text))
 }

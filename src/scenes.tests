@@ -97,6 +97,11 @@ pub fn preview(client: TestClient, roll_id: Str, day: Int, more: Str = "") -> Re
   client.get("/rolls/{roll_id}/preview?urgent_through={march(day)}&{more}")
 }
 
+pub fn claim_with_code(client: TestClient, roll_id: Str, day: Int, code: Str) -> Reply {
+  body = json.object().put("roll", roll_id).put("urgent_through", march(day)).put("code", code)
+  client.post("/layouts", body.finish())
+}
+
 pub fn left_on(client: TestClient, roll_id: Str) -> Int {
   client.get("/rolls/{roll_id}").int_at("remaining_mm")
 }

@@ -83,6 +83,7 @@ data Claim is Json {
   urgent_through: Date? = none,
   max_length_mm: Extent? = none,
   urgent_only: Bool = false,
+  code: Text? = none,
 }
 
 // The pieces are chosen inside the change, so two cutters can't be given the same one.
@@ -95,7 +96,8 @@ fn claim_work(operator: Operator, request: Request, asked: Claim) -> Response {
     }
 
     ticket = Ticket { layout_id: tx.new_id(), operator: tx.user_id, now: tx.now }
-    layout = cutting.claim_work(edit state, asked.roll, terms, ticket) else return http.empty(204)
+    layout = cutting.claim_work(edit state, asked.roll, terms, ticket, asked.code)
+      else return http.empty(204)
     Created(view(state, ticket.layout_id, layout)).respond()
   })
 }

@@ -18,7 +18,12 @@ data Asked is http.Query {
   urgent_only: Bool = false,
 }
 
-data PreviewView is Json { roll: Text, length_mm: Int, placements: List<PlacementView> }
+data PreviewView is Json {
+  roll: Text,
+  length_mm: Int,
+  placements: List<PlacementView>,
+  code: Text?,
+}
 
 fn show(_: SignedIn<Text>, request: Request, id: Str, asked: Asked) -> PreviewView {
   terms = Terms {
@@ -33,6 +38,7 @@ fn show(_: SignedIn<Text>, request: Request, id: Str, asked: Asked) -> PreviewVi
       roll: id,
       length_mm: offer.length,
       placements: offer.placements.map(placed => layouts.placement_view(state, placed)),
+      code: offering.code_of(id, offer.placements),
     }
   })
 }
