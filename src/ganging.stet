@@ -32,13 +32,15 @@ pub data Placement { id: PieceId, spot: Spot }
 
 // It has no placements if nothing fits. `urgent_through` is the date that was asked for, unless
 // nothing that's due by then fits. `effort` is what's left of its allowance of work, and `looks`
-// is all the work that was done for it, including drafts that were given up.
+// is all the work that was done for it, including drafts that were given up. `kept_together` has
+// the signs that it had to take whole or not at all.
 pub data Gang {
   placements: List<Placement>,
   length: Distance,
   urgent_through: Date,
   effort: Effort,
   looks: Size,
+  kept_together: Set<Text>,
 }
 
 // What the operator asks for. A cutter may only keep vinyl straight for so long a run.
@@ -201,6 +203,7 @@ pub fn gang(roll: Roll, lots: [Lot], terms: Terms, allowance: Effort = Effort {}
     urgent_through: draft.urgent_through,
     effort: draft.effort,
     looks: 2 * allowance.looks_left - draft.effort.looks_left - unused.looks_left,
+    kept_together: signs_kept_together(lots),
   }
 
   // The rest restates what's known of the draft and the queue, of the gang and the lots.
@@ -230,4 +233,13 @@ pub fn gang(roll: Roll, lots: [Lot], terms: Terms, allowance: Effort = Effort {}
   }
 
   made
+}
+
+fn signs_kept_together(lots: [Lot]) -> Set<Text> {
+  var signs = Set<Text>()
+  for lot in lots {
+    if lot.size > 1 { _ = signs.add(lot[0].id.sign) }
+  }
+
+  signs
 }

@@ -4,12 +4,19 @@ import error
 import sha256
 import time { Date }
 import ./ganging { PieceId, Placement, Terms }
-import ./planning { is_wanted }
+import ./planning { Plan, is_wanted }
 import ./state { State }
 import ./vinyl { Distance, Roll }
 
-// It has no placements if the claim would get no work.
-pub data Offer { roll: Roll, placements: List<Placement> = [], length: Distance = 0 }
+// It has no placements if the claim would get no work. Its plan's reasons for leaving signs out
+// are kept even then.
+pub data Offer {
+  roll: Roll,
+  placements: List<Placement> = [],
+  length: Distance = 0,
+  passed_over: Set<Text>,
+  kept_together: Set<Text>,
+}
 
 // Whether a piece's own date is by then, for one of these pieces.
 pub spec fn has_urgent(state: State, placements: [Placement], through: Date) -> Bool {
@@ -47,11 +54,12 @@ pub fn offer(state: State, roll_id: Str, terms: Terms) -> Offer {
     fail error.conflict("that roll is used up or retired", code: "out_of_stock")
   }
 
-  gang = planning.plan(state, roll, terms).gang
+  Plan { gang, passed_over } = planning.plan(state, roll, terms)
+  nothing = Offer { roll, passed_over, kept_together: gang.kept_together }
   is_declined = terms.is_urgent_only
     and not gang.placements.any(placed => due_of(state, placed.id) <= terms.urgent_through)
-  if is_declined { return Offer { roll } }
-  Offer { roll, placements: gang.placements, length: gang.length }
+  if is_declined { return nothing }
+  Offer { ..nothing, placements: gang.placements, length: gang.length }
 }
 
 pub fn due_of(state: State, id: PieceId) -> Date {

@@ -227,7 +227,7 @@ fn jobs_for(state: State, roll: Roll) -> List<Job> {
   jobs
 }
 
-fn waiting_pieces(sign_id: Str, sign: Sign, color: Str) -> List<Waiting> {
+pub fn waiting_pieces(sign_id: Str, sign: Sign, color: Str) -> List<Waiting> {
   claim every found in result {
     found.id.sign == sign_id
       and sign.pieces.get(found.id.piece) is some(piece)

@@ -6,9 +6,12 @@ import server/verbs { Verbs }
 import ./layouts { PlacementView }
 import ./urgency
 import /src/ganging { Terms }
+import /src/left_out { LeftOut }
 import /src/offering
 import /src/state { database }
 import /src/vinyl { Extent }
+
+const most_left_out = 200
 
 pub fn add_routes(edit router: http.Router<Text>) { router.read("GET /rolls/:id/preview", show) }
 
@@ -23,6 +26,8 @@ data PreviewView is Json {
   length_mm: Int,
   placements: List<PlacementView>,
   code: Text?,
+  left_out: List<LeftOut>,
+  left_out_count: Int,
 }
 
 fn show(_: SignedIn<Text>, request: Request, id: Str, asked: Asked) -> PreviewView {
@@ -34,11 +39,14 @@ fn show(_: SignedIn<Text>, request: Request, id: Str, asked: Asked) -> PreviewVi
 
   database.read(request, state => {
     offer = offering.offer(state, id, terms)
+    waiting = left_out.signs(state, offer, terms)
     PreviewView {
       roll: id,
       length_mm: offer.length,
       placements: offer.placements.map(placed => layouts.placement_view(state, placed)),
       code: offering.code_of(id, offer.placements),
+      left_out: waiting.first_items(most_left_out),
+      left_out_count: waiting.size,
     }
   })
 }
