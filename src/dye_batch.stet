@@ -82,8 +82,28 @@ fn one_by_one(pieces: [Waiting]) -> List<Lot> {
   lots
 }
 
-// Whether these rolls look enough for the pieces, if nothing else is cut from them.
-pub fn covers(rolls: [Roll], pieces: [Waiting]) -> Bool { Supply(rolls).covers(pieces) }
+// One color's rolls, by batch.
+pub type Stock { batches: Map<Text, Supply> }
+
+pub fn Stock.new(rolls: [Roll]) -> Stock {
+  var batches = Map<Text, Supply>()
+  for batch, its_rolls in rolls.group_by(roll => copy roll.batch) {
+    batches[batch] = Supply(its_rolls)
+  }
+
+  Stock { batches }
+}
+
+// Whether a batch that a sign may use looks enough for its pieces, if nothing else is cut from it.
+pub fn Stock.covers(self, pieces: [Waiting], begun_on: Text?) -> Bool {
+  shapes = in_cutting_order(pieces)
+  var scratch = List<Strip>()
+  if begun_on is some(batch) {
+    return @batches.get(batch) is some(supply) and supply.takes_all(shapes, edit scratch)
+  }
+
+  @batches.any((_, supply) => supply.takes_all(shapes, edit scratch))
+}
 
 // Returns the signs that a layout on one roll could strand, since their jobs need more than the
 // batch's `other_rolls`.
@@ -161,17 +181,11 @@ pub fn new_signs_covered(jobs: [Job], supplies: [Supply]) -> Set<Text> {
   claim are_new(result, jobs)
   claim result.is_empty() or not supplies.is_empty()
 
-  // There may be millions of pairs, so nothing is sorted or allocated for each.
-  var signs = Set<Text>(), strips = List<Strip>()
+  var signs = Set<Text>(), scratch = List<Strip>()
   for job in jobs {
     if job.is_begun { continue }
     shapes = in_cutting_order(job.pieces)
-    is_covered = supplies.any(supply => {
-      strips.clear()
-      strips.extend(supply.strips)
-      shapes.all(shape => add_to_some_strip(edit strips, shape))
-    })
-
+    is_covered = supplies.any(supply => supply.takes_all(shapes, edit scratch))
     if is_covered { _ = signs.add(job.sign()) }
   }
 
@@ -195,6 +209,14 @@ fn Supply.new(rolls: [Roll]) -> Supply {
 fn Supply.covers(self, pieces: [Waiting]) -> Bool {
   var trial = copy self
   trial.set_aside_what_fits(pieces)
+}
+
+// `covers`, for shapes in cutting order. There may be millions of pairs of a sign and a batch, so
+// nothing is sorted or allocated for each.
+fn Supply.takes_all(self, shapes: [Shape], edit scratch: List<Strip>) -> Bool {
+  scratch.clear()
+  scratch.extend(@strips)
+  shapes.all(shape => add_to_some_strip(edit scratch, shape))
 }
 
 // Sets vinyl aside for all of the pieces, or returns false and sets none aside.

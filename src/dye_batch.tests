@@ -6,6 +6,8 @@ import ./sign { Piece, Sign, Source }
 import ./state { State }
 import ./vinyl { Extent }
 
+fn covers(rolls: [Roll], pieces: [Waiting]) -> Bool { Stock(rolls).covers(pieces, none) }
+
 fn roll(width: Extent, length: Extent) -> Roll {
   Roll { color: "red", batch: "A", width: width + 20, margin: 10, length }
 }

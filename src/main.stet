@@ -11,6 +11,7 @@ import server/members
 import server/saved_state
 import ./access { Role }
 import ./api/accounts
+import ./api/boards
 import ./api/layouts
 import ./api/previews
 import ./api/rolls
@@ -24,6 +25,7 @@ fn add_routes(edit router: http.Router<Text>) {
   signs.add_routes(edit router)
   layouts.add_routes(edit router)
   previews.add_routes(edit router)
+  boards.add_routes(edit router)
   router.health("/healthz", () => true)
 }
 

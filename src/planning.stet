@@ -263,10 +263,7 @@ pub fn waiting_pieces(sign_id: Str, sign: Sign, color: Str) -> List<Waiting> {
 // Returns the colors in which no batch that the sign may use looks enough for its waiting pieces.
 pub fn colors_short_of_vinyl(state: State, sign_id: Str, sign: Sign) -> List<Text> {
   sign.colors_waiting().keys().filter(color => {
-    pieces = waiting_pieces(sign_id, sign, color)
-    rolls = state.rolls.all_by(it => it.in_stock).under(color).values()
-    not rolls.group_by(roll => copy roll.batch).any((batch, its_rolls) => {
-      sign.accepts_batch(color, batch) and dye_batch.covers(its_rolls, pieces)
-    })
+    stock = dye_batch.Stock(state.rolls.all_by(it => it.in_stock).under(color).values())
+    not stock.covers(waiting_pieces(sign_id, sign, color), sign.batch_of(color))
   })
 }

@@ -1,0 +1,26 @@
+// The routes that show which color to cut next.
+import json { Json }
+import time { Date }
+import server/http { Request, SignedIn }
+import server/verbs { Verbs }
+import ./paging { PageSize }
+import ./urgency
+import /src/board { Tally }
+import /src/state { database }
+
+pub fn add_routes(edit router: http.Router<Text>) { router.read("GET /board", list_colors) }
+
+data Wanted is http.Query { urgent_through: Date? = none, from: Text = "", limit: PageSize = 50 }
+data ColorList is Json { colors: List<Tally>, next: Text? }
+
+fn list_colors(_: SignedIn<Text>, request: Request, wanted: Wanted) -> ColorList {
+  through = urgency.last_date(wanted.urgent_through, Clock.now())
+  database.read(request, state => {
+    colors = board.colors(state)
+    page = colors.all().page(wanted.from, wanted.limit, ((_, color), work) => {
+      some(board.tally(state, color, work, through))
+    })
+
+    ColorList { colors: page.items, next: page.next }
+  })
+}
