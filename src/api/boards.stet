@@ -1,4 +1,4 @@
-// The routes that show which color to cut next.
+// The routes that show which color to cut next, and which roll to load for it.
 import json { Json }
 import time { Date }
 import server/http { Request, SignedIn }
@@ -6,9 +6,14 @@ import server/verbs { Verbs }
 import ./paging { PageSize }
 import ./urgency
 import /src/board { Tally }
+import /src/roll_choice { Ranking }
 import /src/state { database }
+import /src/vinyl { Extent, Name }
 
-pub fn add_routes(edit router: http.Router<Text>) { router.read("GET /board", list_colors) }
+pub fn add_routes(edit router: http.Router<Text>) {
+  router.read("GET /board", list_colors)
+  router.read("GET /board/rolls", list_rolls)
+}
 
 data Wanted is http.Query { urgent_through: Date? = none, from: Text = "", limit: PageSize = 50 }
 data ColorList is Json { colors: List<Tally>, next: Text? }
@@ -23,4 +28,16 @@ fn list_colors(_: SignedIn<Text>, request: Request, wanted: Wanted) -> ColorList
 
     ColorList { colors: page.items, next: page.next }
   })
+}
+
+data Asked is http.Query {
+  color: Name,
+  urgent_through: Date? = none,
+  max_length_mm: Extent? = none,
+}
+
+fn list_rolls(_: SignedIn<Text>, request: Request, asked: Asked) -> Ranking {
+  color = vinyl.color_named(asked.color)
+  through = urgency.last_date(asked.urgent_through, Clock.now())
+  database.read(request, state => roll_choice.rank(state, color, through, asked.max_length_mm))
 }
