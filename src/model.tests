@@ -3,7 +3,7 @@
 import json { Json }
 import random
 import server/scenarios { Reply, TestClient, kill, start, wait }
-import ./scenes { enter_sign, manager, piece, report_on, roll, stock, with_server }
+import ./scenes { enter_sign, manager, march, piece, report_on, roll, stock, with_server }
 
 // Sizes are near whole hundreds, so that pieces often just fit, or miss by a millimeter.
 type Hundreds = Int where 1 <= it <= 7
@@ -31,12 +31,14 @@ table Vinyl | color: Str | batch: Str | width: Int | margin: Int | length: Int {
   red_full  | "red"      | "C"        | 715        | 7           | 50_000
 }
 
-data Ask { vinyl: Vinyl, through: Day?, most: Span? }
+data Ask { vinyl: Vinyl, through: Day?, most: Span?, is_urgent_only: Bool = false }
 
 // `spoils` has a bit for each of a layout's first pieces. Any other u8 picks a piece.
 type Action =
   | enter(Orders)
   | claim_work(Ask)
+  | look(Ask)
+  | claim_shown
   | finish_oldest(spoils: u8)
   | ruin(u8)
   | withdraw(u8)
@@ -90,10 +92,20 @@ type Books {
   open: List<Reply> = [],
   remaining: List<Int> = Vinyl.all.map(vinyl => vinyl.length),
   retired: List<Vinyl> = [],
+  last_look: (Ask, Preview)? = none,
 }
 
 data Placed is Json { sign: Text, piece: Int, x_mm: Int, y_mm: Int, rotated: Bool }
 data Claimed is Json { length_mm: Int, placements: List<Placed> }
+data LeftOut is Json { sign: Text, due: Text, reason: Text }
+
+data Preview is Json {
+  length_mm: Int,
+  placements: List<Placed>,
+  code: Text?,
+  left_out: List<LeftOut>,
+  left_out_count: Int,
+}
 
 fn Books.position(self, placed: Placed) -> Int {
   @entries.find_where(entry => entry.sign == placed.sign and entry.number == placed.piece)
@@ -169,22 +181,139 @@ fn Books.has_plenty_elsewhere(self, entry: Entry, vinyl: Vinyl) -> Bool {
   @elsewhere(entry, vinyl).any(it => @has_plenty(it, kin, kin + @begun_on(it)))
 }
 
-fn Books.claim_work(edit self, client: TestClient, ask: Ask) {
+fn Books.last_urgent_day(self, ask: Ask) -> Int { ask.through.map(day => Int(day)) else @today + 1 }
+
+fn Books.limit(self, ask: Ask) -> Int {
+  min(@left_on(ask.vinyl), ask.most.map(it => it.mm()) else ask.vinyl.length)
+}
+
+fn Ask.query(self) -> Text {
+  (@through.map(day => "urgent_through={march(day)}&") else "")
+    + (@most.map(most => "max_length_mm={most.mm()}&") else "")
+}
+
+// Returns none if the roll is out of stock.
+fn Books.preview(self, client: TestClient, ask: Ask) -> Preview? {
+  reply =
+    client.get("/rolls/{ask.vinyl.name}/preview?{ask.query()}urgent_only={ask.is_urgent_only}")
+  expect reply.status() == if @left_on(ask.vinyl) == 0 { 409 } else { 200 }
+  if reply.status() == 409 { return none }
+
+  shown = json.decode<Preview>(reply.body)
+  expect (shown.code is none) == shown.placements.is_empty()
+  @check_left_out(shown, ask)
+  shown
+}
+
+// Returns the days of a preview's urgent pieces.
+fn Books.urgent_days(self, shown: Preview, ask: Ask) -> List<Int> {
+  shown.placements
+    .map(placed => Int(@entries[@position(placed)].order.day))
+    .filter(day => day <= @last_urgent_day(ask))
+}
+
+fn Books.check_left_out(self, shown: Preview, ask: Ask) {
   vinyl = ask.vinyl
+  on_layout = shown.placements.map(placed => @entries[@position(placed)])
+  waiting = @entries.filter(it => {
+    it.status is :waiting
+      and it.order.color() == vinyl.color
+      and it.order.day <= @last_urgent_day(ask)
+      and not on_layout.has(it)
+  })
+
+  // The books are in the order of entry, and sorting keeps that within a day.
+  signs = waiting.sorted_by(it => it.order.day).group_by(it => copy it.sign)
+  expect shown.left_out_count == signs.size
+  expect shown.left_out.map(it => (copy it.sign, copy it.due))
+    == signs.map((sign, left) => (copy sign, march(left[0].order.day)))
+
+  for LeftOut { sign, reason, .. } in shown.left_out {
+    left = waiting.filter(it => it.sign == sign)
+    (first, kin) = (left[0], @kin(left[0]))
+    is_split = kin.any(it => it.status is not :waiting or on_layout.has(it))
+    if not @suits(first, vinyl) {
+      expect reason == "other_batch"
+    } else if not left.all(it => has_room(it.order, vinyl, @limit(ask))) {
+      expect reason == "too_big"
+    } else if reason == "held" {
+      expect not is_split and @may_be_passed_over(first, vinyl)
+    } else if reason == "kept_together" {
+      expect not is_split and not @goes_alone(first, vinyl)
+    } else {
+      expect reason == "no_room" and (is_split or not @has_too_little(vinyl, kin))
+    }
+  }
+}
+
+data Choice is Json { roll: Text, batch: Text, length_mm: Int, urgent: Int, due: Text, code: Text }
+
+// Previews each roll of a color, both ways, and ranks them. No two of the shop's rolls are alike.
+fn Books.check_ranking(self, client: TestClient, ask: Ask) {
+  var ranked = List<((Int, Int, Int, Int, Text), Choice)>()
+  for vinyl in Vinyl.all.filter(it => it.color == ask.vinyl.color) {
+    usual = @preview(client, Ask { ..ask, vinyl, is_urgent_only: false }) else continue
+    urgent = @preview(client, Ask { ..ask, vinyl, is_urgent_only: true })
+    days = @urgent_days(usual, ask)
+    first = days.min() else {
+      expect urgent == Preview { ..usual, length_mm: 0, placements: [], code: none }
+      continue
+    }
+
+    expect urgent == usual
+    rank = (first, -days.size, usual.length_mm * vinyl.width, @left_on(vinyl), "{vinyl.name}")
+    ranked.push(
+      (
+        rank,
+        Choice {
+          roll: vinyl.name,
+          batch: vinyl.batch,
+          length_mm: usual.length_mm,
+          urgent: days.size,
+          due: march(first),
+          code: usual.code else panic("a layout has a code"),
+        },
+      )
+    )
+  }
+
+  listed = client.get("/board/rolls?{ask.query()}color={ask.vinyl.color}").json_at("rolls")
+  expect json.decode<List<Choice>>(listed) == ranked.sorted_by(it => copy it.0).map(it => copy it.1)
+}
+
+// With `earlier`, it sends that preview's code.
+fn Books.claim_work(edit self, client: TestClient, ask: Ask, earlier: Preview? = none) {
+  vinyl = ask.vinyl
+  preview = @preview(client, ask)
   var body = json.object().put("roll", vinyl.name)
   if ask.through is some(day) { body = body.put("urgent_through", "2027-03-0{day}") }
   if ask.most is some(most) { body = body.put("max_length_mm", most.mm()) }
+  if ask.is_urgent_only { body = body.put("urgent_only", true) }
+  if earlier?.code is some(code) { body = body.put("code", code) }
   reply = client.post("/layouts", body.finish())
-  if @left_on(vinyl) == 0 {
-    expect reply.status() == 409
+  shown = preview else {
+    expect reply.status() == 409 and reply.text_at("error") == "out_of_stock"
     return
   }
 
-  limit = min(@left_on(vinyl), ask.most.map(it => it.mm()) else vinyl.length)
-  if reply.status() == 204 { return @check_no_work(vinyl, limit) }
+  if earlier is some(was) and not has_same_spots(was, shown) {
+    expect reply.status() == 409 and reply.text_at("error") == "changed"
+    return
+  }
+
+  limit = @limit(ask)
+  if reply.status() == 204 {
+    expect shown.placements.is_empty() and shown.length_mm == 0
+    usual = @preview(client, Ask { ..ask, is_urgent_only: false }) else panic("it's in stock")
+    if usual.placements.is_empty() { return @check_no_work(vinyl, limit) }
+    expect ask.is_urgent_only and @urgent_days(usual, ask).is_empty()
+    return
+  }
 
   expect reply.status() == 201
   layout = json.decode<Claimed>(reply.body)
+  expect layout == Claimed { length_mm: shown.length_mm, placements: shown.placements }
+  if ask.is_urgent_only { expect not @urgent_days(shown, ask).is_empty() }
   patches = @measure(layout, vinyl)
   expect patches.map(it => it.end).max() == layout.length_mm and layout.length_mm <= limit
   @check_choice(layout, patches, ask, limit)
@@ -211,6 +340,10 @@ fn Books.claim_work(edit self, client: TestClient, ask: Ask) {
 
   // Nor have signs that another batch could do used up what the begun ones need.
   if is_held { expect not @has_too_little(vinyl, begun) }
+}
+
+fn has_same_spots(a: Preview, b: Preview) -> Bool {
+  a.placements.size == b.placements.size and a.placements.all(placed => b.placements.has(placed))
 }
 
 // No piece that goes alone fits, and no sign's color fits whole, even in single file.
@@ -259,7 +392,7 @@ fn Books.measure(self, layout: Claimed, vinyl: Vinyl) -> List<Patch> {
 fn Books.check_choice(self, layout: Claimed, patches: [Patch], ask: Ask, limit: Int) {
   on_layout = layout.placements.map(placed => @entries[@position(placed)])
   earliest = on_layout.map(it => Int(it.order.day)).min() else panic("a layout has a piece")
-  urgent_through = max(earliest, ask.through.map(day => Int(day)) else @today + 1)
+  urgent_through = max(earliest, @last_urgent_day(ask))
   expect patches.any(it => it.end == layout.length_mm and it.day <= urgent_through)
 
   for entry in @entries {
@@ -329,12 +462,13 @@ fn Books.audit(self, client: TestClient) {
     == @open.map(it => it.text_at("id")).sorted()
   for sign in @withdrawn { expect client.get("/signs/{sign}").status() == 404 }
 
-  var released = List<Text>()
+  var released = List<Text>(), shortages = List<Text>()
   for sign, entries in @entries.group_by(entry => copy entry.sign) {
     shown = client.get("/signs/{sign}")
     is_released = entries.all(entry => entry.status is :cut)
     expect (shown.text_at("status") == "released") == is_released
     if is_released { released.push(sign) }
+    shortages.append(json.decode<List<Text>>(shown.json_at("short_of_vinyl")))
 
     for entry in entries {
       expect shown.text_at("pieces.{entry.number}.status") == entry.status.name
@@ -346,6 +480,37 @@ fn Books.audit(self, client: TestClient) {
   }
 
   expect ids_at(client, "/signs?status=released&limit=200", "signs") == released.sorted()
+  @audit_board(client, shortages)
+}
+
+data Tally is Json {
+  color: Text,
+  due: Text,
+  waiting: Int,
+  urgent: Int,
+  stock_mm: Int,
+  short_signs: Int,
+}
+
+// `shortages` has a color once for each sign that shows it as short.
+fn Books.audit_board(self, client: TestClient, shortages: [Text]) {
+  var tallies = List<Tally>()
+  for color in ["blue", "red"] {
+    days = @entries
+      .filter(it => it.status is :waiting and it.order.color() == color)
+      .map(it => Int(it.order.day))
+    tallies.push(Tally {
+      color,
+      due: march(days.min() else continue),
+      waiting: days.size,
+      urgent: days.count(day => day <= @today + 1),
+      stock_mm: Vinyl.all.filter(it => it.color == color).sum(it => @left_on(it)),
+      short_signs: shortages.count(it => it == color),
+    })
+  }
+
+  expect json.decode<List<Tally>>(client.get("/board").json_at("colors"))
+    == tallies.sorted_by(it => copy it.due)
 }
 
 fn Books.audit_shortage(self, entry: Entry, is_shown_short: Bool) {
@@ -372,6 +537,15 @@ fn run_shop(actions: [Action]) {
       match action {
         :enter(orders) => books.enter(meg, orders)
         :claim_work(ask) => books.claim_work(meg, ask)
+        :look(ask) => {
+          books.check_ranking(meg, ask)
+          if books.preview(meg, ask) is some(shown) and shown.code is not none {
+            books.last_look = (ask, shown)
+          }
+        }
+        :claim_shown => if copy books.last_look is some((ask, shown)) {
+          books.claim_work(meg, ask, shown)
+        }
         :finish_oldest(spoils) => books.finish_oldest(meg, spoils)
         :ruin(choice) => books.ruin(meg, choice)
         :withdraw(choice) => books.withdraw(meg, choice)
@@ -427,21 +601,28 @@ fn any_order(edit rng: random.Rng) -> Order {
   }
 }
 
+fn any_ask(edit rng: random.Rng, vinyl: Vinyl) -> Ask {
+  Ask {
+    vinyl,
+    through: if rng.below(3) == 0 { Day(1 + rng.below(6)) } else { none },
+    most: if rng.below(3) == 0 { any_span(edit rng) } else { none },
+    is_urgent_only: rng.below(4) == 0,
+  }
+}
+
 fn any_action(edit rng: random.Rng) -> Action {
   (vinyl, choice) = (Vinyl.all[rng.below(Vinyl.all.size)], u8(rng.below(256)))
-  match rng.below(40) {
+  match rng.below(52) {
     0..=13 => :enter(List.filled_by(1 + rng.below(4), _ => any_order(edit rng)))
-    14..=27 => :claim_work(Ask {
-      vinyl,
-      through: if rng.below(3) == 0 { Day(1 + rng.below(6)) } else { none },
-      most: if rng.below(3) == 0 { any_span(edit rng) } else { none },
-    })
+    14..=27 => :claim_work(any_ask(edit rng, vinyl))
     28..=33 => :finish_oldest(choice)
     34 | 35 => :ruin(choice)
     36 => :withdraw(choice)
     37 => :retire(vinyl)
     38 => :next_day
-    else => :crash
+    39 => :crash
+    40..=46 => :look(any_ask(edit rng, vinyl))
+    else => :claim_shown
   }
 }
 
@@ -449,5 +630,5 @@ fn any_action(edit rng: random.Rng) -> Action {
 test "it agrees with them through a long, busy spell" with scenarios {
   set_time_limit(2m)
   var rng = random.new(each(0..12))
-  run_shop(List.filled_by(60, _ => any_action(edit rng)))
+  run_shop(List.filled_by(80, _ => any_action(edit rng)))
 }
