@@ -3,9 +3,10 @@ import exec
 import json { Json }
 import random
 import web
-import ./run { Layout, Piece, Roll, Saved, Sign }
+import ./run { Layout, Piece, Placement, Roll, Saved, Sign }
 
 data Shown is Json { short_of_vinyl: List<Text> = [] }
+data Preview is Json { placements: List<Placement> }
 
 fn enter_roll(api: web.Client, id: Str, color: Str, batch: Str, length_mm: Int) {
   _ = api.post_json<Saved>("/rolls", json.encode(Roll { id, color, batch, length_mm }))
@@ -40,9 +41,14 @@ fn claim_with_hold(api: web.Client, color: Str, spare: Int, sign_size: Int, size
   var signs = List<Text>()
   for part in pieces.chunks(sign_size) { signs.push(enter_sign(api, part)) }
 
+  shown_at = Clock.monotonic()
+  shown = api.get_json<Preview>("/rolls/{color}/preview")
+  Console.print("{color}: previewed in {Clock.monotonic() - shown_at}")
+
   began = Clock.monotonic()
   layout = cut(api, color)
   Console.print("{color}: {layout.length_mm} of {spare} mm in {Clock.monotonic() - began}")
+  if layout.placements != shown.placements { panic("the claim didn't get what was shown") }
   if not api.get_json<Shown>("/signs/{begun}").short_of_vinyl.is_empty() {
     panic("the begun sign is stranded")
   }
