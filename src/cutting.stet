@@ -66,11 +66,17 @@ pub fn claim_work(
       and changes_only(state, old state, claimed.placements)
   }
 
+  // It gets what a preview of the same state shows.
+  claim if succeeds and offering.offer(old state, roll_id, terms) returns offered {
+    offered.placements == (result?.placements else []) and offered.length == (result?.length else 0)
+  }
+
   // With a code, it never gets another layout, or comes back empty.
   claim if succeeds and code is not none {
     result is some(claimed) and offering.code_of(roll_id, claimed.placements) == code
   }
 
+  // If it's refused, or has no work, it takes nothing.
   claim if fails { identical(state, old state) }
   claim if succeeds and result is none { identical(state, old state) }
   claim if succeeds and (old state).is_valid() {
@@ -86,8 +92,9 @@ pub fn claim_work(
         and roll.used < roll.length)
   }
 
-  claim if code is not none and offering.offer(old state, roll_id, terms) returns offered {
-    succeeds == (offering.code_of(roll_id, offered.placements) == code)
+  claim if offering.offer(old state, roll_id, terms) returns offered
+      and offering.code_of(roll_id, offered.placements) returns its_code {
+    succeeds == (code is none or code == its_code)
   }
 
   // All that could panic is the store's checks of its own tables and indexes.

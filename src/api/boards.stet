@@ -11,6 +11,9 @@ import /src/state { database }
 import /src/vinyl { Extent, Name }
 
 pub fn add_routes(edit router: http.Router<Text>) {
+  // The compiler checks that a route which doesn't write saves nothing.
+  claim before http.Router.adds(_, route, _) { not route.writes }
+
   router.read("GET /board", list_colors)
   router.read("GET /board/rolls", list_rolls)
 }

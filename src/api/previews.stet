@@ -13,7 +13,12 @@ import /src/vinyl { Extent }
 
 const most_left_out = 200
 
-pub fn add_routes(edit router: http.Router<Text>) { router.read("GET /rolls/:id/preview", show) }
+pub fn add_routes(edit router: http.Router<Text>) {
+  // The compiler checks that a route which doesn't write saves nothing.
+  claim before http.Router.adds(_, route, _) { not route.writes }
+
+  router.read("GET /rolls/:id/preview", show)
+}
 
 data Asked is http.Query {
   urgent_through: Date? = none,
