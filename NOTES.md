@@ -16,6 +16,8 @@
 10. A claim with a code gets exactly the layout that was shown, or takes nothing.
 11. If nothing has changed, a claim gets what its preview showed.
 12. Looking never changes anything.
+13. A correction changes that one piece's size, or nothing at all.
+14. A layout that has been claimed keeps the sizes and the length that it was claimed with.
 
 ## Other rules
 - A due date is the piece's, and a sign is due with its earliest.
@@ -24,8 +26,10 @@
   That doesn't apply to `urgent_only`, `left_out` or the board. There a piece is urgent only if its own date
   is by then, even if it's kept together with an earlier one.
 - `urgent_only` takes the usual layout or nothing. It never packs a different one.
-- A code stands for a roll and its pieces' positions and turns, in whatever order they were placed. It doesn't
-  carry the preview's terms, so the claim repeats those. It works again if spoilage brings that layout back.
+- A code stands for a roll and its pieces' sizes, positions and turns, in whatever order they were placed. So
+  resizing one of them gets the claim 409 `changed`, even if nothing moves. It doesn't carry the preview's
+  terms, so the claim repeats those. It works again if spoilage or another correction brings that layout back.
+- A code outlasts an upgrade, including one that was given out before pieces could be resized.
 - A `code` of null is no code. Any other text that isn't the layout's, even an empty one, gets 409 `changed`.
 - In `left_out`, `too_big` goes by what's left of the roll. `kept_together` is only for a sign that this
   claim wouldn't split, so one that may be split has `no_room`. `held` covers all that are passed over.
@@ -69,7 +73,10 @@
 - A roll may have several open layouts. They never expire, and any operator may finish one. For a layout
   that won't be cut, report every piece as spoiled.
 - Spoiling a piece of a released sign takes the release back, until that piece is cut again.
-- A sign can't be edited. Withdraw it and enter it again. Its old layouts stay, without its title and labels.
+- Only a waiting piece's width and length can be corrected. For anything else, withdraw the sign and enter it
+  again. Its old layouts stay, without its title and labels.
+- A piece that's claimed or cut gets 409 `not_waiting`, even for the size that it already has.
+- A correction doesn't free a begun color from its batch, and is accepted even if that batch is then too short.
 - A roll's id is never used again, even after it's retired.
 - No route adds or dismisses a manager. Anyone else who forgets their password is dismissed and added again.
 - `DISMISS_MANAGER` ignores case, as logging in does. It wins if `MANAGER_NAME` is the same name, and may
