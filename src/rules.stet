@@ -85,7 +85,8 @@ fn has_no_repeats(placements: [Placement]) -> Bool {
   true
 }
 
-// A sign's pieces stay as they were ordered, and only a layout moves one on.
+// A sign's pieces stay as they were ordered, apart from a waiting one's size, and only a layout
+// moves one on.
 pub fn layouts_account_for(after: State, id: Str, old_sign: Sign?, new_sign: Sign?) -> Bool {
   claim result == is_accounted_for(after, id, old_sign, new_sign)
 
@@ -96,7 +97,7 @@ pub fn layouts_account_for(after: State, id: Str, old_sign: Sign?, new_sign: Sig
 
   for index, piece in sign.pieces {
     earlier = was.pieces[index]
-    if piece == earlier { continue }
+    if piece == earlier or piece.is_correction_of(earlier) { continue }
     if piece != (Piece { ..earlier, progress: piece.progress }) { return false }
     if not may_move(after, PieceId { sign: id, piece: index }, earlier.progress, piece.progress) {
       return false
@@ -111,15 +112,17 @@ spec fn is_accounted_for(after: State, id: Str, old_sign: Sign?, new_sign: Sign?
     (none, none) => false
     (none, some(sign)) => every piece in sign.pieces { piece.progress is :waiting }
     (some(was), none) => every piece in was.pieces { piece.progress is not :claimed(_) }
-    (some(was), some(sign)) => sign.has_same_pieces(was) and every i in 0..sign.pieces.size {
-      is_explained(
-        after,
-        PieceId { sign: id, piece: i },
-        was.pieces[i].progress,
-        sign.pieces[i].progress,
-      )
-    }
+    (some(was), some(sign)) => sign.pieces.size == was.pieces.size
+      and every i in 0..sign.pieces.size {
+        may_become(after, PieceId { sign: id, piece: i }, was.pieces[i], sign.pieces[i])
+      }
   }
+}
+
+spec fn may_become(after: State, id: PieceId, was: Piece, piece: Piece) -> Bool {
+  piece.is_correction_of(was)
+    or (piece == Piece { ..was, progress: piece.progress }
+      and is_explained(after, id, was.progress, piece.progress))
 }
 
 // What a function that moves pieces claims, for the proof of "no piece is lost or handed out

@@ -3,13 +3,31 @@
 import time { Date }
 import server/store
 import ./sheet { Shape }
+import ./vinyl { Extent }
 
 // The layout that a piece was put on, and the dye batch of that layout's roll.
 pub data Source { layout: Text, batch: Text }
 
 pub type Progress = waiting | claimed(Source) | cut(Source)
 
-pub data Piece { label: Text, color: Text, due: Date, shape: Shape, progress: Progress = :waiting }
+pub data Piece {
+  label: Text,
+  color: Text,
+  due: Date,
+  shape: Shape,
+  progress: Progress = :waiting,
+  resized_from: Shape? = none,  // the shape that it was entered with, while it has another
+}
+
+pub fn Piece.entered_shape(self) -> Shape { @resized_from else @shape }
+
+// Whether it's the waiting piece `was`, with nothing changed but its width and length.
+pub fn Piece.is_correction_of(self, was: Piece) -> Bool {
+  was.progress is :waiting
+    and self == Piece { ..was, shape: @shape, resized_from: @resized_from }
+    and @shape.is_directional == was.shape.is_directional
+    and @entered_shape() == was.entered_shape()
+}
 
 pub fn Piece.source(self) -> Source? {
   match @progress {
@@ -142,6 +160,15 @@ pub fn Sign.mark_cut(edit self, index: Size, now: Moment) {
   source = @pieces[index].source() else panic("a claimed piece has a source")
   @pieces[index].progress = :cut(source)
   if @pieces.all(piece => piece.progress is :cut(_)) { @released_at = now }
+}
+
+pub fn Sign.resize(edit self, index: Size, width: Extent, length: Extent) {
+  require index < @pieces.size and @pieces[index].progress is :waiting
+
+  edit piece = @pieces[index]
+  entered = piece.entered_shape()
+  piece.shape = Shape { ..piece.shape, width, length }
+  piece.resized_from = if piece.shape == entered { none } else { entered }
 }
 
 // Puts a piece back in the queue. If the sign had been released, it no longer is.

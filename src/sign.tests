@@ -37,3 +37,16 @@ test "the last cut releases a sign, and a spoiled piece takes it back" {
   sign.spoil(0)
   expect sign.released_at is none
 }
+
+test "a resized piece remembers the shape that it was entered with" {
+  entered = Sign("Cafe", [piece("red"), piece("blue")])
+  var sign = copy entered
+  for length in [200, 300] {
+    sign.resize(1, 50, length)
+    expect sign.pieces[1].shape == Shape { width: 50, length }
+    expect sign.pieces[1].entered_shape() == entered.pieces[1].shape
+  }
+
+  sign.resize(1, 100, 100)
+  expect sign == entered
+}

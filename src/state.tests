@@ -166,3 +166,31 @@ test "no piece is lost or handed out twice" {
     }) == rule
   }
 }
+
+test "of what was ordered, only a waiting piece's size may change" {
+  rule = "no piece is lost or handed out twice"
+  expect broken_by(busy_shop(), state => _ = state.signs.update("S1", it => it.resize(1, 5, 5)))
+    == ""
+
+  was = order().pieces[0]
+  resized = Piece { ..was, shape: Shape { width: 5, length: 5 }, resized_from: was.shape }
+  expect broken_by(shop(), state => state.signs.put("S1", Sign("Cafe", [resized, was]))) == ""
+  for changed in [
+    Piece { ..resized, label: "other" },
+    Piece { ..resized, color: "blue" },
+    Piece { ..resized, due: time.date(Moment.epoch() + 24h) },
+    Piece { ..resized, shape: Shape { ..resized.shape, is_directional: true } },
+    Piece { ..resized, resized_from: none },
+  ] {
+    expect broken_by(shop(), state => state.signs.put("S1", Sign("Cafe", [changed, was]))) == rule
+  }
+
+  // The first piece is on an open layout, and is left claimed.
+  expect broken_by(busy_shop(), state => {
+    _ = state.signs.update("S1", it => {
+      it.spoil(0)
+      it.resize(0, 5, 5)
+      it.hand_out(0, Source { layout: "L1", batch: "A" })
+    })
+  }) == rule
+}
