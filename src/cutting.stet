@@ -73,7 +73,7 @@ pub fn claim_work(
 
   // With a code, it never gets another layout, or comes back empty.
   claim if succeeds and code is not none {
-    result is some(claimed) and offering.code_of(roll_id, claimed.placements) == code
+    result is some(claimed) and offering.code_of(old state, roll_id, claimed.placements) == code
   }
 
   // If it's refused, or has no work, it takes nothing.
@@ -93,7 +93,7 @@ pub fn claim_work(
   }
 
   claim if offering.offer(old state, roll_id, terms) returns offered
-      and offering.code_of(roll_id, offered.placements) returns its_code {
+      and offering.code_of(old state, roll_id, offered.placements) returns its_code {
     succeeds == (code is none or code == its_code)
   }
 
@@ -108,7 +108,7 @@ pub fn claim_work(
   ]
 
   offer = offering.offer(state, roll_id, terms)
-  if code is not none and offering.code_of(roll_id, offer.placements) != code {
+  if code is not none and offering.code_of(state, roll_id, offer.placements) != code {
     fail error.conflict("this claim wouldn't give the layout that was shown", code: "changed")
   }
 

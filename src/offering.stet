@@ -5,6 +5,7 @@ import sha256
 import time { Date }
 import ./ganging { PieceId, Placement, Terms }
 import ./planning { Plan, is_wanted }
+import ./sheet { Shape }
 import ./state { State }
 import ./vinyl { Distance, Roll }
 
@@ -67,9 +68,14 @@ pub fn due_of(state: State, id: PieceId) -> Date {
     else panic("a placed piece has a sign")
 }
 
-// Returns a hash of a layout's roll, pieces, positions and turns, so nothing has to be saved for a
-// preview. Sizes are left out, since a piece's never change. An empty layout has no code.
-pub fn code_of(roll_id: Str, placements: [Placement]) -> Text? {
+fn entered_shape_of(state: State, id: PieceId) -> Shape {
+  state.signs.read(id.sign, sign => sign.pieces[id.piece].entered_shape())
+    else panic("a placed piece has a sign")
+}
+
+// Returns a hash of a layout's roll, pieces, sizes, positions and turns, so nothing has to be saved
+// for a preview. An empty layout has no code.
+pub fn code_of(state: State, roll_id: Str, placements: [Placement]) -> Text? {
   claim (result is none) == placements.is_empty()
 
   if placements.is_empty() { return none }
@@ -78,6 +84,12 @@ pub fn code_of(roll_id: Str, placements: [Placement]) -> Text? {
   var text = "{roll_id}"
   for Placement { id, spot } in placements.sorted_by(it => (it.id.sign[..], it.id.piece)) {
     text.add("\n{id.sign} {id.piece} {spot.x} {spot.y} {spot.is_rotated}")
+
+    // A piece's id stands for the size that it was entered with. Codes never expire, and those from
+    // before pieces could be resized have no sizes in them.
+    if spot.shape != entered_shape_of(state, id) {
+      text.add(" {spot.shape.width} {spot.shape.length}")
+    }
   }
 
   codec.hex(sha256.sha256(text))

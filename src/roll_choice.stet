@@ -50,7 +50,7 @@ fn unlike_rolls(state: State, color: Str) -> List<(Text, Roll)> {
 
 fn choice_of(state: State, roll_id: Str, terms: Terms) -> Choice? {
   offer = offering.offer(state, roll_id, terms)
-  code = try offering.code_of(roll_id, offer.placements)
+  code = try offering.code_of(state, roll_id, offer.placements)
   urgent = offer.placements
     .map(placed => offering.due_of(state, placed.id))
     .filter(due => due <= terms.urgent_through)

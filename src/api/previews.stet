@@ -49,7 +49,7 @@ fn show(_: SignedIn<Text>, request: Request, id: Str, asked: Asked) -> PreviewVi
       roll: id,
       length_mm: offer.length,
       placements: offer.placements.map(placed => layouts.placement_view(state, placed)),
-      code: offering.code_of(id, offer.placements),
+      code: offering.code_of(state, id, offer.placements),
       left_out: waiting.first_items(most_left_out),
       left_out_count: waiting.size,
     }
