@@ -5,8 +5,8 @@ import server/access_test { Customer }
 import server/request_search
 import server/scenarios { Reply, TestClient }
 import ./scenes {
-  claim_on, claim_with_code, preview, enter_sign, hire, log_in, manager, piece, report_on, roll,
-  sign, stock, with_server,
+  claim_on, claim_with_code, preview, enter_sign, hire, log_in, manager, piece, report_on, resize,
+  roll, sign, stock, with_server,
 }
 
 with scenarios
@@ -24,6 +24,7 @@ fn set_up_shop(name: Str) -> Customer {
   id = sales.post("/signs", order).text_at("id")
   _ = report_on(operator, claim_on(operator, "{name}-roll"), [(id, 0)])
   _ = operator.post("/signs/{id}/spoil", `{"pieces":[1]}`)
+  _ = resize(sales, id, 1, 100, 150)
   code = preview(operator, "{name}-roll", 2).text_at("code")
   _ = claim_with_code(operator, "{name}-roll", 2, code)
   _ = sales.post("/signs", order)
@@ -31,9 +32,10 @@ fn set_up_shop(name: Str) -> Customer {
   Customer {
     people: [manager(), operator, sales],
     refused: [
-      (sales, "POST DELETE /* except /login /logout /password /signs /signs/:id"),
+      (sales, "POST DELETE /* except /login /logout /password /signs /signs/:id /signs/:id/resize"),
       (operator, "POST /signs"),
       (operator, "DELETE /signs/:id"),
+      (operator, "POST /signs/:id/resize"),
       (operator, "/staff/*"),
       (sales, "/staff/*"),
     ],

@@ -78,6 +78,11 @@ pub fn enter_sign(client: TestClient, pieces: [Text]) -> Text {
   client.post("/signs", sign(pieces)).text_at("id")
 }
 
+pub fn resize(client: TestClient, sign_id: Str, number: Int, width: Int, length: Int) -> Reply {
+  body = json.object().put("piece", number).put("width_mm", width).put("length_mm", length)
+  client.post("/signs/{sign_id}/resize", body.finish())
+}
+
 pub fn claim_on(client: TestClient, roll_id: Str) -> Reply {
   client.post("/layouts", json.object().put("roll", roll_id).finish())
 }

@@ -7,7 +7,9 @@ import server/verbs { Verbs }
 import ./paging { PageSize }
 import /src/access { Operator, Sales }
 import /src/cutting
+import /src/ganging { PieceId }
 import /src/planning
+import /src/resizing
 import /src/sheet { Shape }
 import /src/sign { Piece, Sign, max_pieces }
 import /src/state { State, database }
@@ -21,6 +23,7 @@ pub fn add_routes(edit router: http.Router<Text>) {
   router.read("GET /signs", list)
   router.read("GET /signs/:id", show)
   router.write("DELETE /signs/:id", withdraw)
+  router.write("POST /signs/:id/resize", resize)
   router.write("POST /signs/:id/spoil", spoil)
 }
 
@@ -155,6 +158,16 @@ fn withdraw(sales: Sales, request: Request, id: Str) -> Response {
 
     state.signs.remove(id)
     http.empty(204)
+  })
+}
+
+data NewSize is Json { piece: Size, width_mm: Extent, length_mm: Extent }
+
+fn resize(sales: Sales, request: Request, id: Str, new: NewSize) -> Response {
+  piece = PieceId { sign: id, piece: new.piece }
+  database.write(request, sales.caller, (state, _) => {
+    sign = resizing.resize(edit state, piece, new.width_mm, new.length_mm)
+    http.json_of(200, view(state, id, sign))
   })
 }
 
