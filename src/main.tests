@@ -5,8 +5,8 @@ import server/access_test { Customer }
 import server/request_search
 import server/scenarios { Reply, TestClient }
 import ./scenes {
-  claim_on, claim_with_code, preview, enter_sign, hire, log_in, manager, piece, report_on, resize,
-  roll, sign, stock, with_server,
+  band, claim_on, claim_with_code, preview, enter_sign, hire, log_in, manager, piece, report_on,
+  resize, roll, sign, stock, with_server,
 }
 
 with scenarios
@@ -102,6 +102,54 @@ test "a sign is either withdrawn or claimed, and never both" {
     }))
 
     expect statuses == [201, 409] or statuses == [204, 204]
+  })
+}
+
+test "a piece is resized before it's claimed, or not at all" {
+  with_server(() => {
+    meg = manager()
+    stock(meg, [roll("R1")])
+    id = enter_sign(meg, [band(100, 1)])
+
+    replies = simulate(only: [], () => tasks.map_index(2, i => {
+      if i == 0 { claim_on(meg, "R1") } else { resize(meg, id, 0, 600, 300) }
+    }))
+
+    length = replies[0].int_at("length_mm")
+    expect (replies[1].status(), length) is (200, 300) | (409, 100)
+    expect meg.get("/signs/{id}").int_at("pieces.0.length_mm") == length
+  })
+}
+
+test "of a correction and a claim with an earlier code, just one goes ahead" {
+  with_server(() => {
+    meg = manager()
+    stock(meg, [roll("R1")])
+    id = enter_sign(meg, [band(100, 1)])
+    code = preview(meg, "R1", 1).text_at("code")
+
+    statuses = simulate(only: [], () => tasks.map_index(2, i => {
+      if i == 0 {
+        claim_with_code(meg, "R1", 1, code).status()
+      } else {
+        resize(meg, id, 0, 600, 300).status()
+      }
+    }))
+
+    expect statuses == [201, 409] or statuses == [409, 200]
+  })
+}
+
+test "corrections to one sign at once are all kept" {
+  with_server(() => {
+    meg = manager()
+    id = enter_sign(meg, List.filled(3, band(100, 1)))
+    statuses =
+      simulate(only: [], () => tasks.map_index(3, i => resize(meg, id, i, 600, 200 + i).status()))
+    expect statuses == [200, 200, 200]
+
+    shown = meg.get("/signs/{id}")
+    for i in 0..3 { expect shown.int_at("pieces.{i}.length_mm") == 200 + i }
   })
 }
 

@@ -3,7 +3,7 @@
 import json { Json }
 import random
 import server/scenarios { Reply, TestClient, kill, start, wait }
-import ./scenes { enter_sign, manager, march, piece, report_on, roll, stock, with_server }
+import ./scenes { enter_sign, manager, march, piece, report_on, resize, roll, stock, with_server }
 
 // Sizes are near whole hundreds, so that pieces often just fit, or miss by a millimeter.
 type Hundreds = Int where 1 <= it <= 7
@@ -41,6 +41,7 @@ type Action =
   | claim_shown
   | finish_oldest(spoils: u8)
   | ruin(u8)
+  | resize(choice: u8, width: Span, length: Span)
   | withdraw(u8)
   | retire(Vinyl)
   | next_day
@@ -90,12 +91,22 @@ type Books {
   entries: List<Entry> = [],
   withdrawn: List<Text> = [],
   open: List<Reply> = [],
+  claimed: List<Reply> = [],  // every layout, open or not
   remaining: List<Int> = Vinyl.all.map(vinyl => vinyl.length),
   retired: List<Vinyl> = [],
   last_look: (Ask, Preview)? = none,
 }
 
-data Placed is Json { sign: Text, piece: Int, x_mm: Int, y_mm: Int, rotated: Bool }
+data Placed is Json {
+  sign: Text,
+  piece: Int,
+  x_mm: Int,
+  y_mm: Int,
+  width_mm: Int,
+  length_mm: Int,
+  rotated: Bool,
+}
+
 data Claimed is Json { length_mm: Int, placements: List<Placed> }
 data LeftOut is Json { sign: Text, due: Text, reason: Text }
 
@@ -332,6 +343,7 @@ fn Books.claim_work(edit self, client: TestClient, ask: Ask, earlier: Preview? =
 
   @remaining[Int(vinyl)] -= layout.length_mm
   @open.push(reply)
+  @claimed.push(reply)
 
   // It hasn't used up what's needed to finish a color that it began.
   for entry in firsts {
@@ -363,6 +375,7 @@ fn Books.measure(self, layout: Claimed, vinyl: Vinyl) -> List<Patch> {
   for i, placed in layout.placements {
     entry = on_layout[i]
     expect @suits(entry, vinyl) and not (entry.order.is_directional and placed.rotated)
+    expect (placed.width_mm, placed.length_mm) == entry.order.turns()[0]
 
     kin = @kin(entry)
     may_be_kept_together = not @goes_alone(entry, vinyl)
@@ -434,6 +447,14 @@ fn Books.ruin(edit self, client: TestClient, choice: u8) {
   if entry.status is :cut { entry.status = :waiting }
 }
 
+fn Books.resize(edit self, client: TestClient, choice: u8, width: Span, length: Span) {
+  if @entries.is_empty() { return }
+  edit entry = @entries[Int(choice) % @entries.size]
+  reply = resize(client, entry.sign, entry.number, width.mm(), length.mm())
+  expect reply.status() == if entry.status is :waiting { 200 } else { 409 }
+  if entry.status is :waiting { entry.order = Order { ..entry.order, width, length } }
+}
+
 fn Books.withdraw(edit self, client: TestClient, choice: u8) {
   if @entries.is_empty() { return }
   sign = copy @entries[Int(choice) % @entries.size].sign
@@ -461,6 +482,10 @@ fn Books.audit(self, client: TestClient) {
   expect ids_at(client, "/layouts?limit=200", "layouts")
     == @open.map(it => it.text_at("id")).sorted()
   for sign in @withdrawn { expect client.get("/signs/{sign}").status() == 404 }
+  for layout in @claimed {
+    shown = client.get("/layouts/{layout.text_at("id")}")
+    expect json.decode<Claimed>(shown.body) == json.decode<Claimed>(layout.body)
+  }
 
   var released = List<Text>(), shortages = List<Text>()
   for sign, entries in @entries.group_by(entry => copy entry.sign) {
@@ -472,6 +497,8 @@ fn Books.audit(self, client: TestClient) {
 
     for entry in entries {
       expect shown.text_at("pieces.{entry.number}.status") == entry.status.name
+      expect shown.int_at("pieces.{entry.number}.width_mm") == entry.order.width.mm()
+      expect shown.int_at("pieces.{entry.number}.length_mm") == entry.order.length.mm()
       @audit_shortage(entry, shown.json_at("short_of_vinyl").contains(entry.order.color()))
       if entry.status is :waiting { continue }
       expect shown.text_at("pieces.{entry.number}.batch") == entry.batch
@@ -548,6 +575,7 @@ fn run_shop(actions: [Action]) {
         }
         :finish_oldest(spoils) => books.finish_oldest(meg, spoils)
         :ruin(choice) => books.ruin(meg, choice)
+        :resize(choice, width, length) => books.resize(meg, choice, width, length)
         :withdraw(choice) => books.withdraw(meg, choice)
         :retire(vinyl) => {
           expect meg.post("/rolls/{vinyl.name}/retire", "").status() == 200
@@ -612,7 +640,7 @@ fn any_ask(edit rng: random.Rng, vinyl: Vinyl) -> Ask {
 
 fn any_action(edit rng: random.Rng) -> Action {
   (vinyl, choice) = (Vinyl.all[rng.below(Vinyl.all.size)], u8(rng.below(256)))
-  match rng.below(52) {
+  match rng.below(58) {
     0..=13 => :enter(List.filled_by(1 + rng.below(4), _ => any_order(edit rng)))
     14..=27 => :claim_work(any_ask(edit rng, vinyl))
     28..=33 => :finish_oldest(choice)
@@ -622,6 +650,7 @@ fn any_action(edit rng: random.Rng) -> Action {
     38 => :next_day
     39 => :crash
     40..=46 => :look(any_ask(edit rng, vinyl))
+    47..=52 => :resize(choice, any_span(edit rng), any_span(edit rng))
     else => :claim_shown
   }
 }
@@ -630,5 +659,5 @@ fn any_action(edit rng: random.Rng) -> Action {
 test "it agrees with them through a long, busy spell" with scenarios {
   set_time_limit(2m)
   var rng = random.new(each(0..12))
-  run_shop(List.filled_by(80, _ => any_action(edit rng)))
+  run_shop(List.filled_by(90, _ => any_action(edit rng)))
 }

@@ -3,7 +3,7 @@ import tasks
 import server/scenarios { Reply, TestClient, anonymous, day, kill, start, wait }
 import /src/scenes {
   band, claim_on, claim_with_code, report_on, enter_sign, has_just, hire, left_on, manager, piece,
-  preview, roll, stock, with_server,
+  preview, resize, roll, stock, with_server,
 }
 
 with scenarios
@@ -130,6 +130,40 @@ test "a code still works if its pieces are placed in another order" {
     stock(meg, [roll("more")])
     layout = claim_with_code(meg, "A", 3, shown.text_at("code"))
     expect layout.status() == 201 and layout.json_at("placements") != shown.json_at("placements")
+  })
+}
+
+test "a code is refused once its piece is resized, and works again if that's undone" {
+  with_server(() => {
+    meg = manager()
+    (x, _, code) = show_x(meg)
+
+    // Each leaves the piece in the same spot, and the first leaves the layout as long.
+    (width, length) = each((500, 400), (600, 300), (600, 500))
+    expect resize(meg, x, 0, width, length).status() == 200
+    expect is_changed(claim_with_code(meg, "A", 1, code)) and left_on(meg, "A") == 1000
+
+    expect resize(meg, x, 0, 600, 400).status() == 200
+    expect claim_with_code(meg, "A", 1, code).int_at("length_mm") == 400
+  })
+}
+
+test "a resized piece's code outlasts a restart, and corrections that leave its layout alone" {
+  with_server(() => {
+    meg = manager()
+    (x, y, _) = show_x(meg)
+    expect resize(meg, x, 0, 600, 500).status() == 200
+    earlier = preview(meg, "A", 1).text_at("code")
+    expect resize(meg, x, 0, 600, 450).status() == 200
+    code = preview(meg, "A", 1).text_at("code")
+    expect meg.get("/board/rolls?color=red").text_at("rolls.0.code") == code
+
+    expect resize(meg, x, 0, 600, 450).status() == 200
+    expect resize(meg, y, 0, 600, 100).status() == 200
+    kill()
+    start([])
+    expect is_changed(claim_with_code(meg, "A", 1, earlier))
+    expect claim_with_code(meg, "A", 1, code).int_at("length_mm") == 450
   })
 }
 
