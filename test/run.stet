@@ -37,6 +37,7 @@ pub data Sign is Json { title: Text, pieces: List<Piece> }
 
 pub const most_pieces = 20_000
 pub const most_rolls = 1000
+const longest_mm = 1_000_000
 
 // Starts the server, and waits until it says that it's ready.
 pub fn start() -> exec.Child {
@@ -72,6 +73,30 @@ fn fill_queue(api: web.Client) -> List<Text> {
   }
 
   ids
+}
+
+// Enters a largest sign, makes each of its pieces as large as one may be, and returns its id.
+fn enter_and_resize(api: web.Client) -> Text {
+  piece = Piece {
+    label: "x".repeat(200),
+    color: "red",
+    due: "2999-01-01",
+    width_mm: 1,
+    length_mm: 1,
+  }
+
+  order = Sign { title: "Cafe", pieces: List.filled(200, piece) }
+  sign = api.post_json<Saved>("/signs", json.encode(order)).id
+
+  began = Clock.monotonic()
+  for number in 0..200 {
+    body =
+      json.object().put("piece", number).put("width_mm", longest_mm).put("length_mm", longest_mm)
+    _ = api.post_json<Saved>("/signs/{sign}/resize", body.finish())
+  }
+
+  Console.print("200 corrections in {Clock.monotonic() - began}")
+  sign
 }
 
 // Claims and finishes a layout, which mustn't waste much of its vinyl.
@@ -198,6 +223,8 @@ fn main() {
   layouts = [cut(api, "R0"), cut(api, "R0")]
   if layouts[0].placements.size != 1000 { panic("the first layout isn't full") }
 
+  resized = enter_and_resize(api)
+
   _ = exec.stop(server, :kill, 0s)
   server = start()
   remaining = api.get_json<Roll>("/rolls/R0").remaining_mm
@@ -207,6 +234,10 @@ fn main() {
 
   if api.get_json<Stock>("/rolls").rolls.size != most_rolls { panic("a roll is lost") }
   for id in signs { _ = api.get_json<Saved>("/signs/{id}") }
+  if api.get_json<Sign>("/signs/{resized}").pieces.any(it => it.length_mm != longest_mm) {
+    panic("a correction is lost")
+  }
+
   if api.get_json<Signs>("/signs?status=released").signs.size != 8 {
     panic("the urgent signs aren't released")
   }
