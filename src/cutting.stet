@@ -35,7 +35,7 @@ pub fn claim_work(
       and now.used == was.used + claimed.length
   }
 
-  // Each placement is a different waiting piece, with the shape that was ordered, which this roll's
+  // Each placement is a different waiting piece, with the shape that it has now, which this roll's
   // color and batch may be used for.
   claim if succeeds and result is some(claimed) {
     (old state).rolls.row(roll_id) is some(roll)

@@ -120,9 +120,14 @@ spec fn is_accounted_for(after: State, id: Str, old_sign: Sign?, new_sign: Sign?
 }
 
 spec fn may_become(after: State, id: PieceId, was: Piece, piece: Piece) -> Bool {
-  piece.is_correction_of(was)
-    or (piece == Piece { ..was, progress: piece.progress }
-      and is_explained(after, id, was.progress, piece.progress))
+  if was.progress is :waiting and piece.progress is :waiting {
+    (piece.label, piece.color, piece.due) == (was.label, was.color, was.due)
+      and piece.shape.is_directional == was.shape.is_directional
+      and (piece.resized_from else piece.shape) == (was.resized_from else was.shape)
+  } else {
+    piece == Piece { ..was, progress: piece.progress }
+      and is_explained(after, id, was.progress, piece.progress)
+  }
 }
 
 // What a function that moves pieces claims, for the proof of "no piece is lost or handed out

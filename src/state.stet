@@ -88,7 +88,7 @@ pub spec fn State.is_valid(self) -> Bool {
 
 pub proof fn new_state_is_valid() { claim State {}.is_valid() }
 
-// Each placement is a different piece, with the shape that was ordered and in the roll's color, and
+// Each placement is a different piece, with the shape that it has now and in the roll's color, and
 // its sign says what the layout does of it.
 pub spec fn State.agrees_with(self, layout_id: Str, layout: Layout) -> Bool {
   @rolls.row(layout.roll) is some(roll)
