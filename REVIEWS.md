@@ -1,0 +1,49 @@
+# Reviews
+
+## 2027-01-07, at d2e7b8c
+
+Two bugs, both in deciding whether a sign may be split over layouts.
+
+Every case starts with fresh data, and ran on the built server. Unless it says otherwise, rolls are red and 620 mm wide with 10 mm margins, and each is a batch of its own. Pieces are red, directional and 600 mm wide, and only their lengths are given. Dates are in March 2030.
+
+### Bug 1: a claim begins a sign, and gives the vinyl that it still needs to one that another batch could do
+
+**Input.** Roll A is 1,400 long, and B is 50,000.
+1. Sign X has two pieces of 400, due on the 1st and the 5th. A claim on A through the 1st takes the first, and is finished. A has 1,000 left.
+2. Sign P has a piece of 100, due on the 2nd, and one of 400, due on the 10th. Sign Q has one piece of 500, due on the 2nd.
+3. Claim on A through the 2nd.
+
+**Right answer.** A layout after which X and P can both be finished, such as P's first piece alone. Q can come from B. NOTES.md splits a sign only if its batch looks enough for it after the signs already begun, and if what the first layout leaves still looks enough for the rest. Rule 9 keeps a new sign like Q off that vinyl. If Q is entered just after P's first piece is claimed, it's `held`, and all three signs get cut.
+
+**What it did.** It gave P's first piece and Q, and left 400 for the 800 that X and P need. Nothing warned of it: the list of rolls put A first, the preview left nobody out, and afterwards the board had 0 short signs and P had nothing in `short_of_vinyl`. X's last piece then used A up, and a claim on B got 204. P can't be finished unless its good piece is thrown away, although nothing was spoiled.
+
+**It also happens with no sign begun beforehand.** On the same two rolls, signs P and R each have a piece of 100, due on the 1st, and one of 400, due on the 10th. Q has one of 600, due on the 1st. A claim on A through the 1st gives both first pieces and Q, and leaves 600 for 800. R is stranded.
+
+### Bug 2: no roll hands out an urgent sign that the stock is enough for
+
+**Input.** Rolls A1 and A2 are of one batch, and each is 1,150 long. The only sign has pieces of 400, 400, 600 and 600, entered in that order and all due on the 1st. Claim on each roll through the 1st.
+
+**Right answer.** Each roll gives a 400 and a 600, and has 150 left. That's what happens if the same pieces are entered as 600, 600, 400, 400. The program's own estimate calls the batch enough, and the order of typing shouldn't decide whether a sign is ever cut.
+
+**What it did.** Both claims got 204, and the list of rolls was empty. The board had 4 urgent pieces and 0 short signs, and `short_of_vinyl` was empty, so nobody is told to order more. The preview says `kept_together`, though no roll can take all four. NOTES.md lets such pieces wait unflagged because of other signs or the roll that's loaded, but here there's no other sign and every roll refuses. A `max_length_mm` of 400 gets the sign begun, but a plain claim on that roll then takes the second 400 and strands it.
+
+### For the owner to decide
+
+README.md or NOTES.md names each of these gaps. Each was tried, and could cost vinyl or a deadline.
+
+- **Should a batch keep some vinyl spare?** In 750 drawn shops with a short roll and 50 m of another batch, 46 of 3,671 signs were begun and couldn't be finished, with no spoilage. That includes bug 1. So were 3 of 507 signs that had two rolls of one batch to themselves, and weren't shown as short.
+- **Should `short_of_vinyl` and the board count other begun signs?** They don't, so in bug 1 nothing shows as short until the vinyl is gone.
+- **Should a preview warn that it strands a sign?** Roll A is 1,000 long, and there's no other. X has two pieces of 400, due on the 1st and the 10th, and the first is cut. Y has one of 500, due on the 2nd. The preview through the 2nd shows Y and says nothing of X, and the claim strands X.
+- **Should a mistyped correction end a hold?** As above, but with 50,000 of another batch. X's waiting piece is resized to 4,000 by mistake, so X is short anyway, and the next claim on A gives Y. When the size is put back to 400, X is stranded. The first correction's reply does show red as short.
+- **May a very long queue hold back a harmless urgent sign?** A has 1,000 left, and a begun sign needs 400 of it later. Due on the 1st are 500 signs, each with five pieces too wide for A, and 200 with one piece of 700. A wider roll of another batch could do them all. A sign of 100 that's due on the 2nd then isn't in A's preview through the 2nd. With 300 and 100 such signs, it is.
+- **Is it right to try only the 16 longest rolls?** With 16 narrow rolls and a shorter wide one, an urgent piece that fits only the wide one gives an empty list, with `untried` 1.
+- **Should a layout that was never cut give its vinyl back?** A mistaken claim of 400 still takes 400 when all of it is reported as spoiled. The cure is to retire the roll and enter it under a new id.
+
+### What else was tried, with nothing found
+
+- Each role and a stranger on the routes, a changed password, and dismissing staff and a manager.
+- Five cutters and two people resizing at once, with codes and spoilage, and then a kill. Every layout that had been sent survived, and the rolls added up.
+- Repeats of an `Idempotency-Key`: after a restart, a new login and 800 other keys, and with another body or caller. A reply of 540 KB is repeated. One of 2 MB, made with labels of control characters, gets 409 `already_done` and takes nothing more.
+- Odd colors, dates from year 0 to 9999, misspelled, null and repeated fields, huge piece numbers, and paging through ties. A color of 100 `İ` grows past 200 bytes in lower case, so `/board/rolls` refuses the board's spelling of it. No shop would meet that.
+- Full queues with 1,000 rolls: thin strips, 1,000 batches, one batch, and 20,000 colors. The slowest claim took 0.75 s, and the slowest list of rolls 1.5 s.
+- A second server on the same data is refused, and so is a journal that was cut short after a clean stop. After a kill, the store logs the torn end and goes on from what's before it.
