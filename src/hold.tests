@@ -6,7 +6,8 @@ import server/scenarios { TestClient }
 import ./cutting { Ticket }
 import ./ganging { Terms }
 import ./scenes {
-  band, claim_through, enter_sign, has_just, manager, piece, report_on, roll, stock, with_server,
+  are_released, band, claim_through, cut_through, enter_sign, has_just, left_on, manager, piece,
+  preview, report_on, roll, stock, with_server,
 }
 import ./sheet { Shape }
 import ./sign { Piece, Sign, Source }
@@ -146,6 +147,68 @@ test "a begun sign keeps the gap that it can only just be finished in" with scen
 
     _ = enter_sign(meg, [piece(300, 400, day: 3, directional: true)])
     expect has_just(claim_through(meg, "end", 2), [(x, 1), (x, 2), (x, 3)])
+  })
+}
+
+// Whether a preview leaves out just this sign, as held.
+fn holds_just(client: TestClient, roll_id: Str, day: Int, sign: Str) -> Bool {
+  shown = preview(client, roll_id, day)
+  shown.int_at("left_out_count") == 1
+    and shown.text_at("left_out.0.sign") == sign
+    and shown.text_at("left_out.0.reason") == "held"
+}
+
+// Returns X, which is begun and needs 400 mm of A's 1,000, and P, which is new and needs 500.
+fn begin_x_and_enter_p(client: TestClient) -> (Text, Text) {
+  stock(client, [roll("A", length: 1400), full_roll_of_b()])
+  x = enter_sign(client, [band(400, 1), band(400, 5)])
+  expect has_just(cut_through(client, "A", 1), [(x, 0)])
+  (x, enter_sign(client, [band(100, 2), band(400, 10)]))
+}
+
+test "vinyl is held for a sign that the layout itself begins" with scenarios {
+  with_server(() => {
+    meg = manager()
+    (x, p) = begin_x_and_enter_p(meg)
+    q = enter_sign(meg, [band(500, 2)])
+
+    expect holds_just(meg, "A", 2, q)
+    expect has_just(cut_through(meg, "A", 2), [(p, 0)]) and left_on(meg, "A") == 900
+    expect has_just(cut_through(meg, "B", 2), [(q, 0)])
+    expect cut_through(meg, "A", 10).int_at("length_mm") == 800 and are_released(meg, [x, p, q])
+  })
+}
+
+test "what that sign doesn't need goes to the next" with scenarios {
+  with_server(() => {
+    meg = manager()
+    (x, p) = begin_x_and_enter_p(meg)
+    q = enter_sign(meg, [band(100, 2)])
+
+    expect has_just(cut_through(meg, "A", 2), [(p, 0), (q, 0)]) and left_on(meg, "A") == 800
+    _ = cut_through(meg, "A", 10)
+    expect left_on(meg, "A") == 0 and are_released(meg, [x, p, q])
+  })
+}
+
+test "it's held for two that a layout begins, in whatever order they came" with scenarios {
+  with_server(() => {
+    meg = manager()
+    stock(meg, [roll("A", length: 1400), full_roll_of_b()])
+    var orders: List<List<Text>> = List.filled(2, [band(100, 1), band(400, 10)])
+    orders.insert(each(0..3), [band(600, 1)])
+    signs = orders.map(pieces => enter_sign(meg, pieces))
+
+    for day in [1, 10] {
+      for roll_id in ["A", "B"] {
+        layout = claim_through(meg, roll_id, day)
+        if layout.status() != 204 { expect report_on(meg, layout).status() == 200 }
+      }
+
+      expect signs.all(id => meg.get("/signs/{id}").text_at("pieces.0.status") == "cut")
+    }
+
+    expect are_released(meg, signs)
   })
 }
 

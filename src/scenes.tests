@@ -121,3 +121,14 @@ pub fn report_on(client: TestClient, layout: Reply, spoiled: [(Text, Int)] = [])
   items = spoiled.map(((id, number)) => json.object().put("sign", id).put("piece", number).finish())
   client.post("/layouts/{layout.text_at("id")}/finish", `{"spoiled":[` + items.join(",") + "]}")
 }
+
+// Claims a layout, and finishes it with nothing spoiled.
+pub fn cut_through(client: TestClient, roll_id: Str, day: Int) -> Reply {
+  layout = claim_through(client, roll_id, day)
+  expect report_on(client, layout).status() == 200
+  layout
+}
+
+pub fn are_released(client: TestClient, sign_ids: [Text]) -> Bool {
+  sign_ids.all(id => client.get("/signs/{id}").text_at("status") == "released")
+}
