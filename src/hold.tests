@@ -261,7 +261,8 @@ fn claim_on_a(orders: [Order], rolls: [Roll], terms: Terms) -> List<(Int, Int)> 
 }
 
 // Cuts these pieces from a batch's roll, and shares the rest among its begun signs, earliest first.
-// Returns what's left over, and the signs that were begun already and are now short.
+// Returns what's left over, and the signs that are short, whether they were begun before or just
+// now.
 fn share_out(orders: [Order], batch: Batch, length: Int, cut: [(Int, Int)]) -> (Int, List<Int>) {
   var left = length - cut.sum(((sign, piece)) => orders[sign].bands[piece].length)
   var begun = List<(Int, List<Band>)>(), short = List<Int>()
@@ -278,11 +279,7 @@ fn share_out(orders: [Order], batch: Batch, length: Int, cut: [(Int, Int)]) -> (
 
   for (sign, rest) in begun.sorted_by(it => it.1[0].day) {
     for it in rest {
-      if it.length <= left {
-        left -= it.length
-      } else if orders[sign].begun_on is not none {
-        short.push(sign)
-      }
+      if it.length <= left { left -= it.length } else { short.push(sign) }
     }
   }
 
@@ -392,6 +389,32 @@ test "nor is one in a crowded shop" {
       urgent_through: date_of(1 + rng.below(4)),
       max_length: if rng.below(4) == 0 { 1 + rng.below(12) } else { none },
     })
+  }
+}
+
+// This knows nothing of the hold. It just claims on the short roll, and then clears the queue.
+test "if there's plenty of another batch, every sign gets finished" {
+  var rng = random.new(1)
+  for _ in 0..2000 {
+    var orders = List.filled_by(2 + rng.below(5), _ => Order {
+      bands: List.filled_by(1 + rng.below(3), _ => any_band(edit rng)),
+    })
+
+    if rng.below(2) == 0 { orders[0].begun_on = Batch.a }
+    needed = orders.filter(it => it.begun_on == :a).sum(it => it.bands.sum(band => band.length))
+    var state = shop_of(orders, [roll_of(:a, needed + 1 + rng.below(24)), roll_of(:b, 1000)])
+    for number, (id, day) in [
+      ("a", 1 + rng.below(3)),
+      ("a", 1 + rng.below(3)),
+      ("a", 4),
+      ("b", 4),
+    ] {
+      if state.rolls.get(id)?.is_in_stock() == false { continue }
+      ticket = Ticket { layout_id: "L{number}", operator: "oli", now: Moment.epoch() }
+      _ = cutting.claim_work(edit state, id, Terms { urgent_through: date_of(day) }, ticket)
+    }
+
+    expect state.signs.count_by(it => it.waiting_for, "red") == 0
   }
 }
 
