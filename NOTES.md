@@ -12,7 +12,8 @@
    Pieces that are kept together to protect rule 3 (see below) all count as due with the earliest.
    A sign that's passed over for rule 9 is an exception, and counts as if it weren't in the queue.
 8. A dismissed manager can do nothing.
-9. A new sign that another batch could do never takes the vinyl that a begun sign looks to need.
+9. A new sign that another batch could do never takes the vinyl that a begun sign looks to need, even
+   one that the same layout begins.
 10. A claim with a code gets exactly the layout that was shown, or takes nothing.
 11. If nothing has changed, a claim gets what its preview showed.
 12. Looking never changes anything.
@@ -55,8 +56,9 @@
 - A new sign is passed over, whole, if it would leave a begun sign short that otherwise wouldn't be, and
   another batch, after its own begun signs, looks enough for all of its pieces in that color. That holds
   even if it's urgent, or only fills a gap. A layout that leaves nobody short passes nobody over.
-- Vinyl beyond what the begun signs need goes to new signs, earliest first. One that no other batch looks
-  enough for is cut as usual, even if that strands a begun sign. A begun sign is never held back.
+- A sign that the layout begins counts as begun. So one that could move is passed over if it would be short itself.
+- Vinyl beyond what the begun signs need goes to new signs, earliest first, and then in the order of entry.
+  One that no other batch looks enough for is cut as usual, even if that strands a begun sign. A begun sign is never held back.
 - A new sign that could move never has the held vinyl, even if one that couldn't then takes it instead.
 - Nothing is held for a begun sign that would be short anyway. Nor is the other batch held for a sign that's
   passed over, so several may count on the same vinyl.

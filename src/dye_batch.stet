@@ -136,26 +136,24 @@ pub fn signs_stranded_by(
   signs_it_could_strand(short, other_rolls)
 }
 
-// Returns the begun signs that are short once these placements are cut, and `rolls` are left. The
-// signs that the placements begin take their turns too.
+// Returns the begun signs that are short once these placements are cut, and `rolls` are left. Those
+// that the placements begin count like any other.
 pub fn signs_left_short(placements: [Placement], jobs: [Job], rolls: [Roll]) -> Set<Text> {
-  claim result.is_empty() or any job in jobs { job.is_begun }
+  claim result.is_empty() or any job in jobs { job.is_begun or job.pieces.size > 1 }
 
   placed = Set.of(placements.map(it => it.id))
-  var begun = List<Job>()
+  var begun = List<Lot>()
   for job in jobs {
-    invariant every kept in begun {
-      not kept.is_begun or any own in jobs { own.is_begun }
-    }
+    invariant begun.is_empty() or any own in jobs { own.is_begun or own.pieces.size > 1 }
 
     if not job.is_begun and not job.pieces.any(piece => placed.has(piece.id)) { continue }
     rest = job.pieces.filter(piece => not placed.has(piece.id))
-    if not rest.is_empty() { begun.push(Job { pieces: rest, is_begun: job.is_begun }) }
+    if not rest.is_empty() { begun.push(rest) }
   }
 
   var supply = Supply(rolls), short = Set<Text>()
-  for job in begun.sorted_by(it => (ganging.due_of(it.pieces), it.sign())) {
-    if not supply.set_aside_what_fits(job.pieces) and job.is_begun { _ = short.add(job.sign()) }
+  for rest in begun.sorted_by(it => (ganging.due_of(it), it[0].id.sign[..])) {
+    if not supply.set_aside_what_fits(rest) { _ = short.add(rest[0].id.sign) }
   }
 
   short

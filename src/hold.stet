@@ -1,4 +1,5 @@
 // Holds a batch's vinyl for its begun signs, by passing over new ones that another batch could do.
+// A sign that the layout itself begins counts as begun.
 part of planning
 
 // The allowance of work for all of the layouts that are tried, in the packer's looks.

@@ -179,11 +179,13 @@ fn Books.elsewhere(self, entry: Entry, vinyl: Vinyl) -> List<Vinyl> {
   Vinyl.all.filter(it => it.batch != vinyl.batch and @suits(entry, it))
 }
 
-// It can't be if there's plenty for the begun signs whatever is cut, or no other batch could do it.
+// It can't be if there's plenty for the signs that could be left half cut, whatever is cut, or no
+// other batch could do it.
 fn Books.may_be_passed_over(self, entry: Entry, vinyl: Vinyl) -> Bool {
-  begun = @begun_on(vinyl)
-  not begun.is_empty()
-    and not @has_plenty(vinyl, begun, @entries.filter(other => @suits(other, vinyl)))
+  queue = @entries.filter(other => @suits(other, vinyl))
+  at_risk = queue.filter(other => @kin(other).size > 1)
+  not at_risk.is_empty()
+    and not @has_plenty(vinyl, at_risk, queue)
     and @elsewhere(entry, vinyl).any(it => not @has_too_little(it, @kin(entry)))
 }
 
@@ -350,8 +352,8 @@ fn Books.claim_work(edit self, client: TestClient, ask: Ask, earlier: Preview? =
     expect not @has_too_little(vinyl, @kin(entry).filter(other => other.status is :waiting))
   }
 
-  // Nor have signs that another batch could do used up what the begun ones need.
-  if is_held { expect not @has_too_little(vinyl, begun) }
+  // Nor have signs that another batch could do used up what the begun ones need, old or new.
+  if is_held { expect not @has_too_little(vinyl, @begun_on(vinyl)) }
 }
 
 fn has_same_spots(a: Preview, b: Preview) -> Bool {

@@ -42,12 +42,13 @@ spec fn is_in_queue(state: State, roll: Roll, piece: Waiting) -> Bool {
   is_wanted(state, roll, piece.id, piece.shape) and state.piece(piece.id)?.due == some(piece.due)
 }
 
-// Whether a sign that's begun on this roll's batch has a piece waiting.
-spec fn has_begun_work(state: State, roll: Roll) -> Bool {
+// Whether a sign is waiting that's begun on this roll's batch, or that a layout could leave half
+// cut.
+spec fn has_sign_to_hold_for(state: State, roll: Roll) -> Bool {
   any piece: Waiting {
     is_in_queue(state, roll, piece)
       and state.signs.row(piece.id.sign) is some(sign)
-      and sign.has_begun(roll.color)
+      and (sign.has_begun(roll.color) or not may_go_alone(state, piece.id, roll.color))
   }
 }
 
@@ -107,7 +108,7 @@ pub fn plan(state: State, roll: Roll, terms: Terms) -> Plan {
     }
   }
 
-  // A begun sign is never passed over. Nor is any, unless a begun one is waiting for this batch and
+  // A begun sign is never passed over. Nor is any, unless there's a sign to hold vinyl for and
   // another batch is in stock.
   claim every id: Text {
     not result.passed_over.has(id)
@@ -115,7 +116,7 @@ pub fn plan(state: State, roll: Roll, terms: Terms) -> Plan {
   }
 
   claim result.passed_over.is_empty()
-    or (has_begun_work(state, roll) and has_other_batch(state, roll))
+    or (has_sign_to_hold_for(state, roll) and has_other_batch(state, roll))
 
   batch = state.rolls.all_with_key(it => it.in_stock, (roll.color, roll.batch)).values()
   loaded = Loaded { roll, terms, other_rolls: without(batch, roll), batch }
