@@ -19,6 +19,7 @@
 12. Looking never changes anything.
 13. A correction changes that one piece's size, or nothing at all.
 14. A layout that has been claimed keeps the sizes and the length that it was claimed with.
+15. Whether a sign is offered, or shown as short, never depends on the order of its pieces.
 
 ## Other rules
 - A due date is the piece's, and a sign is due with its earliest.
@@ -30,7 +31,8 @@
 - A code stands for a roll and its pieces' sizes, positions and turns, in whatever order they were placed. So
   resizing one of them gets the claim 409 `changed`, even if nothing moves. It doesn't carry the preview's
   terms, so the claim repeats those. It works again if spoilage or another correction brings that layout back.
-- A code outlasts an upgrade, including one that was given out before pieces could be resized.
+- A code outlasts an upgrade, including one that was given out before pieces could be resized, so long as
+  the new build plans the same layout.
 - A `code` of null is no code. Any other text that isn't the layout's, even an empty one, gets 409 `changed`.
 - In `left_out`, `too_big` goes by what's left of the roll. `kept_together` is only for a sign that this
   claim wouldn't split, so one that may be split has `no_room`. `held` covers all that are passed over.
@@ -66,7 +68,8 @@
   urgent. `short_of_vinyl` may not show that, since it ignores other signs and which roll is loaded.
 - A sign's `short_of_vinyl` uses the same estimate, for that sign alone. It can name a color that would
   just fit, or that would fit if all of it were cut at once.
-- Urgent pieces go by due date, and the longest first within a date. One that doesn't fit is passed over.
+- Urgent pieces go by due date, and by longest side within a date. In a tie, one sign's pieces go by the
+  vinyl's length that they take, most first, and then by width. One that doesn't fit is passed over.
 - Packing has a fixed allowance of work, far more than everyday sizes need. Once it's spent, pieces that
   are kept together are passed over, and the layout ends as soon as it has 100 pieces. The rest wait.
 - Holding vinyl has a smaller allowance, for all the layouts that it tries. A queue of hundreds of signs

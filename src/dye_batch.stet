@@ -1,5 +1,6 @@
 // Keeps a sign from being begun on a dye batch that can't finish it. Once one piece is cut, the
 // rest of its color has to come from the same batch.
+import time { Date }
 import ./ganging { Lot, PieceId, Placement, Waiting, times_in, times_offered }
 import ./sheet { Shape }
 import ./vinyl { Distance, Roll }
@@ -238,6 +239,13 @@ fn Supply.set_aside_what_fits(edit self, pieces: [Waiting]) -> Bool {
 // They go by date, since an urgent piece doesn't wait to share a row with a longer, later one.
 fn in_cutting_order(pieces: [Waiting]) -> List<Shape> {
   pieces.sorted_by(it => (it.due, -turns(it.shape)[0].1)).map(it => it.shape)
+}
+
+// Puts longer pieces first, as the estimate does, and then wider ones. Two of a sign's pieces tie
+// only if either could stand in for the other.
+pub fn tie_breaker(piece: Waiting) -> (Int, Int, Bool, Int, Date) {
+  (across, along) = turns(piece.shape)[0]
+  (-along, -across, not piece.shape.is_directional, piece.shape.width, piece.due)
 }
 
 // The ways that a shape may lie, as its sizes across and along, with the shorter way first.

@@ -228,6 +228,8 @@ fn jobs_for(state: State, roll: Roll) -> List<Job> {
   jobs
 }
 
+// They're in an order that owes nothing to how they were typed. The packer and the estimate get all
+// their pieces from here, and their own sorts keep this order in a tie.
 pub fn waiting_pieces(sign_id: Str, sign: Sign, color: Str) -> List<Waiting> {
   claim every found in result {
     found.id.sign == sign_id
@@ -258,7 +260,7 @@ pub fn waiting_pieces(sign_id: Str, sign: Sign, color: Str) -> List<Waiting> {
     })
   }
 
-  waiting
+  waiting.sorted_by(it => dye_batch.tie_breaker(it))
 }
 
 // Returns the colors in which no batch that the sign may use looks enough for its waiting pieces.

@@ -51,7 +51,10 @@ fn Shop.state(self) -> State {
   for number, vinyl in @rolls { state.rolls.insert("R{number}", vinyl) }
   for number, Order { pieces, begun_on } in @orders {
     var sign = Sign("Cafe", pieces + if begun_on is none { [] } else { [pieces[0]] })
-    if begun_on is some(batch) { sign.hand_out(pieces.size, Source { layout: "earlier", batch }) }
+    if begun_on is some(batch) {
+      sign.hand_out(pieces.size, Source { layout: "earlier", batch })
+    }
+
     state.signs.insert("S{number}", sign)
   }
 
@@ -68,9 +71,11 @@ pub fn Shop.previews(self) -> List<Preview> {
   state = @state()
   List.filled_by(@rolls.size, number => {
     offer = offering.offer(state, "R{number}", @terms) catch _ { panic("it's in stock") }
-    cuts = offer.placements.map(
-      it => Cut { sign: it.id.sign, due: offering.due_of(state, it.id), spot: it.spot }
-    )
+    cuts = offer.placements.map(it => Cut {
+      sign: it.id.sign,
+      due: offering.due_of(state, it.id),
+      spot: it.spot,
+    })
 
     Preview { cuts, left_out: left_out.signs(state, offer, @terms) }
   })
