@@ -1,8 +1,8 @@
 // A sign that needs several rolls of a batch is cut, however it and they were entered.
 import random
-import server/scenarios
+import server/scenarios { TestClient }
 import ./scenes {
-  are_released, band, cut_through, enter_sign, left_on, manager, roll, stock, with_server,
+  are_released, band, cut_through, enter_sign, has_just, left_on, manager, roll, stock, with_server,
 }
 import ./shops { Order, Shop, any_shop }
 
@@ -24,6 +24,56 @@ test "each roll gives a 400 and a 600, in whatever order they were typed" with s
       expect cut_through(meg, id, 1).int_at("placements.size") == 2 and left_on(meg, id) == 150
     }
 
+    expect are_released(meg, [sign])
+  })
+}
+
+// Stocks two rolls of one batch, under each order of ids. Returns the shorter's and the longer's.
+fn stock_two(client: TestClient, shorter: Int, longer: Int) -> (Text, Text) {
+  ids = each(("A1", "A2"), ("A2", "A1"))
+  stock(client, [roll(ids.0, length: shorter), roll(ids.1, length: longer)])
+  (ids.0, ids.1)
+}
+
+fn is_shown_short(client: TestClient, sign: Str) -> Bool {
+  client.get("/signs/{sign}").json_at("short_of_vinyl") != "[]"
+    or client.get("/board").int_at("colors.0.short_signs") != 0
+}
+
+test "the longer roll is kept for the piece that needs it, whatever its id" with scenarios {
+  with_server(() => {
+    meg = manager()
+    (shorter, longer) = stock_two(meg, 900, 1000)
+    sign = enter_sign(meg, [band(150, 1), band(950, 10)])
+
+    expect not is_shown_short(meg, sign)
+    expect has_just(cut_through(meg, shorter, 1), [(sign, 0)])
+    expect has_just(cut_through(meg, longer, 10), [(sign, 1)]) and are_released(meg, [sign])
+  })
+}
+
+test "a sign that has to start on the shorter roll is cut, whatever its id" with scenarios {
+  with_server(() => {
+    meg = manager()
+    (shorter, longer) = stock_two(meg, 700, 1000)
+    sign = enter_sign(meg, [band(600, 1), band(450, 1), band(450, 1)])
+
+    expect not is_shown_short(meg, sign)
+    expect has_just(cut_through(meg, shorter, 1), [(sign, 0)])
+    expect has_just(cut_through(meg, longer, 1), [(sign, 1), (sign, 2)])
+    expect are_released(meg, [sign])
+  })
+}
+
+test "so is one that has to start on the longer" with scenarios {
+  with_server(() => {
+    meg = manager()
+    (shorter, longer) = stock_two(meg, 700, 1000)
+    sign = enter_sign(meg, [band(600, 1), band(400, 1), band(350, 1), band(350, 1)])
+
+    expect not is_shown_short(meg, sign)
+    expect has_just(cut_through(meg, longer, 1), [(sign, 0), (sign, 1)])
+    expect has_just(cut_through(meg, shorter, 1), [(sign, 2), (sign, 3)])
     expect are_released(meg, [sign])
   })
 }
