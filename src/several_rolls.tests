@@ -89,6 +89,20 @@ test "the order of a sign's pieces changes no preview and no shortage" {
   }
 }
 
+test "nor do the rolls' ids" {
+  var rng = random.new(1)
+  for _ in 0..3000 {
+    shop = any_shop(edit rng)
+    var old_numbers = List.filled_by(shop.rolls.size, number => number)
+    rng.shuffle(edit old_numbers)
+    relabeled = Shop { ..shop, rolls: old_numbers.map(number => copy shop.rolls[number]) }
+
+    previews = shop.previews()
+    expect relabeled.shortages() == shop.shortages()
+    expect relabeled.previews() == old_numbers.map(number => copy previews[number])
+  }
+}
+
 // For other shapes, the packer may not find the room that the estimate did.
 test "a sign of full-width pieces with one date is offered, unless it's shown as short" {
   var rng = random.new(1)
