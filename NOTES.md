@@ -19,7 +19,8 @@
 12. Looking never changes anything.
 13. A correction changes that one piece's size, or nothing at all.
 14. A layout that has been claimed keeps the sizes and the length that it was claimed with.
-15. Whether a sign is offered, or shown as short, never depends on the order of its pieces.
+15. Whether a sign is offered, or shown as short, never depends on the order of its pieces or on the
+    rolls' ids. Ids only break ties in the list of rolls.
 
 ## Other rules
 - A due date is the piece's, and a sign is due with its earliest.
@@ -51,7 +52,8 @@
   signs already begun on that batch and those due sooner, and if what the first layout leaves still looks
   enough for the rest. Otherwise all its pieces in that color go on one layout, or all wait. If keeping
   one sign together would strand another, that claim splits only those that the batch's other rolls cover.
-- That estimate lays a sign's pieces in rows, by due date. It only decides what's kept together or passed over.
+- That estimate lays a sign's pieces in rows, by due date, on the narrowest rolls first. Rolls of one width are
+  tried shortest first, and also longest first. It only decides what's kept together or passed over.
 - A sign is begun on a batch once a piece in that color is claimed or cut from it. It's short if the
   estimate doesn't find enough of the batch for its waiting pieces, after the begun signs that are due
   sooner. Each goes by its earliest waiting piece in that color, and then by which was entered first.

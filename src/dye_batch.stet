@@ -192,29 +192,39 @@ pub fn new_signs_covered(jobs: [Job], supplies: [Supply]) -> Set<Text> {
 }
 
 // An estimate of what some rolls can still give. It lays shapes in plain rows, which is quick, and
-// seldom takes less vinyl than the real packing does.
-pub type Supply { strips: List<Strip> }
+// seldom takes less vinyl than the real packing does. `rival` is the same rolls in another order.
+// Both are filled until only one has room for a sign, and then that one is kept.
+pub type Supply { strips: List<Strip>, rival: List<Strip>? }
 
 // A roll between its margins, with the last row that was begun on it.
 data Strip { width: Int, length_left: Int, row_length: Int = 0, row_width_left: Int = 0 }
 
-// Narrow rolls are used first, to keep the wide ones for shapes that need them.
+// Narrow rolls are used first, to keep the wide ones for shapes that need them. Within a width,
+// some signs fit only with the shortest roll first, and some only with the longest.
 fn Supply.new(rolls: [Roll]) -> Supply {
   strips =
     rolls.map(roll => Strip { width: roll.width - 2 * roll.margin, length_left: roll.remaining() })
-  Supply { strips: strips.sorted_by(strip => strip.width) }
+  shortest_first = strips.sorted_by(strip => (strip.width, strip.length_left))
+  longest_first = strips.sorted_by(strip => (strip.width, -strip.length_left))
+  rival = if longest_first == shortest_first { none } else { some(longest_first) }
+  Supply { strips: shortest_first, rival }
 }
 
 fn Supply.covers(self, pieces: [Waiting]) -> Bool {
-  var trial = copy self
-  trial.set_aside_what_fits(pieces)
+  var scratch = List<Strip>()
+  @takes_all(in_cutting_order(pieces), edit scratch)
 }
 
 // `covers`, for shapes in cutting order. There may be millions of pairs of a sign and a batch, so
 // nothing is sorted or allocated for each.
 fn Supply.takes_all(self, shapes: [Shape], edit scratch: List<Strip>) -> Bool {
+  has_room(@strips, shapes, edit scratch)
+    or (@rival is some(rival) and has_room(rival, shapes, edit scratch))
+}
+
+fn has_room(strips: [Strip], shapes: [Shape], edit scratch: List<Strip>) -> Bool {
   scratch.clear()
-  scratch.extend(@strips)
+  scratch.extend(strips)
   shapes.all(shape => add_to_some_strip(edit scratch, shape))
 }
 
@@ -228,9 +238,19 @@ fn Supply.set_aside(edit self, pieces: [Waiting]) -> Bool {
 
 // Returns whether they all fit.
 fn Supply.set_aside_what_fits(edit self, pieces: [Waiting]) -> Bool {
+  shapes = in_cutting_order(pieces)
+  do_all_fit = add_what_fits(edit @strips, shapes)
+  var rival = @rival.take() else return do_all_fit
+  do_all_fit_rival = add_what_fits(edit rival, shapes)
+  if do_all_fit_rival == do_all_fit { @rival = rival } else if do_all_fit_rival { @strips = rival }
+
+  do_all_fit or do_all_fit_rival
+}
+
+fn add_what_fits(edit strips: [Strip], shapes: [Shape]) -> Bool {
   var do_all_fit = true
-  for shape in in_cutting_order(pieces) {
-    if not add_to_some_strip(edit @strips, shape) { do_all_fit = false }
+  for shape in shapes {
+    if not add_to_some_strip(edit strips, shape) { do_all_fit = false }
   }
 
   do_all_fit
