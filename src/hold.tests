@@ -7,7 +7,7 @@ import ./cutting { Ticket }
 import ./ganging { Terms }
 import ./scenes {
   are_released, band, claim_through, cut_through, enter_sign, has_just, left_on, manager, piece,
-  preview, report_on, roll, stock, with_server,
+  preview, report_on, roll, rolls_listed, stock, with_server,
 }
 import ./sheet { Shape }
 import ./sign { Piece, Sign, Source }
@@ -209,6 +209,47 @@ test "it's held for two that a layout begins, in whatever order they came" with 
     }
 
     expect are_released(meg, signs)
+  })
+}
+
+// Begins X on roll A and Y on B. Each needs another 400 mm, beside which Q would fit, but Q is due
+// sooner. A has 500 left. Returns X, Y and Q.
+fn begin_one_on_each(client: TestClient, length_of_b: Int) -> List<Text> {
+  stock(client, [roll("A", length: 900), roll("B", batch: "B", length: length_of_b)])
+  var signs = List<Text>()
+  for roll_id in ["A", "B"] {
+    sign = enter_sign(client, [band(400, 1), piece(300, 400, day: 10, directional: true)])
+    expect has_just(cut_through(client, roll_id, 1), [(sign, 0)])
+    signs.push(sign)
+  }
+
+  signs + [enter_sign(client, [piece(300, 200, day: 2, directional: true)])]
+}
+
+test "two batches don't each pass an urgent sign over for the other" with scenarios {
+  with_server(() => {
+    meg = manager()
+    q = begin_one_on_each(meg, 900)[2]
+    expect rolls_listed(meg, 2) == ["A", "B"]
+    expect has_just(claim_through(meg, "A", 2, urgent_only: true), [(q, 0)])
+  })
+}
+
+test "claims that take in the later pieces finish all three" with scenarios {
+  with_server(() => {
+    meg = manager()
+    signs = begin_one_on_each(meg, 900)
+    for roll_id in ["A", "B"] { _ = cut_through(meg, roll_id, 10) }
+    expect are_released(meg, signs)
+  })
+}
+
+test "it's still passed over for a batch that could cut it first" with scenarios {
+  with_server(() => {
+    meg = manager()
+    q = begin_one_on_each(meg, 50_000)[2]
+    expect holds_just(meg, "A", 2, q) and rolls_listed(meg, 2) == ["B"]
+    expect has_just(claim_through(meg, "B", 2, urgent_only: true), [(q, 0)])
   })
 }
 

@@ -132,3 +132,11 @@ pub fn cut_through(client: TestClient, roll_id: Str, day: Int) -> Reply {
 pub fn are_released(client: TestClient, sign_ids: [Text]) -> Bool {
   sign_ids.all(id => client.get("/signs/{id}").text_at("status") == "released")
 }
+
+data Listed is json.Json { roll: Text }
+
+// Returns the ids on the list of red rolls, best first.
+pub fn rolls_listed(client: TestClient, day: Int) -> List<Text> {
+  listed = client.get("/board/rolls?color=red&urgent_through={march(day)}").json_at("rolls")
+  json.decode<List<Listed>>(listed).map(it => copy it.roll)
+}
