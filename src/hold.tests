@@ -10,6 +10,7 @@ import ./scenes {
   preview, report_on, roll, rolls_listed, stock, with_server,
 }
 import ./sheet { Shape }
+import ./shops { Shop, any_shop, any_shop_with_holds }
 import ./sign { Piece, Sign, Source }
 import ./state { State }
 import ./vinyl { Extent, Roll }
@@ -482,4 +483,26 @@ test "every new sign that the spare vinyl stretches to is cut, earliest first" {
     cut = claim_on_a(orders, rolls, Terms { urgent_through: date_of(count) })
     expect cut.filter(it => it.0 < count).sorted() == expected.sorted()
   }
+}
+
+fn has_urgent_work(shop: Shop) -> Bool {
+  shop.previews().any(shown => shown.cuts.any(it => it.due <= shop.terms.urgent_through))
+}
+
+// These shops have pieces that can share a row, and several rolls to a batch.
+test "an urgent sign is never held while no roll has urgent work" {
+  set_time_limit(2m)
+  var rng = random.new(1), holds = 0
+  for number in 0..20_000 {
+    var shop = if number % 4 == 0 { any_shop(edit rng) } else { any_shop_with_holds(edit rng) }
+    if not shop.previews().any(shown => shown.left_out.any(it => it.reason is :held)) { continue }
+    holds += 1
+    if has_urgent_work(shop) { continue }
+
+    // It may be left for a cutter that can take a longer run.
+    shop.terms.max_length = none
+    expect has_urgent_work(shop)
+  }
+
+  expect holds > 300
 }

@@ -46,6 +46,25 @@ pub fn any_shop(edit rng: random.Rng) -> Shop {
   Shop { rolls, orders, terms: Terms { urgent_through: march(1 + rng.below(3)), max_length } }
 }
 
+// Each roll has a begun sign, whose last piece isn't urgent and leaves little of it spare. The other
+// signs are new.
+pub fn any_shop_with_holds(edit rng: random.Rng) -> Shop {
+  var shop = any_shop(edit rng)
+  shop.terms.urgent_through = march(2)
+  shop.orders = List.filled_by(1 + rng.below(3), _ => Order {
+    pieces: List.filled_by(1 + rng.below(2), _ => any_piece(edit rng)),
+    begun_on: none,
+  })
+
+  for edit vinyl in shop.rolls {
+    last = Piece { ..any_piece(edit rng), due: march(3) }
+    vinyl.length = last.shape.length + rng.below(4)
+    shop.orders.push(Order { pieces: [last], begun_on: vinyl.batch })
+  }
+
+  shop
+}
+
 fn Shop.state(self) -> State {
   var state = State {}
   for number, vinyl in @rolls { state.rolls.insert("R{number}", vinyl) }
