@@ -60,6 +60,10 @@
 - A new sign is passed over, whole, if it would leave a begun sign short that otherwise wouldn't be, and
   another batch, after its own begun signs, looks enough for all of its pieces in that color. That holds
   even if it's urgent, or only fills a gap. A layout that leaves nobody short passes nobody over.
+- That batch must also have a roll that could cut it first: a claim there on the same terms, with only the begun
+  signs and this one in the queue, would begin it and not hold it. Here a piece is later if it's due after both
+  the sign and `urgent_through`. If begun signs' urgent pieces or `max_length_mm` are in its way, it's enough
+  that the roll could cut it alone. So it may wait for one of those claims, or for a cutter with no limit.
 - A sign that the layout begins counts as begun. So one that could move is passed over if it would be short itself.
 - Vinyl beyond what the begun signs need goes to new signs, earliest first, and then in the order of entry.
   One that no other batch looks enough for is cut as usual, even if that strands a begun sign. A begun sign is never held back.
@@ -76,6 +80,8 @@
   are kept together are passed over, and the layout ends as soon as it has 100 pieces. The rest wait.
 - Holding vinyl has a smaller allowance, for all the layouts that it tries. A queue of hundreds of signs
   can spend it, and then the new signs that could move and haven't been tried are passed over too.
+- Trying other rolls has an allowance too, which goes to the earliest signs. The rest could move if the
+  estimate says so.
 - Colors ignore case and surrounding spaces, and are shown in lower case. Batches keep their case.
 - A roll may have several open layouts. They never expire, and any operator may finish one. For a layout
   that won't be cut, report every piece as spoiled.

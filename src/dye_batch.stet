@@ -168,10 +168,13 @@ pub fn length_in_rows(placements: [Placement], jobs: [Job], roll: Roll) -> Dista
   roll.remaining() - supply.strips[0].length_left
 }
 
-// Returns what a batch's rolls can give after its begun signs, whose waiting pieces these are.
-pub fn spare(rolls: [Roll], begun: [Lot]) -> Supply {
+// Returns what a batch's rolls can give after its begun signs.
+pub fn spare(rolls: [Roll], begun: [Job]) -> Supply {
   var supply = Supply(rolls)
-  for pieces in begun.sorted_by(it => ganging.due_of(it)) { _ = supply.set_aside_what_fits(pieces) }
+  for job in begun.sorted_by(it => ganging.due_of(it.pieces)) {
+    _ = supply.set_aside_what_fits(job.pieces)
+  }
+
   supply
 }
 
@@ -210,7 +213,7 @@ fn Supply.new(rolls: [Roll]) -> Supply {
   Supply { strips: shortest_first, rival }
 }
 
-fn Supply.covers(self, pieces: [Waiting]) -> Bool {
+pub fn Supply.covers(self, pieces: [Waiting]) -> Bool {
   var scratch = List<Strip>()
   @takes_all(in_cutting_order(pieces), edit scratch)
 }

@@ -8,37 +8,6 @@ const most_looks = 50_000_000
 // A layout, and the new signs that were left out of the queue for it.
 pub data Plan { gang: Gang, passed_over: Set<Text> = Set() }
 
-// Returns the signs that aren't begun, and that another batch looks enough for after its own.
-fn movable_signs(state: State, roll: Roll, jobs: [Job]) -> Set<Text> {
-  claim dye_batch.are_new(result, jobs)
-  claim result.is_empty() or has_other_batch(state, roll)
-
-  var begun = Map<Text, List<Lot>>()
-  for row in state.signs.all_with_key(it => it.waiting_for, roll.color) {
-    batch = row.value().batch_of(roll.color) else continue
-    begun.get_or_insert(batch, []).push(waiting_pieces(row.key(), row.value(), roll.color))
-  }
-
-  others = rolls_of_other_batches(state, roll).group_by(it => copy it.batch)
-  spare = others.map((batch, its_rolls) => dye_batch.spare(its_rolls, begun.get(batch) else []))
-  dye_batch.new_signs_covered(jobs, spare)
-}
-
-fn rolls_of_other_batches(state: State, roll: Roll) -> List<Roll> {
-  claim result.is_empty() or has_other_batch(state, roll)
-
-  var rolls = List<Roll>()
-  for row in state.rolls.all_by(it => it.in_stock).under(roll.color) {
-    other = row.value()
-    prove state.rolls.row(row.key()) == some(other)
-    prove other.is_in_stock()
-    prove other.color == roll.color
-    if other.batch != roll.batch { rolls.push(other) }
-  }
-
-  rolls
-}
-
 // Starts from the layout with no movable sign, and lets each in, earliest first, unless that leaves
 // a begun sign short. Only the real packing can tell, so every step draws the layout up again. Once
 // the work is spent, the signs that haven't been tried are passed over too.
@@ -53,7 +22,7 @@ fn hold_vinyl(state: State, loaded: Loaded, jobs: [Job], usual: Gang) -> Plan {
   claim dye_batch.are_new(result.passed_over, jobs)
   claim result.passed_over.is_empty() or has_other_batch(state, loaded.roll)
 
-  movable = movable_signs(state, loaded.roll, jobs)
+  movable = movable_signs(state, loaded, jobs)
   if not usual.placements.any(placed => movable.has(placed.id.sign)) { return Plan { gang: usual } }
 
   (staying, leaving) = split(jobs, movable)

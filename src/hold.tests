@@ -254,6 +254,61 @@ test "it's still passed over for a batch that could cut it first" with scenarios
   })
 }
 
+// Begins a sign on roll B0, which it uses up, and stocks more rolls of that batch for the rest.
+fn begin_y_on_b(client: TestClient, rest: [Text], lengths: [Int]) {
+  stock(client, [roll("B0", batch: "B", length: 1)])
+  for number, length in lengths {
+    stock(client, [roll("B{number + 1}", batch: "B", length: length)])
+  }
+
+  y = enter_sign(client, [band(1, 1)] + rest)
+  expect has_just(cut_through(client, "B0", 1), [(y, 0)])
+}
+
+test "it's held for a batch that could cut it beside a piece that's now urgent too" with scenarios {
+  with_server(() => {
+    meg = manager()
+    _ = begin_x(meg, [])
+    begin_y_on_b(meg, [piece(300, 400, day: 5, directional: true)], [500])
+    q = enter_sign(meg, [piece(300, 300, day: 2, directional: true)])
+    expect has_just(preview(meg, "A", 4), [(q, 0)]) and not has_just(preview(meg, "A", 5), [(q, 0)])
+    expect preview(meg, "A", 5).text_at("left_out.0.reason") == "held"
+  })
+}
+
+test "it isn't held for rolls that have room for it only if no claim takes all of it"
+    with scenarios {
+  with_server(() => {
+    meg = manager()
+    _ = begin_x(meg, [])
+    begin_y_on_b(meg, [band(600, 10), band(600, 10)], [800, 800])
+    q = enter_sign(meg, [band(200, 2), band(200, 2)])
+    expect has_just(preview(meg, "A", 2), [(q, 0), (q, 1)])
+  })
+}
+
+test "it's held for a batch that could cut it once its own urgent work is done" with scenarios {
+  with_server(() => {
+    meg = manager()
+    _ = begin_x(meg, [])
+    begin_y_on_b(meg, [band(400, 2), band(600, 10)], [400, 1050])
+    q = enter_sign(meg, [band(450, 2)])
+    expect preview(meg, "A", 2).json_at("left_out").contains(`"reason":"held"`)
+    _ = cut_through(meg, "B1", 2)
+    expect has_just(cut_through(meg, "B2", 2), [(q, 0)]) and left_on(meg, "B2") == 600
+  })
+}
+
+test "it's held for a batch that could cut it only in a longer run" with scenarios {
+  with_server(() => {
+    meg = manager()
+    _ = begin_x(meg, [full_roll_of_b(width: 320)])
+    _ = enter_sign(meg, [piece(600, 300, day: 2)])
+    expect preview(meg, "A", 2, "max_length_mm=500").text_at("left_out.0.reason") == "held"
+    expect preview(meg, "B", 2).int_at("length_mm") == 600
+  })
+}
+
 // In the drawn shops below, every piece takes the whole width and each batch is one roll. So what a
 // batch is enough for is a matter of adding lengths, with none of the server's estimate.
 type Length = Int where 1 <= it <= 6
@@ -494,14 +549,13 @@ test "an urgent sign is never held while no roll has urgent work" {
   set_time_limit(2m)
   var rng = random.new(1), holds = 0
   for number in 0..20_000 {
-    var shop = if number % 4 == 0 { any_shop(edit rng) } else { any_shop_with_holds(edit rng) }
+    shop = if number % 4 == 0 { any_shop(edit rng) } else { any_shop_with_holds(edit rng) }
     if not shop.previews().any(shown => shown.left_out.any(it => it.reason is :held)) { continue }
     holds += 1
-    if has_urgent_work(shop) { continue }
 
     // It may be left for a cutter that can take a longer run.
-    shop.terms.max_length = none
-    expect has_urgent_work(shop)
+    unlimited = Shop { ..shop, terms: Terms { ..shop.terms, max_length: none } }
+    expect has_urgent_work(shop) or has_urgent_work(unlimited)
   }
 
   expect holds > 300

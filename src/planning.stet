@@ -1,8 +1,8 @@
 // Reads the queue and the stock, and works out what a roll should cut. Nothing here edits them.
-part hold, proofs/planning
+part hold, other_stock, proofs/planning
 
 import time { Date }
-import ./dye_batch { Job }
+import ./dye_batch { Job, Supply }
 import ./ganging { Gang, Lot, PieceId, Placement, Terms, Waiting }
 import ./sheet { Effort, Shape, Spot, far_y, overlap }
 import ./sign { Piece, Sign }
@@ -119,7 +119,7 @@ pub fn plan(state: State, roll: Roll, terms: Terms) -> Plan {
     or (has_sign_to_hold_for(state, roll) and has_other_batch(state, roll))
 
   batch = state.rolls.all_with_key(it => it.in_stock, (roll.color, roll.batch)).values()
-  loaded = Loaded { roll, terms, other_rolls: without(batch, roll), batch }
+  loaded = Loaded(roll, terms, batch)
   jobs = jobs_for(state, roll)
 
   // Each of this layout's tries has its full allowance.
@@ -136,6 +136,12 @@ pub fn plan(state: State, roll: Roll, terms: Terms) -> Plan {
 data Loaded { roll: Roll, terms: Terms, batch: List<Roll>, other_rolls: List<Roll> }
   where roll.used < roll.length
 
+fn Loaded.new(roll: Roll, terms: Terms, batch: [Roll]) -> Loaded {
+  require roll.used < roll.length
+
+  Loaded { roll, terms, batch, other_rolls: without(batch, roll) }
+}
+
 fn Loaded.left_after(self, length: Distance) -> Roll { Roll { ..@roll, used: @roll.used + length } }
 
 fn Loaded.signs_left_short(
@@ -151,8 +157,8 @@ fn Loaded.signs_left_short(
 // strands others, every sign that it could strand is kept whole, so there's never a fourth try.
 // All of the work is taken off `effort`.
 fn lay_out(state: State, loaded: Loaded, jobs: [Job], edit effort: Effort) -> Gang {
-  proved require are_true_jobs(state, loaded.roll, jobs)
-  claim is_right_for(state, loaded, jobs, result)
+  claim result.length <= loaded.roll.remaining()
+  claim if are_true_jobs(state, loaded.roll, jobs) { is_right_for(state, loaded, jobs, result) }
 
   Loaded { roll, terms, batch, other_rolls } = loaded
   var at_risk = Set<Text>()
@@ -165,10 +171,12 @@ fn lay_out(state: State, loaded: Loaded, jobs: [Job], edit effort: Effort) -> Ga
     effort.spend(gang.looks)
     charge_for_preparing(edit effort, jobs, batch)
 
-    proof placed_once(gang.placements)
-    proof lots_have_true_dates(state, roll, jobs, lots)
-    prove every job in jobs { is_fair_to_job(state, loaded, gang, job) } by {
-      goes_alone(state, loaded, job, lots, gang)
+    prove if are_true_jobs(state, roll, jobs) { is_right_for(state, loaded, jobs, gang) } by {
+      placed_once(gang.placements)
+      lots_have_true_dates(state, roll, jobs, lots)
+      prove every job in jobs { is_fair_to_job(state, loaded, gang, job) } by {
+        goes_alone(state, loaded, job, lots, gang)
+      }
     }
 
     left = loaded.left_after(gang.length)
@@ -186,9 +194,11 @@ fn lay_out(state: State, loaded: Loaded, jobs: [Job], edit effort: Effort) -> Ga
 // estimate may look at every roll for each piece.
 fn charge_for_preparing(edit effort: Effort, jobs: [Job], rolls: [Roll]) {
   effort.spend(150 * rolls.size)
-  for job in jobs {
-    for _ in job.pieces { effort.spend(150 + rolls.size) }
-  }
+  for job in jobs { charge_for_estimate(edit effort, job, rolls) }
+}
+
+fn charge_for_estimate(edit effort: Effort, job: Job, rolls: [Roll]) {
+  for _ in job.pieces { effort.spend(150 + rolls.size) }
 }
 
 // Rolls that are alike in every way can stand in for each other, so it doesn't matter which goes.

@@ -46,8 +46,8 @@ pub fn any_shop(edit rng: random.Rng) -> Shop {
   Shop { rolls, orders, terms: Terms { urgent_through: march(1 + rng.below(3)), max_length } }
 }
 
-// Each roll has a begun sign, whose last piece isn't urgent and leaves little of it spare. The other
-// signs are new.
+// Each roll has a begun sign, whose last piece isn't urgent and leaves little of it spare. The
+// other signs are new.
 pub fn any_shop_with_holds(edit rng: random.Rng) -> Shop {
   var shop = any_shop(edit rng)
   shop.terms.urgent_through = march(2)

@@ -1,0 +1,122 @@
+// Finds the new signs that could be left for stock other than the loaded roll.
+part of planning
+
+// The allowance of work for all of the layouts that are tried on other rolls, in the packer's
+// looks.
+const most_looks_elsewhere = 20_000_000
+
+// Another batch's rolls and begun signs, and what it looks to have left after those.
+data OtherStock { rolls: List<Roll>, begun: List<Job>, spare: Supply }
+
+// Returns the signs that aren't begun, and that other stock looks enough for and could cut first.
+// They're tried earliest first. Once the work is spent, the rest go by the estimate alone.
+fn movable_signs(state: State, loaded: Loaded, jobs: [Job]) -> Set<Text> {
+  claim dye_batch.are_new(result, jobs)
+  claim result.is_empty() or has_other_batch(state, loaded.roll)
+
+  stocks = other_batches(state, loaded.roll)
+  covered = dye_batch.new_signs_covered(jobs, stocks.map(it => copy it.spare))
+  var effort = Effort { looks_left: most_looks_elsewhere }, stuck = Set<Text>()
+  for job in jobs.filter(it => covered.has(it.sign())).sorted_by(it => ganging.due_of(it.pieces)) {
+    has_roll = has_roll_for(state, stocks, job, loaded.terms, edit effort)
+    if effort.is_spent() { break }
+    if not has_roll { _ = stuck.add(job.sign()) }
+  }
+
+  covered.difference(stuck)
+}
+
+fn other_batches(state: State, roll: Roll) -> List<OtherStock> {
+  claim result.is_empty() or has_other_batch(state, roll)
+
+  var begun = Map<Text, List<Job>>()
+  for row in state.signs.all_with_key(it => it.waiting_for, roll.color) {
+    batch = row.value().batch_of(roll.color) else continue
+    pieces = waiting_pieces(row.key(), row.value(), roll.color)
+    begun.get_or_insert(batch, []).push(Job { pieces, is_begun: true })
+  }
+
+  others = longest_first(rolls_of_other_batches(state, roll)).group_by(it => copy it.batch)
+  others.map((batch, rolls) => {
+    jobs = begun.get(batch) else []
+    OtherStock { rolls, begun: jobs, spare: dye_batch.spare(rolls, jobs) }
+  })
+}
+
+fn rolls_of_other_batches(state: State, roll: Roll) -> List<Roll> {
+  claim result.is_empty() or has_other_batch(state, roll)
+
+  var rolls = List<Roll>()
+  for row in state.rolls.all_by(it => it.in_stock).under(roll.color) {
+    other = row.value()
+    prove state.rolls.row(row.key()) == some(other)
+    prove other.is_in_stock()
+    prove other.color == roll.color
+    if other.batch != roll.batch { rolls.push(other) }
+  }
+
+  rolls
+}
+
+// The likeliest rolls are tried first, and their ids have no say in where the work runs out.
+fn longest_first(rolls: [Roll]) -> List<Roll> {
+  rolls.sorted_by(it => (-it.remaining(), it.width, it.margin, it.batch[..]))
+}
+
+// Whether some of this stock looks enough for a new job, and has a roll that could cut it first.
+fn has_roll_for(
+  state: State,
+  stocks: [OtherStock],
+  job: Job,
+  terms: Terms,
+  edit effort: Effort,
+) -> Bool {
+  // Even a sign that only fills a gap has to be cut by its own date.
+  urgent_through = max(terms.urgent_through, ganging.due_of(job.pieces))
+  for stock in stocks {
+    charge_for_estimate(edit effort, job, stock.rolls)
+    if not stock.spare.covers(job.pieces) { continue }
+    for roll in stock.rolls {
+      if effort.is_spent() { return false }
+      loaded = Loaded(roll, Terms { ..terms, urgent_through }, stock.rolls)
+      if could_cut_first(state, loaded, stock.begun, job, edit effort) { return true }
+    }
+  }
+
+  false
+}
+
+// Whether a roll could begin a new job ahead of later pieces, and leave no begun sign short. It's
+// judged just as a claim on that roll would be, so that two rolls can't each leave it to the other.
+fn could_cut_first(
+  state: State,
+  loaded: Loaded,
+  begun: [Job],
+  job: Job,
+  edit effort: Effort,
+) -> Bool {
+  jobs = begun + [job]
+  movable = Set.of([copy job.sign()])
+  without_it = lay_out(state, loaded, begun, edit effort)
+  short_anyway = loaded.signs_left_short(without_it.placements, without_it.length, begun)
+
+  Terms { urgent_through, max_length, .. } = loaded.terms
+  usual = lay_out(state, loaded, jobs, edit effort)
+  is_cut = cuts_urgent(usual, [job], urgent_through)
+  if is_cut and not takes_held_vinyl(usual, loaded, jobs, movable, short_anyway) { return true }
+
+  // It may yet go by itself, if what's in its way is urgent work or this cutter's limit.
+  may_go_later =
+    cuts_urgent(usual, begun, urgent_through) or (not is_cut and max_length is not none)
+  if not may_go_later { return false }
+
+  unlimited = Loaded { ..loaded, terms: Terms { urgent_through } }
+  alone = lay_out(state, unlimited, [job], edit effort)
+  cuts_urgent(alone, [job], urgent_through)
+    and not takes_held_vinyl(alone, loaded, jobs, movable, short_anyway)
+}
+
+fn cuts_urgent(gang: Gang, jobs: [Job], through: Date) -> Bool {
+  placed = Set.of(gang.placements.map(it => it.id))
+  jobs.any(job => job.pieces.any(piece => piece.due <= through and placed.has(piece.id)))
+}
