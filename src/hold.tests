@@ -309,6 +309,37 @@ test "it's held for a batch that could cut it only in a longer run" with scenari
   })
 }
 
+// Begins a sign that only roll W is wide enough for, and returns its id. It still needs 400 mm of
+// the 600 that are left. Roll N is of the same batch.
+fn begin_wide_x(client: TestClient) -> Text {
+  stock(client, [roll("W", width: 1220, length: 1000), roll("N", length: 50_000)])
+  x = enter_sign(client, [1, 10].map(day => piece(1200, 400, day: day, directional: true)))
+  expect has_just(cut_through(client, "W", 1), [(x, 0)])
+  x
+}
+
+test "narrow work is left for another roll of the same batch" with scenarios {
+  with_server(() => {
+    meg = manager()
+    x = begin_wide_x(meg)
+    q = enter_sign(meg, [band(400, 2), band(400, 2)])
+
+    expect holds_just(meg, "W", 2, q) and rolls_listed(meg, 2) == ["N"]
+    expect has_just(cut_through(meg, "N", 2), [(q, 0), (q, 1)])
+    expect has_just(cut_through(meg, "W", 10), [(x, 1)]) and are_released(meg, [x, q])
+  })
+}
+
+test "it isn't left for one that's retired" with scenarios {
+  with_server(() => {
+    meg = manager()
+    _ = begin_wide_x(meg)
+    expect meg.post("/rolls/N/retire", "").status() == 200
+    q = enter_sign(meg, [band(400, 2), band(400, 2)])
+    expect has_just(claim_through(meg, "W", 2), [(q, 0), (q, 1)])
+  })
+}
+
 // In the drawn shops below, every piece takes the whole width and each batch is one roll. So what a
 // batch is enough for is a matter of adding lengths, with none of the server's estimate.
 type Length = Int where 1 <= it <= 6
