@@ -236,16 +236,32 @@ fn after_claim(jobs: [Job], rolls: [Roll], terms: Terms) -> (List<Roll>, List<Wa
   (left, jobs[0].pieces.filter(piece => not gang.placements.any(placed => placed.id == piece.id)))
 }
 
+// If the first job could be finished with no other in the queue, the search has to find room for
+// it.
+fn expect_room_is_left(jobs: [Job], rolls: [Roll], terms: Terms) {
+  (left_alone, rest_alone) = after_claim(jobs[..1], rolls, terms)
+  (left, rest) = after_claim(jobs, rolls, terms)
+  if covers(left_alone, rest_alone) { expect holds(left, rest) }
+}
+
 test "new signs that another batch could do leave room to finish a begun one" {
   var rng = random.new(1)
   for _ in 0..5000 {
     jobs = List.filled_by(6, number => any_job(edit rng, "S{number}", is_begun: number == 0))
     rolls = List.filled_by(1 + rng.below(3), _ => roll(2 + rng.below(5), 1 + rng.below(10)))
       + [Roll { ..roll(4, 100), batch: "B" }]
-    terms = Terms { urgent_through: march(1 + rng.below(3)) }
+    expect_room_is_left(jobs, rolls, Terms { urgent_through: march(1 + rng.below(3)) })
+  }
+}
 
-    (left_alone, rest_alone) = after_claim(jobs[..1], rolls, terms)
-    (left, rest) = after_claim(jobs, rolls, terms)
-    if covers(left_alone, rest_alone) { expect holds(left, rest) }
+// The begun sign may be too wide for the long roll, and every new one fits it.
+test "so do those that another roll of the same batch could do" {
+  var rng = random.new(1)
+  for _ in 0..5000 {
+    var jobs = List.filled_by(6, number => any_job(edit rng, "S{number}", is_begun: number == 0))
+    for edit piece in jobs[0].pieces { piece.shape.width += rng.below(4) }
+    rolls = List.filled_by(1 + rng.below(3), _ => roll(4 + rng.below(4), 1 + rng.below(10)))
+      + [roll(4, 100)]
+    expect_room_is_left(jobs, rolls, Terms { urgent_through: march(1 + rng.below(3)) })
   }
 }
