@@ -12,7 +12,7 @@
    Pieces that are kept together to protect rule 3 (see below) all count as due with the earliest.
    A sign that's passed over for rule 9 is an exception, and counts as if it weren't in the queue.
 8. A dismissed manager can do nothing.
-9. A new sign that another batch could do never takes the vinyl that a begun sign looks to need, even
+9. A new sign that other stock could do never takes the vinyl that a begun sign looks to need, even
    one that the same layout begins.
 10. A claim with a code gets exactly the layout that was shown, or takes nothing.
 11. If nothing has changed, a claim gets what its preview showed.
@@ -58,18 +58,21 @@
   estimate doesn't find enough of the batch for its waiting pieces, after the begun signs that are due
   sooner. Each goes by its earliest waiting piece in that color, and then by which was entered first.
 - A new sign is passed over, whole, if it would leave a begun sign short that otherwise wouldn't be, and
-  another batch, after its own begun signs, looks enough for all of its pieces in that color. That holds
-  even if it's urgent, or only fills a gap. A layout that leaves nobody short passes nobody over.
-- That batch must also have a roll that could cut it first: a claim there on the same terms, with only the begun
+  other stock could do it. That holds even if it's urgent, or only fills a gap. A layout that leaves nobody
+  short passes nobody over.
+- Other stock is another batch, after its own begun signs, or the loaded batch's other rolls. It has to look
+  enough for all of the sign's pieces in that color, so a sign that needs the loaded roll for one can't move.
+- It must also have a roll that could cut the sign first: a claim there on the same terms, with only the begun
   signs and this one in the queue, would begin it and not hold it. Here a piece is later if it's due after both
   the sign and `urgent_through`. If begun signs' urgent pieces or `max_length_mm` are in its way, it's enough
   that the roll could cut it alone. So it may wait for one of those claims, or for a cutter with no limit.
 - A sign that the layout begins counts as begun. So one that could move is passed over if it would be short itself.
 - Vinyl beyond what the begun signs need goes to new signs, earliest first, and then in the order of entry.
-  One that no other batch looks enough for is cut as usual, even if that strands a begun sign. A begun sign is never held back.
+  One that no other stock could do is cut as usual, even if that strands a begun sign. A sign that's already
+  begun is never held back.
 - A new sign that could move never has the held vinyl, even if one that couldn't then takes it instead.
-- Nothing is held for a begun sign that would be short anyway. Nor is the other batch held for a sign that's
-  passed over, so several may count on the same vinyl.
+- Nothing is held for a begun sign that would be short anyway. Nor is the other stock held for a sign that's
+  passed over, so several may count on the same vinyl. One may be `held` on every roll until those ahead are cut.
 - Pieces that are kept together wait if they don't fit the roll or `max_length_mm` at once, even if they're
   urgent. `short_of_vinyl` may not show that, since it ignores other signs and which roll is loaded.
 - A sign's `short_of_vinyl` uses the same estimate, for that sign alone. It can name a color that would

@@ -1,4 +1,4 @@
-// Holds a batch's vinyl for its begun signs, by passing over new ones that another batch could do.
+// Holds a batch's vinyl for its begun signs, by passing over new ones that other stock could do.
 // A sign that the layout itself begins counts as begun.
 part of planning
 
@@ -20,7 +20,7 @@ fn hold_vinyl(state: State, loaded: Loaded, jobs: [Job], usual: Gang) -> Plan {
   }
 
   claim dye_batch.are_new(result.passed_over, jobs)
-  claim result.passed_over.is_empty() or has_other_batch(state, loaded.roll)
+  claim result.passed_over.is_empty() or has_other_stock(state, loaded.roll)
 
   movable = movable_signs(state, loaded, jobs)
   if not usual.placements.any(placed => movable.has(placed.id.sign)) { return Plan { gang: usual } }

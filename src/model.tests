@@ -140,22 +140,29 @@ fn Books.suits(self, entry: Entry, vinyl: Vinyl) -> Bool {
     and @kin(entry).all(other => other.status is :waiting or other.batch == vinyl.batch)
 }
 
-fn batch_of(vinyl: Vinyl) -> List<Vinyl> {
-  Vinyl.all.filter(it => it.color == vinyl.color and it.batch == vinyl.batch)
+// It leaves out a roll that's `loaded`.
+fn batch_of(vinyl: Vinyl, loaded: Vinyl?) -> List<Vinyl> {
+  Vinyl.all.filter(it => it.color == vinyl.color and it.batch == vinyl.batch and loaded != it)
 }
 
 // The books don't repeat the server's estimate, and judge only where the answer is plain. There's
 // plenty if one roll is wide enough for `job`, and long enough for all of `queue` in single file.
-fn Books.has_plenty(self, vinyl: Vinyl, job: [Entry], queue: [Entry]) -> Bool {
-  batch_of(vinyl).any(it => {
+fn Books.has_plenty(
+  self,
+  vinyl: Vinyl,
+  job: [Entry],
+  queue: [Entry],
+  loaded: Vinyl? = none,
+) -> Bool {
+  batch_of(vinyl, loaded).any(it => {
     queue.sum(entry => entry.order.longest_side()) <= @left_on(it)
       and job.all(entry => has_room(entry.order, it, @left_on(it)))
   })
 }
 
 // There's too little if a piece fits none of a batch's rolls, or their area is too small.
-fn Books.has_too_little(self, vinyl: Vinyl, job: [Entry]) -> Bool {
-  rolls = batch_of(vinyl)
+fn Books.has_too_little(self, vinyl: Vinyl, job: [Entry], loaded: Vinyl? = none) -> Bool {
+  rolls = batch_of(vinyl, loaded)
   job.any(entry => not rolls.any(it => has_room(entry.order, it, @left_on(it))))
     or job.sum(entry => entry.order.width.mm() * entry.order.length.mm())
       > rolls.sum(it => (it.width - 2 * it.margin) * @left_on(it))
@@ -174,24 +181,25 @@ fn Books.begun_on(self, vinyl: Vinyl) -> List<Entry> {
   @entries.filter(it => @suits(it, vinyl) and @kin(it).any(other => other.status is not :waiting))
 }
 
-// Returns the rolls of other batches that a piece may be cut from. A begun sign has none.
+// Returns the other rolls that a new sign's piece could be left for. A begun sign has none.
 fn Books.elsewhere(self, entry: Entry, vinyl: Vinyl) -> List<Vinyl> {
-  Vinyl.all.filter(it => it.batch != vinyl.batch and @suits(entry, it))
+  if @kin(entry).any(other => other.status is not :waiting) { return [] }
+  Vinyl.all.filter(it => it != vinyl and @suits(entry, it))
 }
 
 // It can't be if there's plenty for the signs that could be left half cut, whatever is cut, or no
-// other batch could do it.
+// other stock could do it.
 fn Books.may_be_passed_over(self, entry: Entry, vinyl: Vinyl) -> Bool {
   queue = @entries.filter(other => @suits(other, vinyl))
   at_risk = queue.filter(other => @kin(other).size > 1)
   not at_risk.is_empty()
     and not @has_plenty(vinyl, at_risk, queue)
-    and @elsewhere(entry, vinyl).any(it => not @has_too_little(it, @kin(entry)))
+    and @elsewhere(entry, vinyl).any(it => not @has_too_little(it, @kin(entry), loaded: vinyl))
 }
 
 fn Books.has_plenty_elsewhere(self, entry: Entry, vinyl: Vinyl) -> Bool {
   kin = @kin(entry)
-  @elsewhere(entry, vinyl).any(it => @has_plenty(it, kin, kin + @begun_on(it)))
+  @elsewhere(entry, vinyl).any(it => @has_plenty(it, kin, kin + @begun_on(it), loaded: vinyl))
 }
 
 fn Books.last_urgent_day(self, ask: Ask) -> Int { ask.through.map(day => Int(day)) else @today + 1 }
@@ -352,7 +360,7 @@ fn Books.claim_work(edit self, client: TestClient, ask: Ask, earlier: Preview? =
     expect not @has_too_little(vinyl, @kin(entry).filter(other => other.status is :waiting))
   }
 
-  // Nor have signs that another batch could do used up what the begun ones need, old or new.
+  // Nor have signs that other stock could do used up what the begun ones need, old or new.
   if is_held { expect not @has_too_little(vinyl, @begun_on(vinyl)) }
 }
 

@@ -5,16 +5,17 @@ part of planning
 // looks.
 const most_looks_elsewhere = 20_000_000
 
-// Another batch's rolls and begun signs, and what it looks to have left after those.
-data OtherStock { rolls: List<Roll>, begun: List<Job>, spare: Supply }
+// One batch's `rolls`, apart from the loaded one, and what they look to have for a new sign.
+// `batch` is all of its rolls, which its `begun` signs may use.
+data OtherStock { rolls: List<Roll>, spare: Supply, batch: List<Roll>, begun: List<Job> }
 
 // Returns the signs that aren't begun, and that other stock looks enough for and could cut first.
 // They're tried earliest first. Once the work is spent, the rest go by the estimate alone.
 fn movable_signs(state: State, loaded: Loaded, jobs: [Job]) -> Set<Text> {
   claim dye_batch.are_new(result, jobs)
-  claim result.is_empty() or has_other_batch(state, loaded.roll)
+  claim result.is_empty() or has_other_stock(state, loaded.roll)
 
-  stocks = other_batches(state, loaded.roll)
+  stocks = other_stock(state, loaded)
   covered = dye_batch.new_signs_covered(jobs, stocks.map(it => copy it.spare))
   var effort = Effort { looks_left: most_looks_elsewhere }, stuck = Set<Text>()
   for job in jobs.filter(it => covered.has(it.sign())).sorted_by(it => ganging.due_of(it.pieces)) {
@@ -26,9 +27,10 @@ fn movable_signs(state: State, loaded: Loaded, jobs: [Job]) -> Set<Text> {
   covered.difference(stuck)
 }
 
-fn other_batches(state: State, roll: Roll) -> List<OtherStock> {
-  claim result.is_empty() or has_other_batch(state, roll)
+fn other_stock(state: State, loaded: Loaded) -> List<OtherStock> {
+  claim result.is_empty() or has_other_stock(state, loaded.roll)
 
+  roll = loaded.roll
   var begun = Map<Text, List<Job>>()
   for row in state.signs.all_with_key(it => it.waiting_for, roll.color) {
     batch = row.value().batch_of(roll.color) else continue
@@ -36,23 +38,33 @@ fn other_batches(state: State, roll: Roll) -> List<OtherStock> {
     begun.get_or_insert(batch, []).push(Job { pieces, is_begun: true })
   }
 
-  others = longest_first(rolls_of_other_batches(state, roll)).group_by(it => copy it.batch)
+  others = longest_first(other_rolls_of_color(state, roll)).group_by(it => copy it.batch)
   others.map((batch, rolls) => {
     jobs = begun.get(batch) else []
-    OtherStock { rolls, begun: jobs, spare: dye_batch.spare(rolls, jobs) }
+    if batch == roll.batch {
+      // Its begun signs may need only the loaded roll, so what they leave is up to
+      // `could_cut_first`.
+      OtherStock { rolls, spare: dye_batch.spare(rolls, []), batch: loaded.batch, begun: jobs }
+    } else {
+      OtherStock { rolls, spare: dye_batch.spare(rolls, jobs), batch: rolls, begun: jobs }
+    }
   })
 }
 
-fn rolls_of_other_batches(state: State, roll: Roll) -> List<Roll> {
-  claim result.is_empty() or has_other_batch(state, roll)
+fn other_rolls_of_color(state: State, roll: Roll) -> List<Roll> {
+  claim result.is_empty() or has_other_stock(state, roll)
 
-  var rolls = List<Roll>()
+  var rolls = List<Roll>(), is_skipped = false
   for row in state.rolls.all_by(it => it.in_stock).under(roll.color) {
+    invariant not is_skipped or any id: Text {
+      state.rolls.row(id) == some(roll) and not _rest.rows_left().has(id)
+    }
+
     other = row.value()
     prove state.rolls.row(row.key()) == some(other)
     prove other.is_in_stock()
     prove other.color == roll.color
-    if other.batch != roll.batch { rolls.push(other) }
+    if other == roll and not is_skipped { is_skipped = true } else { rolls.push(other) }
   }
 
   rolls
@@ -78,7 +90,7 @@ fn has_roll_for(
     if not stock.spare.covers(job.pieces) { continue }
     for roll in stock.rolls {
       if effort.is_spent() { return false }
-      loaded = Loaded(roll, Terms { ..terms, urgent_through }, stock.rolls)
+      loaded = Loaded(roll, Terms { ..terms, urgent_through }, stock.batch)
       if could_cut_first(state, loaded, stock.begun, job, edit effort) { return true }
     }
   }
@@ -95,25 +107,37 @@ fn could_cut_first(
   job: Job,
   edit effort: Effort,
 ) -> Bool {
-  jobs = begun + [job]
-  movable = Set.of([copy job.sign()])
-  without_it = lay_out(state, loaded, begun, edit effort)
-  short_anyway = loaded.signs_left_short(without_it.placements, without_it.length, begun)
-
   Terms { urgent_through, max_length, .. } = loaded.terms
-  usual = lay_out(state, loaded, jobs, edit effort)
+  usual = lay_out(state, loaded, begun + [job], edit effort)
   is_cut = cuts_urgent(usual, [job], urgent_through)
-  if is_cut and not takes_held_vinyl(usual, loaded, jobs, movable, short_anyway) { return true }
+  if is_cut and not would_be_held(state, loaded, begun, job, usual, edit effort) { return true }
 
   // It may yet go by itself, if what's in its way is urgent work or this cutter's limit.
   may_go_later =
     cuts_urgent(usual, begun, urgent_through) or (not is_cut and max_length is not none)
   if not may_go_later { return false }
 
-  unlimited = Loaded { ..loaded, terms: Terms { urgent_through } }
-  alone = lay_out(state, unlimited, [job], edit effort)
+  alone = lay_out(state, Loaded { ..loaded, terms: Terms { urgent_through } }, [job], edit effort)
   cuts_urgent(alone, [job], urgent_through)
-    and not takes_held_vinyl(alone, loaded, jobs, movable, short_anyway)
+    and not would_be_held(state, loaded, begun, job, alone, edit effort)
+}
+
+// Whether the hold would refuse this layout, in a queue of just these jobs.
+fn would_be_held(
+  state: State,
+  loaded: Loaded,
+  begun: [Job],
+  job: Job,
+  gang: Gang,
+  edit effort: Effort,
+) -> Bool {
+  proved require gang.length <= loaded.roll.remaining()
+
+  jobs = begun + [job]
+  if loaded.signs_left_short(gang.placements, gang.length, jobs).is_empty() { return false }
+  instead = lay_out(state, loaded, begun, edit effort)
+  short_anyway = loaded.signs_left_short(instead.placements, instead.length, begun)
+  takes_held_vinyl(gang, loaded, jobs, Set.of([copy job.sign()]), short_anyway)
 }
 
 fn cuts_urgent(gang: Gang, jobs: [Job], through: Date) -> Bool {

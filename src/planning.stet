@@ -52,12 +52,13 @@ spec fn has_sign_to_hold_for(state: State, roll: Roll) -> Bool {
   }
 }
 
-spec fn has_other_batch(state: State, roll: Roll) -> Bool {
+// Whether the color has a roll in stock besides this one, even if it's just like it.
+spec fn has_other_stock(state: State, roll: Roll) -> Bool {
   any id: Text {
     state.rolls.row(id) is some(other)
       and other.color == roll.color
-      and other.batch != roll.batch
       and other.is_in_stock()
+      and (other != roll or any twin: Text { twin != id and state.rolls.row(twin) == some(roll) })
   }
 }
 
@@ -109,14 +110,14 @@ pub fn plan(state: State, roll: Roll, terms: Terms) -> Plan {
   }
 
   // A begun sign is never passed over. Nor is any, unless there's a sign to hold vinyl for and
-  // another batch is in stock.
+  // another roll is in stock.
   claim every id: Text {
     not result.passed_over.has(id)
       or (state.signs.row(id) is some(sign) and not sign.has_begun(roll.color))
   }
 
   claim result.passed_over.is_empty()
-    or (has_sign_to_hold_for(state, roll) and has_other_batch(state, roll))
+    or (has_sign_to_hold_for(state, roll) and has_other_stock(state, roll))
 
   batch = state.rolls.all_with_key(it => it.in_stock, (roll.color, roll.batch)).values()
   loaded = Loaded(roll, terms, batch)
