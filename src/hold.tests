@@ -309,6 +309,25 @@ test "it's held for a batch that could cut it only in a longer run" with scenari
   })
 }
 
+// Either roll could cut Q, with the second begun sign's piece beside it. But the later sign would
+// take that gap, and it has nowhere else to go.
+test "two rolls don't each hold an urgent sign because of a later one" with scenarios {
+  with_server(() => {
+    meg = manager()
+    stock(meg, [roll("A0", length: 2), roll("A1", length: 500), roll("A2", length: 400)])
+    for last in [band(400, 3), piece(300, 200, day: 3, directional: true)] {
+      _ = enter_sign(meg, [band(1, 1), last])
+    }
+
+    expect cut_through(meg, "A0", 1).int_at("placements.size") == 2
+    q = enter_sign(meg, [piece(200, 400, day: 2, directional: true)])
+    _ = enter_sign(meg, [piece(300, 400, day: 3, directional: true)])
+
+    expect rolls_listed(meg, 2) == ["A2", "A1"]
+    expect claim_through(meg, "A2", 2, urgent_only: true).text_at("placements.0.sign") == q
+  })
+}
+
 // Begins a sign that only roll W is wide enough for, and returns its id. It still needs 400 mm of
 // the 600 that are left. Roll N is of the same batch.
 fn begin_wide_x(client: TestClient) -> Text {
