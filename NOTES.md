@@ -66,6 +66,8 @@
   signs and this one in the queue, would begin it and not hold it. Here a piece is later if it's due after both
   the sign and `urgent_through`. If begun signs' urgent pieces or `max_length_mm` are in its way, it's enough
   that the roll could cut it alone. So it may wait for one of those claims, or for a cutter with no limit.
+- If other new signs still get it held there, so that no roll has urgent work for a claim without
+  `max_length_mm`, each roll cuts its first urgent sign as usual.
 - A sign that the layout begins counts as begun. So one that could move is passed over if it would be short itself.
 - Vinyl beyond what the begun signs need goes to new signs, earliest first, and then in the order of entry.
   One that no other stock could do is cut as usual, even if that strands a begun sign. A sign that's already

@@ -8,27 +8,54 @@ const most_looks = 50_000_000
 // A layout, and the new signs that were left out of the queue for it.
 pub data Plan { gang: Gang, passed_over: Set<Text> = Set() }
 
-// Starts from the layout with no movable sign, and lets each in, earliest first, unless that leaves
-// a begun sign short. Only the real packing can tell, so every step draws the layout up again. Once
-// the work is spent, the signs that haven't been tried are passed over too.
+// Returns the `usual` layout, or one without the new signs that would take a begun one's vinyl.
 fn hold_vinyl(state: State, loaded: Loaded, jobs: [Job], usual: Gang) -> Plan {
   proved require are_true_jobs(state, loaded.roll, jobs)
     and is_right_for(state, loaded, jobs, usual)
-  claim is_sound(state, loaded, result.gang)
-  claim every job in jobs {
-    result.passed_over.has(job.sign()) or is_fair_to_job(state, loaded, result.gang, job)
-  }
-
+  claim is_right_plan(state, loaded, jobs, result)
   claim dye_batch.are_new(result.passed_over, jobs)
   claim result.passed_over.is_empty() or has_other_stock(state, loaded.roll)
 
-  movable = movable_signs(state, loaded, jobs)
+  var here = Effort { looks_left: most_looks }
+  var elsewhere = Effort { looks_left: most_looks_elsewhere }
+  var movable = movable_signs(state, loaded, jobs, edit elsewhere)
+  held = pass_over(state, loaded, jobs, usual, movable, edit here)
+
+  // Each sign was tried on other rolls without the rest of the new ones, which may yet get it held
+  // there too. If that would leave no roll with urgent work, the first is cut as usual.
+  Terms { urgent_through, max_length, .. } = loaded.terms
+  is_deadlocked = max_length is none
+    and cuts_urgent(usual, jobs, urgent_through)
+    and not cuts_urgent(held.gang, jobs, urgent_through)
+    and not may_have_urgent_work_elsewhere(state, loaded, edit elsewhere)
+  if not is_deadlocked { return held }
+
+  _ = movable.swap_remove(usual.placements[0].id.sign)
+  pass_over(state, loaded, jobs, usual, movable, edit here)
+}
+
+// Starts from the layout with no movable sign, and lets each in, earliest first, unless that leaves
+// a begun sign short. Only the real packing can tell, so every step draws the layout up again. Once
+// the work is spent, the signs that haven't been tried are passed over too.
+fn pass_over(
+  state: State,
+  loaded: Loaded,
+  jobs: [Job],
+  take usual: Gang,
+  movable: Set<Text>,
+  edit effort: Effort,
+) -> Plan {
+  proved require are_true_jobs(state, loaded.roll, jobs)
+    and is_right_for(state, loaded, jobs, usual)
+  claim is_right_plan(state, loaded, jobs, result)
+  claim every id: Text { not result.passed_over.has(id) or movable.has(id) }
+
   if not usual.placements.any(placed => movable.has(placed.id.sign)) { return Plan { gang: usual } }
 
   (staying, leaving) = split(jobs, movable)
   waiting = leaving.sorted_by(job => ganging.due_of(job.pieces))
 
-  var admitted = staying, effort = Effort { looks_left: most_looks }
+  var admitted = staying
   var best = lay_out(state, loaded, admitted, edit effort)
   short_anyway = loaded.signs_left_short(best.placements, best.length, admitted)
   if not takes_held_vinyl(usual, loaded, jobs, movable, short_anyway) {

@@ -11,13 +11,13 @@ data OtherStock { rolls: List<Roll>, spare: Supply, batch: List<Roll>, begun: Li
 
 // Returns the signs that aren't begun, and that other stock looks enough for and could cut first.
 // They're tried earliest first. Once the work is spent, the rest go by the estimate alone.
-fn movable_signs(state: State, loaded: Loaded, jobs: [Job]) -> Set<Text> {
+fn movable_signs(state: State, loaded: Loaded, jobs: [Job], edit effort: Effort) -> Set<Text> {
   claim dye_batch.are_new(result, jobs)
   claim result.is_empty() or has_other_stock(state, loaded.roll)
 
   stocks = other_stock(state, loaded)
   covered = dye_batch.new_signs_covered(jobs, stocks.map(it => copy it.spare))
-  var effort = Effort { looks_left: most_looks_elsewhere }, stuck = Set<Text>()
+  var stuck = Set<Text>()
   for job in jobs.filter(it => covered.has(it.sign())).sorted_by(it => ganging.due_of(it.pieces)) {
     has_roll = has_roll_for(state, stocks, job, loaded.terms, edit effort)
     if effort.is_spent() { break }
@@ -138,6 +138,28 @@ fn would_be_held(
   instead = lay_out(state, loaded, begun, edit effort)
   short_anyway = loaded.signs_left_short(instead.placements, instead.length, begun)
   takes_held_vinyl(gang, loaded, jobs, Set.of([copy job.sign()]), short_anyway)
+}
+
+// Whether a claim on some other roll would get urgent work, or the work is spent before that's
+// known.
+fn may_have_urgent_work_elsewhere(state: State, loaded: Loaded, edit effort: Effort) -> Bool {
+  rolls = longest_first(other_rolls_of_color(state, loaded.roll))
+  for roll in rolls {
+    jobs = jobs_for(state, roll)
+    charge_for_preparing(edit effort, jobs, rolls)
+    if effort.is_spent() { return true }
+
+    other = load(state, roll, loaded.terms)
+    var gang = lay_out(state, other, jobs, edit effort)
+    if not other.signs_left_short(gang.placements, gang.length, jobs).is_empty() {
+      movable = movable_signs(state, other, jobs, edit effort)
+      gang = pass_over(state, other, jobs, gang, movable, edit effort).gang
+    }
+
+    if effort.is_spent() or cuts_urgent(gang, jobs, loaded.terms.urgent_through) { return true }
+  }
+
+  false
 }
 
 fn cuts_urgent(gang: Gang, jobs: [Job], through: Date) -> Bool {

@@ -119,8 +119,7 @@ pub fn plan(state: State, roll: Roll, terms: Terms) -> Plan {
   claim result.passed_over.is_empty()
     or (has_sign_to_hold_for(state, roll) and has_other_stock(state, roll))
 
-  batch = state.rolls.all_with_key(it => it.in_stock, (roll.color, roll.batch)).values()
-  loaded = Loaded(roll, terms, batch)
+  loaded = load(state, roll, terms)
   jobs = jobs_for(state, roll)
 
   // Each of this layout's tries has its full allowance.
@@ -141,6 +140,16 @@ fn Loaded.new(roll: Roll, terms: Terms, batch: [Roll]) -> Loaded {
   require roll.used < roll.length
 
   Loaded { roll, terms, batch, other_rolls: without(batch, roll) }
+}
+
+fn load(state: State, roll: Roll, terms: Terms) -> Loaded {
+  require roll.used < roll.length
+
+  Loaded(
+    roll,
+    terms,
+    state.rolls.all_with_key(it => it.in_stock, (roll.color, roll.batch)).values(),
+  )
 }
 
 fn Loaded.left_after(self, length: Distance) -> Roll { Roll { ..@roll, used: @roll.used + length } }

@@ -68,6 +68,12 @@ spec fn is_right_for(state: State, loaded: Loaded, jobs: [Job], gang: Gang) -> B
   is_sound(state, loaded, gang) and every job in jobs { is_fair_to_job(state, loaded, gang, job) }
 }
 
+spec fn is_right_plan(state: State, loaded: Loaded, jobs: [Job], planned: Plan) -> Bool {
+  is_sound(state, loaded, planned.gang) and every job in jobs {
+    planned.passed_over.has(job.sign()) or is_fair_to_job(state, loaded, planned.gang, job)
+  }
+}
+
 proof fn goes_alone(state: State, loaded: Loaded, job: Job, lots: [Lot], gang: Gang) {
   require is_true_job(state, loaded.roll, job) and dye_batch.is_offered(job, lots)
   require every lot in lots {
