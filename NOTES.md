@@ -53,7 +53,7 @@
   enough for the rest. Otherwise all its pieces in that color go on one layout, or all wait. If keeping
   one sign together would strand another, that claim splits only those that the batch's other rolls cover.
 - That estimate lays a sign's pieces in rows, by due date, on the narrowest rolls first. Rolls of one width are
-  tried shortest first, and also longest first. It only decides what's kept together or passed over.
+  tried shortest first, and in a batch of up to 100 rolls also longest first. It only decides what's kept together or passed over.
 - A sign is begun on a batch once a piece in that color is claimed or cut from it. It's short if the
   estimate doesn't find enough of the batch for its waiting pieces, after the begun signs that are due
   sooner. Each goes by its earliest waiting piece in that color, and then by which was entered first.

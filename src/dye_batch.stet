@@ -202,6 +202,9 @@ pub type Supply { strips: List<Strip>, rival: List<Strip>? }
 // A roll between its margins, with the last row that was begun on it.
 data Strip { width: Int, length_left: Int, row_length: Int = 0, row_width_left: Int = 0 }
 
+// A second order doubles the estimate's time, and on a larger batch that's most of a claim's.
+const most_rolls_tried_twice = 100
+
 // Narrow rolls are used first, to keep the wide ones for shapes that need them. Within a width,
 // some signs fit only with the shortest roll first, and some only with the longest.
 fn Supply.new(rolls: [Roll]) -> Supply {
@@ -209,8 +212,8 @@ fn Supply.new(rolls: [Roll]) -> Supply {
     rolls.map(roll => Strip { width: roll.width - 2 * roll.margin, length_left: roll.remaining() })
   shortest_first = strips.sorted_by(strip => (strip.width, strip.length_left))
   longest_first = strips.sorted_by(strip => (strip.width, -strip.length_left))
-  rival = if longest_first == shortest_first { none } else { some(longest_first) }
-  Supply { strips: shortest_first, rival }
+  has_rival = rolls.size <= most_rolls_tried_twice and longest_first != shortest_first
+  Supply { strips: shortest_first, rival: if has_rival { some(longest_first) } else { none } }
 }
 
 pub fn Supply.covers(self, pieces: [Waiting]) -> Bool {
@@ -281,7 +284,13 @@ fn turns(shape: Shape) -> [(Int, Int); 2] {
 
 fn add_to_some_strip(edit strips: [Strip], shape: Shape) -> Bool {
   ways = turns(shape)
+  (least_across, least_along) = (ways[1].0, ways[0].1)
   for edit strip in strips {
+    // This only saves time, since a batch may have hundreds of ends that are too small.
+    if least_across > strip.width or least_along > max(strip.length_left, strip.row_length) {
+      continue
+    }
+
     for (across, along) in ways {
       if across <= strip.row_width_left and along <= strip.row_length {
         strip.row_width_left -= across

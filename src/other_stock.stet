@@ -3,7 +3,7 @@ part of planning
 
 // The allowance of work for all of the layouts that are tried on other rolls, in the packer's
 // looks.
-const most_looks_elsewhere = 20_000_000
+const most_looks_elsewhere = 10_000_000
 
 // One batch's `rolls`, apart from the loaded one, and what they look to have for a new sign.
 // `batch` is all of its rolls, which its `begun` signs may use.

@@ -8,8 +8,15 @@ import ./run { Layout, Piece, Placement, Roll, Saved, Sign }
 data Shown is Json { short_of_vinyl: List<Text> = [] }
 data Preview is Json { placements: List<Placement> }
 
-fn enter_roll(api: web.Client, id: Str, color: Str, batch: Str, length_mm: Int) {
-  _ = api.post_json<Saved>("/rolls", json.encode(Roll { id, color, batch, length_mm }))
+fn enter_roll(
+  api: web.Client,
+  id: Str,
+  color: Str,
+  batch: Str,
+  length_mm: Int,
+  width_mm: Int = 1220,
+) {
+  _ = api.post_json<Saved>("/rolls", json.encode(Roll { id, color, batch, width_mm, length_mm }))
 }
 
 fn enter_sign(api: web.Client, pieces: [Piece]) -> Text {
@@ -23,14 +30,22 @@ fn cut(api: web.Client, roll: Str) -> Layout {
 }
 
 // Begins a sign on a roll that has `spare` mm more than it needs, and enters signs of `sign_size`
-// urgent pieces, which another batch could do. They're withdrawn once a claim has been judged.
-fn claim_with_hold(api: web.Client, color: Str, spare: Int, sign_size: Int, sizes: [(Int, Int)]) {
+// urgent pieces, which a long roll of `other_batch` could do. That's too narrow for the begun sign.
+// They're withdrawn once a claim has been judged.
+fn claim_with_hold(
+  api: web.Client,
+  color: Str,
+  spare: Int,
+  sign_size: Int,
+  sizes: [(Int, Int)],
+  other_batch: Str = "Z",
+) {
   enter_roll(api, color, color, "A", 1 + 5000 + spare)
   first = Piece { color, due: "1000-01-01", width_mm: 1200, length_mm: 1, directional: true }
   begun = enter_sign(api, [first, Piece { ..first, due: "9000-01-01", length_mm: 5000 }])
   _ = cut(api, color)
 
-  enter_roll(api, "{color}-full", color, "Z", 1_000_000)
+  enter_roll(api, "{color}-full", color, other_batch, 1_000_000, width_mm: 1219)
   pieces = List.filled_by(sizes.size, i => Piece {
     ..first,
     due: "{1000 + min(i, 1000)}-01-01",
@@ -77,6 +92,16 @@ fn main() {
   }
 
   claim_with_hold(api, "small-signs", 15_000, 10, mixed)
+
+  // Every piece is weighed against each of these ends of the loaded batch, and few fit any.
+  for number in 0..run.most_rolls - 12 {
+    _ = api.post_json<Saved>("/rolls/R{number}/retire", `{}`)
+    if number >= 2 {
+      enter_roll(api, "end{number}", "one-batch", "A", 1 + number % 20, width_mm: 620)
+    }
+  }
+
+  claim_with_hold(api, "one-batch", 15_000, 200, mixed, other_batch: "A")
 
   if exec.stop(server, :term, 10s) is not :exited(0) { panic("the server didn't stop cleanly") }
 }
