@@ -8,6 +8,7 @@ const most_looks_elsewhere = 10_000_000
 // One batch's `rolls`, apart from the loaded one, and what they look to have for a new sign.
 // `batch` is all of its rolls, which its `begun` signs may use.
 data OtherStock { rolls: List<Roll>, spare: Supply, batch: List<Roll>, begun: List<Job> }
+  where rolls.all(roll => roll.used < roll.length)
 
 // Returns the signs that aren't begun, and that other stock looks enough for and could cut first.
 // They're tried earliest first. Once the work is spent, the rest go by the estimate alone.
@@ -38,7 +39,7 @@ fn other_stock(state: State, loaded: Loaded) -> List<OtherStock> {
     begun.get_or_insert(batch, []).push(Job { pieces, is_begun: true })
   }
 
-  others = longest_first(other_rolls_of_color(state, roll)).group_by(it => copy it.batch)
+  others = other_rolls_of_color(state, roll).group_by(it => copy it.batch)
   others.map((batch, rolls) => {
     jobs = begun.get(batch) else []
     if batch == roll.batch {
@@ -51,27 +52,23 @@ fn other_stock(state: State, loaded: Loaded) -> List<OtherStock> {
   })
 }
 
+// The likeliest rolls come first, and their ids have no say in where the work runs out.
 fn other_rolls_of_color(state: State, roll: Roll) -> List<Roll> {
   claim result.is_empty() or has_other_stock(state, roll)
+  claim every other in result { other.used < other.length }
 
-  var rolls = List<Roll>(), is_skipped = false
+  var rolls = List<Roll>(), own_id: Text? = none
   for row in state.rolls.all_by(it => it.in_stock).under(roll.color) {
-    invariant not is_skipped or any id: Text {
-      state.rolls.row(id) == some(roll) and not _rest.rows_left().has(id)
-    }
+    invariant own_id is not some(id) or state.rolls.row(id) == some(roll)
 
     other = row.value()
     prove state.rolls.row(row.key()) == some(other)
     prove other.is_in_stock()
     prove other.color == roll.color
-    if other == roll and not is_skipped { is_skipped = true } else { rolls.push(other) }
+    if other == roll and own_id is none { own_id = row.key() }
+    if own_id != row.key() { rolls.push(other) }
   }
 
-  rolls
-}
-
-// The likeliest rolls are tried first, and their ids have no say in where the work runs out.
-fn longest_first(rolls: [Roll]) -> List<Roll> {
   rolls.sorted_by(it => (-it.remaining(), it.width, it.margin, it.batch[..]))
 }
 
@@ -143,7 +140,7 @@ fn would_be_held(
 // Whether a claim on some other roll would get urgent work, or the work is spent before that's
 // known.
 fn may_have_urgent_work_elsewhere(state: State, loaded: Loaded, edit effort: Effort) -> Bool {
-  rolls = longest_first(other_rolls_of_color(state, loaded.roll))
+  rolls = other_rolls_of_color(state, loaded.roll)
   for roll in rolls {
     jobs = jobs_for(state, roll)
     charge_for_preparing(edit effort, jobs, rolls)
