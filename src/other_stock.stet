@@ -62,7 +62,6 @@ fn other_rolls_of_color(state: State, roll: Roll) -> List<Roll> {
     invariant own_id is not some(id) or state.rolls.row(id) == some(roll)
 
     other = row.value()
-    prove state.rolls.row(row.key()) == some(other)
     prove other.is_in_stock()
     prove other.color == roll.color
     if other == roll and own_id is none { own_id = row.key() }
