@@ -1,5 +1,9 @@
 # Notes
 
+## Open questions
+- Should an urgent sign be held for other stock that could cut it only in a longer run than the claim's
+  `max_length_mm`? It is, to keep rule 9. So a shop whose cutters all have that limit sees no roll for it.
+
 ## Rules that must always hold
 1. No two pieces of a layout overlap, and none crosses the roll's margins or runs past its end.
 2. A directional piece is never rotated.
@@ -52,8 +56,7 @@
   signs already begun on that batch and those due sooner, and if what the first layout leaves still looks
   enough for the rest. Otherwise all its pieces in that color go on one layout, or all wait. If keeping
   one sign together would strand another, that claim splits only those that the batch's other rolls cover.
-- That estimate lays a sign's pieces in rows, by due date, on the narrowest rolls first. Rolls of one width are
-  tried shortest first, and in a batch of up to 100 rolls also longest first. It only decides what's kept together or passed over.
+- That estimate, which README.md describes, only decides what's kept together or passed over.
 - A sign is begun on a batch once a piece in that color is claimed or cut from it. It's short if the
   estimate doesn't find enough of the batch for its waiting pieces, after the begun signs that are due
   sooner. Each goes by its earliest waiting piece in that color, and then by which was entered first.
@@ -63,8 +66,8 @@
 - Other stock is another batch, after its own begun signs, or the loaded batch's other rolls. It has to look
   enough for all of the sign's pieces in that color, so a sign that needs the loaded roll for one can't move.
 - It must also have a roll that could cut the sign first: a claim there on the same terms, with only the begun
-  signs and this one in the queue, would begin it and not hold it. Here a piece is later if it's due after both
-  the sign and `urgent_through`. If begun signs' urgent pieces or `max_length_mm` are in its way, it's enough
+  signs and this one in the queue, would begin it and not hold it. That claim's `urgent_through` is never
+  before the sign's own date. If begun signs' urgent pieces or `max_length_mm` are in its way, it's enough
   that the roll could cut it alone. So it may wait for one of those claims, or for a cutter with no limit.
 - If other new signs still get it held there, so that no roll has urgent work for a claim without
   `max_length_mm`, each roll cuts its first urgent sign as usual.

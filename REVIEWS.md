@@ -101,3 +101,7 @@ These are gaps that the first review didn't list. README.md or NOTES.md names al
 - Reports with a wrong content type or an empty body, sizes with fractions or in quotes, and colors with a NUL, a no-break space or a combining accent.
 - 30,000 released signs and their layouts: claims stay at a few milliseconds, a restart takes 0.4 s, and paging lists them all.
 - The list of rolls for 16 unlike rolls, on full queues of thin strips. It took up to 6.3 s, which is within what README.md says.
+
+## 2027-01-07, after the ticket on lost signs
+
+Bugs 1 to 4 are mended, and their inputs are tests. Vinyl is now held when the same batch has another roll for the new sign. The owner has settled the other questions as the program behaves.
