@@ -1,9 +1,5 @@
 # Notes
 
-## Open questions
-- Should an urgent sign be held for other stock that could cut it only in a longer run than the claim's
-  `max_length_mm`? It is, to keep rule 9. So a shop whose cutters all have that limit sees no roll for it.
-
 ## Rules that must always hold
 1. No two pieces of a layout overlap, and none crosses the roll's margins or runs past its end.
 2. A directional piece is never rotated.
