@@ -7,17 +7,13 @@ import ./cutting { Ticket }
 import ./ganging { Terms }
 import ./scenes {
   are_released, band, claim_through, cut_through, enter_sign, has_just, left_on, manager, piece,
-  preview, report_on, roll, rolls_listed, stock, with_server,
+  preview, report_on, roll, rolls_listed, short_colors, stock, with_server,
 }
 import ./sheet { Shape }
 import ./shops { Shop, any_shop, any_shop_with_holds }
 import ./sign { Piece, Sign, Source }
 import ./state { State }
 import ./vinyl { Extent, Roll }
-
-fn short_colors(client: TestClient, sign: Str) -> Text {
-  client.get("/signs/{sign}").json_at("short_of_vinyl")
-}
 
 fn full_roll_of_b(width: Int = 620) -> Text { roll("B", batch: "B", width: width, length: 50_000) }
 
@@ -303,9 +299,11 @@ test "it's held for a batch that could cut it only in a longer run" with scenari
   with_server(() => {
     meg = manager()
     _ = begin_x(meg, [full_roll_of_b(width: 320)])
-    _ = enter_sign(meg, [piece(600, 300, day: 2)])
+    q = enter_sign(meg, [piece(600, 300, day: 2)])
     expect preview(meg, "A", 2, "max_length_mm=500").text_at("left_out.0.reason") == "held"
     expect preview(meg, "B", 2).int_at("length_mm") == 600
+    expect rolls_listed(meg, 2, "max_length_mm=500") == [] and rolls_listed(meg, 2) == ["B"]
+    expect has_just(cut_through(meg, "B", 2), [(q, 0)]) and left_on(meg, "B") == 49_400
   })
 }
 

@@ -133,10 +133,14 @@ pub fn are_released(client: TestClient, sign_ids: [Text]) -> Bool {
   sign_ids.all(id => client.get("/signs/{id}").text_at("status") == "released")
 }
 
+pub fn short_colors(client: TestClient, sign: Str) -> Text {
+  client.get("/signs/{sign}").json_at("short_of_vinyl")
+}
+
 data Listed is json.Json { roll: Text }
 
 // Returns the ids on the list of red rolls, best first.
-pub fn rolls_listed(client: TestClient, day: Int) -> List<Text> {
-  listed = client.get("/board/rolls?color=red&urgent_through={march(day)}").json_at("rolls")
+pub fn rolls_listed(client: TestClient, day: Int, more: Str = "") -> List<Text> {
+  listed = client.get("/board/rolls?color=red&urgent_through={march(day)}&{more}").json_at("rolls")
   json.decode<List<Listed>>(listed).map(it => copy it.roll)
 }

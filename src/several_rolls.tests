@@ -2,7 +2,8 @@
 import random
 import server/scenarios { TestClient }
 import ./scenes {
-  are_released, band, cut_through, enter_sign, has_just, left_on, manager, roll, stock, with_server,
+  are_released, band, claim_through, cut_through, enter_sign, has_just, left_on, manager, roll,
+  short_colors, stock, with_server,
 }
 import ./shops { Order, Shop, any_shop }
 
@@ -75,6 +76,43 @@ test "so is one that has to start on the longer" with scenarios {
     expect has_just(cut_through(meg, longer, 1), [(sign, 0), (sign, 1)])
     expect has_just(cut_through(meg, shorter, 1), [(sign, 2), (sign, 3)])
     expect are_released(meg, [sign])
+  })
+}
+
+// The next three are limits that README.md admits to.
+test "a sign that fits two rolls only in an order that isn't tried is short, and waits"
+    with scenarios {
+  with_server(() => {
+    meg = manager()
+    (first, second) = stock_two(meg, 1000, 1000)
+    sign = enter_sign(meg, [500, 400, 400, 300, 200, 200].map(length => band(length, 1)))
+
+    expect short_colors(meg, sign) == `["red"]`
+    for id in [first, second] { expect claim_through(meg, id, 1).status() == 204 }
+  })
+}
+
+test "the longest roll is tried first only in a batch of up to 100" with scenarios {
+  with_server(() => {
+    meg = manager()
+    stock(meg, [roll("A1", length: 700), roll("A2", length: 1000)])
+    stock(meg, List.filled_by(98, number => roll("end{number}", length: 10)))
+    sign = enter_sign(meg, [600, 400, 350, 350].map(length => band(length, 1)))
+    expect short_colors(meg, sign) == "[]"
+
+    stock(meg, [roll("end98", length: 10)])
+    expect short_colors(meg, sign) == `["red"]`
+  })
+}
+
+test "a begun sign's own piece can strand it, if it's cut from the wrong roll" with scenarios {
+  with_server(() => {
+    meg = manager()
+    stock(meg, [roll("A1", length: 600), roll("A2", length: 1000)])
+    x = enter_sign(meg, [band(100, 1), band(150, 2), band(950, 10)])
+    expect has_just(cut_through(meg, "A1", 1), [(x, 0)]) and short_colors(meg, x) == "[]"
+    expect has_just(cut_through(meg, "A2", 2), [(x, 1)]) and left_on(meg, "A2") == 850
+    expect short_colors(meg, x) == `["red"]`
   })
 }
 

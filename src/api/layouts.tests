@@ -1,7 +1,7 @@
 import server/scenarios { day, wait }
 import /src/scenes {
-  band, claim_on, claim_through, enter_sign, has_just, left_on, manager, piece, report_on, roll,
-  stock, with_server,
+  band, claim_on, claim_through, cut_through, enter_sign, has_just, left_on, manager, piece,
+  report_on, roll, stock, with_server,
 }
 
 with scenarios
@@ -255,5 +255,33 @@ test "an urgent piece that doesn't fit doesn't let an urgent-only claim take lat
     y = enter_sign(meg, [band(300, 2)])
     expect claim_through(meg, "A", 1, urgent_only: true).status() == 204
     expect has_just(meg.post("/layouts", `{"roll":"A","urgent_only":true}`), [(y, 0)])
+  })
+}
+
+test "a claim ignores terms that are in its URL" {
+  with_server(() => {
+    meg = manager()
+    stock(meg, [roll("A", length: 1000)])
+    _ = enter_sign(meg, [band(400, 10)])
+    layout = meg.post(
+      "/layouts?urgent_only=true&code=abc&max_length_mm=100",
+      `{"roll":"A","urgent_through":"2027-03-01"}`,
+    )
+    expect layout.status() == 201 and layout.int_at("length_mm") == 400
+    expect left_on(meg, "A") == 600
+  })
+}
+
+test "a batch's name keeps its case, but not the spaces around it" {
+  with_server(() => {
+    meg = manager()
+    for (id, batch) in [("R1", "A7"), ("R2", "a7"), ("R3", " A7 ")] {
+      stock(meg, [roll(id, batch: batch, length: 50_000)])
+    }
+
+    x = enter_sign(meg, [band(400, 1), band(400, 10)])
+    expect has_just(cut_through(meg, "R1", 1), [(x, 0)])
+    expect claim_through(meg, "R2", 10).status() == 204
+    expect has_just(cut_through(meg, "R3", 10), [(x, 1)])
   })
 }

@@ -1,6 +1,7 @@
 import server/scenarios
 import /src/scenes {
-  claim_on, enter_sign, hire, manager, piece, report_on, roll, sign, stock, with_server,
+  are_released, band, claim_on, cut_through, enter_sign, has_just, hire, left_on, manager, piece,
+  report_on, roll, sign, stock, with_server,
 }
 
 with scenarios
@@ -73,6 +74,23 @@ test "a sign can be withdrawn, except while it's being cut" {
     expect meg.delete("/signs/{id}").status() == 204 and meg.delete("/signs/{id}").status() == 404
     expect claim_on(meg, "R1").status() == 204
     expect meg.get("/layouts/{layout.text_at("id")}").text_at("placements.0.sign") == id
+  })
+}
+
+test "a released sign can be withdrawn, and its layout stays without its title or label" {
+  with_server(() => {
+    meg = manager()
+    stock(meg, [roll("A", length: 1000)])
+    id = enter_sign(meg, [band(400, 1).replace(`"color"`, `"label":"OPEN","color"`)])
+    layout = cut_through(meg, "A", 1)
+    expect layout.text_at("placements.0.label") == "OPEN" and are_released(meg, [id])
+
+    expect meg.delete("/signs/{id}").status() == 204
+    expect meg.get("/signs?status=released").json_at("signs") == "[]"
+    kept = meg.get("/layouts/{layout.text_at("id")}")
+    expect kept.int_at("length_mm") == 400 and has_just(kept, [(id, 0)])
+    expect not kept.contains(`"title"`) and not kept.contains(`"label"`)
+    expect left_on(meg, "A") == 600
   })
 }
 
