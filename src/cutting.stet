@@ -21,6 +21,7 @@ pub fn claim_work(
   roll_id: Str,
   terms: Terms,
   ticket: Ticket,
+  is_urgent_only: Bool = false,
   code: Text? = none,
 ) -> Layout? {
   require not state.layouts.has(ticket.layout_id)
@@ -50,7 +51,7 @@ pub fn claim_work(
   claim if succeeds
       and (old state).rolls.row(roll_id) is some(roll)
       and planning.plan(old state, roll, terms) returns planned {
-    if terms.is_urgent_only
+    if is_urgent_only
         and not offering.has_urgent(old state, planned.gang.placements, terms.urgent_through) {
       result is none
     } else {
@@ -67,7 +68,7 @@ pub fn claim_work(
   }
 
   // It gets what a preview of the same state shows.
-  claim if succeeds and offering.offer(old state, roll_id, terms) returns offered {
+  claim if succeeds and offering.offer(old state, roll_id, terms, is_urgent_only) returns offered {
     offered.placements == (result?.placements else []) and offered.length == (result?.length else 0)
   }
 
@@ -92,7 +93,7 @@ pub fn claim_work(
         and roll.used < roll.length)
   }
 
-  claim if offering.offer(old state, roll_id, terms) returns offered
+  claim if offering.offer(old state, roll_id, terms, is_urgent_only) returns offered
       and offering.code_of(old state, roll_id, offered.placements) returns its_code {
     succeeds == (code is none or code == its_code)
   }
@@ -107,7 +108,7 @@ pub fn claim_work(
     store.panic_key_has_wrong_type,
   ]
 
-  offer = offering.offer(state, roll_id, terms)
+  offer = offering.offer(state, roll_id, terms, is_urgent_only)
   if code is not none and offering.code_of(state, roll_id, offer.placements) != code {
     fail error.conflict("this claim wouldn't give the layout that was shown", code: "changed")
   }

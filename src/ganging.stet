@@ -44,9 +44,7 @@ pub data Gang {
 }
 
 // What the operator asks for. A cutter may only keep vinyl straight for so long a run.
-// `is_urgent_only` doesn't change the packing. It's for `offering.offer`, which may then decline
-// it.
-pub data Terms { urgent_through: Date, max_length: Extent? = none, is_urgent_only: Bool = false }
+pub data Terms { urgent_through: Date, max_length: Extent? = none }
 
 // What the spec asks of every layout, on a roll as it was before the layout was claimed.
 pub spec fn fits(roll: Roll, placements: [Placement], length: Int) -> Bool {

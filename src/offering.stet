@@ -26,7 +26,8 @@ pub spec fn has_urgent(state: State, placements: [Placement], through: Date) -> 
   }
 }
 
-pub fn offer(state: State, roll_id: Str, terms: Terms) -> Offer {
+// `is_urgent_only` doesn't change the plan. It only declines one that has no urgent piece.
+pub fn offer(state: State, roll_id: Str, terms: Terms, is_urgent_only: Bool = false) -> Offer {
   claim fails
     == not (state.rolls.row(roll_id) is some(roll)
       and not roll.is_retired
@@ -42,8 +43,7 @@ pub fn offer(state: State, roll_id: Str, terms: Terms) -> Offer {
 
   // It's just what was planned, or nothing if only urgent work will do and that has none.
   claim if succeeds and planning.plan(state, result.roll, terms) returns planned {
-    if terms.is_urgent_only
-        and not has_urgent(state, planned.gang.placements, terms.urgent_through) {
+    if is_urgent_only and not has_urgent(state, planned.gang.placements, terms.urgent_through) {
       result.placements.is_empty() and result.length == 0
     } else {
       result.placements == planned.gang.placements and result.length == planned.gang.length
@@ -57,7 +57,7 @@ pub fn offer(state: State, roll_id: Str, terms: Terms) -> Offer {
 
   Plan { gang, passed_over } = planning.plan(state, roll, terms)
   nothing = Offer { roll, passed_over, kept_together: gang.kept_together }
-  is_declined = terms.is_urgent_only
+  is_declined = is_urgent_only
     and not gang.placements.any(placed => due_of(state, placed.id) <= terms.urgent_through)
   if is_declined { return nothing }
   Offer { ..nothing, placements: gang.placements, length: gang.length }

@@ -22,7 +22,7 @@ pub data Choice is Json {
 pub data Ranking is Json { rolls: List<Choice>, untried: Int }
 
 pub fn rank(state: State, color: Str, urgent_through: Date, max_length: Extent?) -> Ranking {
-  terms = Terms { urgent_through, max_length, is_urgent_only: true }
+  terms = Terms { urgent_through, max_length }
   rolls = unlike_rolls(state, color)
   tried = rolls.first_items(most_rolls_tried)
 
@@ -49,7 +49,7 @@ fn unlike_rolls(state: State, color: Str) -> List<(Text, Roll)> {
 }
 
 fn choice_of(state: State, roll_id: Str, terms: Terms) -> Choice? {
-  offer = offering.offer(state, roll_id, terms)
+  offer = offering.offer(state, roll_id, terms, is_urgent_only: true)
   code = try offering.code_of(state, roll_id, offer.placements)
   urgent = offer.placements
     .map(placed => offering.due_of(state, placed.id))

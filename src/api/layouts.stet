@@ -92,12 +92,17 @@ fn claim_work(operator: Operator, request: Request, asked: Claim) -> Response {
     terms = Terms {
       urgent_through: urgency.last_date(asked.urgent_through, tx.now),
       max_length: asked.max_length_mm,
-      is_urgent_only: asked.urgent_only,
     }
 
     ticket = Ticket { layout_id: tx.new_id(), operator: tx.user_id, now: tx.now }
-    layout = cutting.claim_work(edit state, asked.roll, terms, ticket, asked.code)
-      else return http.empty(204)
+    layout = cutting.claim_work(
+      edit state,
+      asked.roll,
+      terms,
+      ticket,
+      asked.urgent_only,
+      asked.code,
+    ) else return http.empty(204)
     Created(view(state, ticket.layout_id, layout)).respond()
   })
 }

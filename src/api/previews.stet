@@ -39,11 +39,10 @@ fn show(_: SignedIn<Text>, request: Request, id: Str, asked: Asked) -> PreviewVi
   terms = Terms {
     urgent_through: urgency.last_date(asked.urgent_through, Clock.now()),
     max_length: asked.max_length_mm,
-    is_urgent_only: asked.urgent_only,
   }
 
   database.read(request, state => {
-    offer = offering.offer(state, id, terms)
+    offer = offering.offer(state, id, terms, asked.urgent_only)
     waiting = left_out.signs(state, offer, terms)
     PreviewView {
       roll: id,
