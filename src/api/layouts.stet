@@ -95,6 +95,8 @@ fn claim_work(operator: Operator, request: Request, asked: Claim) -> Response {
     }
 
     ticket = Ticket { layout_id: tx.new_id(), operator: tx.user_id, now: tx.now }
+
+    // allow(slow-guard): it checks that the new id is unused, which is one lookup by key.
     layout = cutting.claim_work(
       edit state,
       asked.roll,
