@@ -3,39 +3,22 @@ import json { Json }
 import time { Date }
 import server/store
 import ./dye_batch { Stock }
-import ./ganging { Lot }
+import ./job { Job }
 import ./planning
 import ./state { State }
 
-// One sign's waiting pieces in a color, and the batch that it's begun on.
-pub data Work { pieces: Lot, batch: Text? }
-
 // Each color that has work, by its earliest date. It's a table so that it's paged as other lists
 // are.
-pub type Colors = store.Table<(Date, Text), List<Work>, store.Unsaved>
+pub type Colors = store.Table<(Date, Text), List<Job>, store.Unsaved>
 
 pub fn colors(state: State) -> Colors {
   var sorted: Colors = store.Table()
-  for color, work in work_by_color(state) { sorted.insert((due_of(work), color), work) }
-  sorted
-}
-
-// A sign is read once, however many colors it has.
-fn work_by_color(state: State) -> Map<Text, List<Work>> {
-  var by_color = Map<Text, List<Work>>()
-  for row in state.signs.all_by(it => it.open) {
-    sign = row.value()
-    for color in sign.colors_waiting() {
-      pieces = planning.waiting_pieces(row.key(), sign, color)
-      by_color.get_or_insert(color, []).push(Work { pieces, batch: sign.batch_of(color) })
-    }
+  for color, jobs in planning.jobs_by_color(state) {
+    due = jobs.map(job => job.due()).min() else panic("a listed color has a job")
+    sorted.insert((due, color), jobs)
   }
 
-  by_color
-}
-
-fn due_of(work: [Work]) -> Date {
-  work.map(it => ganging.due_of(it.pieces)).min() else panic("a listed color has work")
+  sorted
 }
 
 pub data Tally is Json {
@@ -47,15 +30,15 @@ pub data Tally is Json {
   short_signs: Int,
 }
 
-pub fn tally(state: State, color: Str, work: [Work], urgent_through: Date) -> Tally {
+pub fn tally(state: State, color: Str, due: Date, jobs: [Job], urgent_through: Date) -> Tally {
   rolls = state.rolls.all_by(it => it.in_stock).under(color).values()
   stock = Stock(rolls)
   Tally {
     color,
-    due: due_of(work),
-    waiting: work.sum(it => it.pieces.size),
-    urgent: work.sum(it => it.pieces.count(piece => piece.due <= urgent_through)),
+    due,
+    waiting: jobs.sum(job => job.pieces.size),
+    urgent: jobs.sum(job => job.pieces.count(piece => piece.due <= urgent_through)),
     stock_mm: rolls.sum(roll => roll.remaining()),
-    short_signs: work.count(it => not stock.covers(it.pieces, it.batch)),
+    short_signs: jobs.count(job => not stock.covers(job)),
   }
 }

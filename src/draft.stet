@@ -33,7 +33,7 @@ fn queued(lot: Lot) -> Entry {
   claim if lot.size == 1 { result.pieces == lot }
   claim every id: PieceId { times_in(result.pieces, id) == times_in(lot, id) }
 
-  due = due_of(lot)
+  due = earliest_due(lot)
   pieces = lot.map(piece => Waiting { ..piece, due }).sorted_by(piece => -longest_side(piece.shape))
   Entry {
     due,

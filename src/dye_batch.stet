@@ -1,14 +1,9 @@
 // Keeps a sign from being begun on a dye batch that can't finish it. Once one piece is cut, the
 // rest of its color has to come from the same batch.
-import time { Date }
 import ./ganging { Lot, PieceId, Placement, Waiting, times_in, times_offered }
+import ./job { Job }
 import ./sheet { Shape }
 import ./vinyl { Distance, Roll }
-
-// One sign's waiting pieces in one color. It's begun if others are already claimed or cut.
-pub data Job { pieces: Lot, is_begun: Bool }
-
-pub fn Job.sign(self) -> Str { @pieces[0].id.sign }
 
 pub spec fn is_in(jobs: [Job], piece: Waiting) -> Bool {
   any job in jobs { job.pieces.has(piece) }
@@ -19,11 +14,11 @@ pub spec fn times_wanted(jobs: [Job], id: PieceId) -> Int {
 }
 
 pub spec fn is_whole_new_job(jobs: [Job], lot: Lot) -> Bool {
-  any job in jobs { not job.is_begun and job.pieces == lot }
+  any job in jobs { not job.is_begun() and job.pieces == lot }
 }
 
 pub spec fn is_offered(job: Job, lots: [Lot]) -> Bool {
-  (not job.is_begun and lots.has(job.pieces))
+  (not job.is_begun() and lots.has(job.pieces))
     or every piece in job.pieces { is_alone_in(lots, piece) }
 }
 
@@ -33,7 +28,7 @@ pub spec fn is_alone_in(lots: [Lot], piece: Waiting) -> Bool {
 
 pub spec fn are_new(signs: Set<Text>, jobs: [Job]) -> Bool {
   every id: Text {
-    not signs.has(id) or any job in jobs { not job.is_begun and job.sign() == id }
+    not signs.has(id) or any job in jobs { not job.is_begun() and job.sign() == id }
   }
 }
 
@@ -54,13 +49,13 @@ pub fn lots_for(jobs: [Job], rolls: [Roll], at_risk: Set<Text> = Set()) -> List<
   claim every job in jobs { is_offered(job, result) }
 
   var supply = Supply(rolls), lots = List<Lot>()
-  in_turn = jobs.sorted_by(it => (not it.is_begun, ganging.due_of(it.pieces)))
+  in_turn = jobs.sorted_by(it => (not it.is_begun(), it.due()))
   for at, job in in_turn {
     invariant every i in 0..at { is_offered(in_turn[i], lots) }
 
     invariant every id: PieceId { times_offered(lots, id) == times_wanted(in_turn[..at], id) }
 
-    if job.is_begun {
+    if job.is_begun() {
       // It takes what it can, even if the batch can't finish it.
       _ = supply.set_aside_what_fits(job.pieces)
       lots.append(one_by_one(job.pieces))
@@ -95,11 +90,11 @@ pub fn Stock.new(rolls: [Roll]) -> Stock {
   Stock { batches }
 }
 
-// Whether a batch that a sign may use looks enough for its pieces, if nothing else is cut from it.
-pub fn Stock.covers(self, pieces: [Waiting], begun_on: Text?) -> Bool {
-  shapes = in_cutting_order(pieces)
+// Whether a batch that a job may use looks enough for it, if nothing else is cut from it.
+pub fn Stock.covers(self, job: Job) -> Bool {
+  shapes = in_cutting_order(job.pieces)
   var scratch = List<Strip>()
-  if begun_on is some(batch) {
+  if job.begun_on is some(batch) {
     return @batches.get(batch) is some(supply) and supply.takes_all(shapes, edit scratch)
   }
 
@@ -129,7 +124,7 @@ pub fn signs_stranded_by(
   placed = Set.of(placements.map(it => it.id))
   stock = Supply(other_rolls + [left])
   short = jobs.filter(job => {
-    not job.is_begun
+    not job.is_begun()
       and job.pieces.any(piece => placed.has(piece.id))
       and not stock.covers(job.pieces.filter(piece => not placed.has(piece.id)))
   })
@@ -140,20 +135,20 @@ pub fn signs_stranded_by(
 // Returns the begun signs that are short once these placements are cut, and `rolls` are left. Those
 // that the placements begin count like any other.
 pub fn signs_left_short(placements: [Placement], jobs: [Job], rolls: [Roll]) -> Set<Text> {
-  claim result.is_empty() or any job in jobs { job.is_begun or job.pieces.size > 1 }
+  claim result.is_empty() or any job in jobs { job.is_begun() or job.pieces.size > 1 }
 
   placed = Set.of(placements.map(it => it.id))
   var begun = List<Lot>()
   for job in jobs {
-    invariant begun.is_empty() or any own in jobs { own.is_begun or own.pieces.size > 1 }
+    invariant begun.is_empty() or any own in jobs { own.is_begun() or own.pieces.size > 1 }
 
-    if not job.is_begun and not job.pieces.any(piece => placed.has(piece.id)) { continue }
+    if not job.is_begun() and not job.pieces.any(piece => placed.has(piece.id)) { continue }
     rest = job.pieces.filter(piece => not placed.has(piece.id))
     if not rest.is_empty() { begun.push(rest) }
   }
 
   var supply = Supply(rolls), short = Set<Text>()
-  for rest in begun.sorted_by(it => (ganging.due_of(it), it[0].id.sign[..])) {
+  for rest in begun.sorted_by(it => (ganging.earliest_due(it), it[0].id.sign[..])) {
     if not supply.set_aside_what_fits(rest) { _ = short.add(rest[0].id.sign) }
   }
 
@@ -171,9 +166,7 @@ pub fn length_in_rows(placements: [Placement], jobs: [Job], roll: Roll) -> Dista
 // Returns what a batch's rolls can give after its begun signs.
 pub fn spare(rolls: [Roll], begun: [Job]) -> Supply {
   var supply = Supply(rolls)
-  for job in begun.sorted_by(it => ganging.due_of(it.pieces)) {
-    _ = supply.set_aside_what_fits(job.pieces)
-  }
+  for job in begun.sorted_by(it => it.due()) { _ = supply.set_aside_what_fits(job.pieces) }
 
   supply
 }
@@ -185,7 +178,7 @@ pub fn new_signs_covered(jobs: [Job], supplies: [Supply]) -> Set<Text> {
 
   var signs = Set<Text>(), scratch = List<Strip>()
   for job in jobs {
-    if job.is_begun { continue }
+    if job.is_begun() { continue }
     shapes = in_cutting_order(job.pieces)
     is_covered = supplies.any(supply => supply.takes_all(shapes, edit scratch))
     if is_covered { _ = signs.add(job.sign()) }
@@ -264,26 +257,11 @@ fn add_what_fits(edit strips: [Strip], shapes: [Shape]) -> Bool {
 
 // They go by date, since an urgent piece doesn't wait to share a row with a longer, later one.
 fn in_cutting_order(pieces: [Waiting]) -> List<Shape> {
-  pieces.sorted_by(it => (it.due, -turns(it.shape)[0].1)).map(it => it.shape)
-}
-
-// Puts longer pieces first, as the estimate does, and then wider ones. Two of a sign's pieces tie
-// only if either could stand in for the other.
-pub fn tie_breaker(piece: Waiting) -> (Int, Int, Bool, Int, Date) {
-  (across, along) = turns(piece.shape)[0]
-  (-along, -across, not piece.shape.is_directional, piece.shape.width, piece.due)
-}
-
-// The ways that a shape may lie, as its sizes across and along, with the shorter way first.
-fn turns(shape: Shape) -> [(Int, Int); 2] {
-  (width, length) = (Int(shape.width), Int(shape.length))
-  if shape.is_directional { return [(width, length); 2] }
-  (long, short) = (max(width, length), min(width, length))
-  [(long, short), (short, long)]
+  pieces.sorted_by(it => (it.due, -it.shape.ways_to_lie()[0].1)).map(it => it.shape)
 }
 
 fn add_to_some_strip(edit strips: [Strip], shape: Shape) -> Bool {
-  ways = turns(shape)
+  ways = shape.ways_to_lie()
   (least_across, least_along) = (ways[1].0, ways[0].1)
   for edit strip in strips {
     // This only saves time, since a batch may have hundreds of ends that are too small.

@@ -6,7 +6,7 @@ import ./sign { Piece, Sign, Source }
 import ./state { State }
 import ./vinyl { Extent }
 
-fn covers(rolls: [Roll], pieces: [Waiting]) -> Bool { Stock(rolls).covers(pieces, none) }
+fn covers(rolls: [Roll], pieces: [Waiting]) -> Bool { Supply(rolls).covers(pieces) }
 
 fn roll(width: Extent, length: Extent) -> Roll {
   Roll { color: "red", batch: "A", width: width + 20, margin: 10, length }
@@ -42,12 +42,16 @@ test "a later piece shares an earlier one's row only if it's no longer" {
   expect covers([roll(600, 150)], short_first) and not covers([roll(600, 149)], short_first)
 }
 
+fn job_of(pieces: [Waiting], is_begun: Bool) -> Job {
+  Job { pieces, begun_on: if is_begun { some("A") } else { none } }
+}
+
 // Each job takes 200 mm of a roll that's 600 wide.
 fn job(sign: Str, day: Int, is_begun: Bool = false) -> Job {
   due = march(day)
   pieces =
     List.filled_by(2, piece => Waiting { id: PieceId { sign, piece }, due, shape: shape(600, 100) })
-  Job { pieces, is_begun }
+  job_of(pieces, is_begun)
 }
 
 fn kept_whole(jobs: [Job], length: Extent) -> List<Text> {
@@ -79,7 +83,7 @@ fn jobs_from(drawn: Drawn) -> List<Job> {
       }
     })
 
-    jobs.push(Job { pieces, is_begun })
+    jobs.push(job_of(pieces, is_begun))
   }
 
   jobs
@@ -152,13 +156,13 @@ test "the new jobs that may be split all fit the batch at once" (
 ) {
   (jobs, rolls) = (jobs_from(drawn), stock_of(width, 2 * length, end))
   lots = lots_for(jobs, rolls)
-  split = jobs.filter(it => not it.is_begun and it.pieces.size > 1 and not lots.has(it.pieces))
+  split = jobs.filter(it => not it.is_begun() and it.pieces.size > 1 and not lots.has(it.pieces))
   promised = split.flat_map(it => copy it.pieces)
   expect holds(rolls, promised)
 
   // They leave enough for the job that's begun, too. If the batch can't finish that, it still takes
   // whatever it can, a day at a time.
-  [begun] = jobs.filter(it => it.is_begun) else return
+  [begun] = jobs.filter(it => it.is_begun()) else return
   for day in 1..=3 {
     taken = begun.pieces.filter(it => it.due <= march(day) and holds(rolls, [it]))
     if covers(rolls, taken) { expect holds(rolls, promised + taken) }
@@ -169,7 +173,8 @@ test "the new jobs that may be split all fit the batch at once" (
 fn shop_of(jobs: [Job], rolls: [Roll]) -> State {
   var state = State {}
   for number, vinyl in rolls { state.rolls.insert("R{number}", vinyl) }
-  for Job { pieces, is_begun } in jobs {
+  for Job { pieces, begun_on } in jobs {
+    is_begun = begun_on is not none
     var ordered = pieces.map(it => Piece { label: "", color: "red", due: it.due, shape: it.shape })
     if is_begun { ordered.push(ordered[0]) }
     var sign = Sign("Cafe", ordered)
@@ -186,7 +191,7 @@ fn shop_of(jobs: [Job], rolls: [Roll]) -> State {
 // Plans a layout on each roll in turn, as if it were the first. For every sign that the layout
 // begins, the search has to find room for the rest in what's left of the batch.
 fn expect_none_stranded(jobs: [Job], rolls: [Roll], max_length: Extent?) {
-  state = shop_of(jobs.map(it => Job { ..it, is_begun: false }), rolls)
+  state = shop_of(jobs.map(it => Job { ..it, begun_on: none }), rolls)
   for number, loaded in rolls {
     gang = planning.plan(state, loaded, Terms { urgent_through: march(1), max_length }).gang
     var left = copy rolls
@@ -215,7 +220,7 @@ fn any_job(edit rng: random.Rng, sign: Str, is_begun: Bool) -> Job {
     shape: shape(1 + rng.below(4), 1 + rng.below(4), rng.below(2) == 0),
   })
 
-  Job { pieces, is_begun }
+  job_of(pieces, is_begun)
 }
 
 // With this many signs, keeping one whole often strands another.

@@ -21,11 +21,13 @@ pub data Waiting { id: PieceId, due: Date, shape: Shape }
 // Pieces that all go on one layout, or all wait. Most lots have just one.
 pub type Lot = List<Waiting> where it.size > 0
 
-// A lot is due with its earliest piece.
-pub fn due_of(lot: Lot) -> Date {
-  claim (every piece in lot { result <= piece.due }) and any piece in lot { piece.due == result }
+// A lot or a job is due with its earliest piece.
+pub fn earliest_due(pieces: [Waiting]) -> Date {
+  require not pieces.is_empty()
+  claim (every piece in pieces { result <= piece.due })
+    and any piece in pieces { piece.due == result }
 
-  lot.map(piece => piece.due).min() else panic("a lot has a piece")
+  pieces.map(piece => piece.due).min() else panic("there's a piece")
 }
 
 pub data Placement { id: PieceId, spot: Spot }

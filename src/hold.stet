@@ -53,7 +53,7 @@ fn pass_over(
   if not usual.placements.any(placed => movable.has(placed.id.sign)) { return Plan { gang: usual } }
 
   (staying, leaving) = split(jobs, movable)
-  waiting = leaving.sorted_by(job => ganging.due_of(job.pieces))
+  waiting = leaving.sorted_by(job => job.due())
 
   var admitted = staying
   var best = lay_out(state, loaded, admitted, edit effort)

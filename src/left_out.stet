@@ -2,8 +2,8 @@
 import json { Json }
 import time { Date }
 import ./ganging { PieceId, Terms, Waiting }
+import ./job
 import ./offering { Offer }
-import ./planning
 import ./sheet { Shape, Spot, far_x, far_y }
 import ./sign { Sign }
 import ./state { State }
@@ -57,7 +57,7 @@ pub fn signs(state: State, offer: Offer, terms: Terms) -> List<LeftOut> {
     invariant every listed in found { is_rightly_listed(state, offer, terms, listed) }
 
     (id, sign) = (row.key(), row.value())
-    pieces = planning.waiting_pieces(id, sign, offer.roll.color)
+    pieces = job.waiting_pieces(id, sign, offer.roll.color)
       .filter(piece => piece.due <= terms.urgent_through and not placed.has(piece.id))
     if pieces.is_empty() { continue }
 
@@ -68,7 +68,7 @@ pub fn signs(state: State, offer: Offer, terms: Terms) -> List<LeftOut> {
     }
 
     reason = reason_for(id, sign, pieces, offer, terms)
-    found.push(LeftOut { sign: id, title: sign.title, due: ganging.due_of(pieces), reason })
+    found.push(LeftOut { sign: id, title: sign.title, due: ganging.earliest_due(pieces), reason })
   }
 
   // Ids sort by when their signs were entered.

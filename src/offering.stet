@@ -58,12 +58,12 @@ pub fn offer(state: State, roll_id: Str, terms: Terms, is_urgent_only: Bool = fa
   Plan { gang, passed_over } = planning.plan(state, roll, terms)
   nothing = Offer { roll, passed_over, kept_together: gang.kept_together }
   is_declined = is_urgent_only
-    and not gang.placements.any(placed => due_of(state, placed.id) <= terms.urgent_through)
+    and not gang.placements.any(placed => due_of_piece(state, placed.id) <= terms.urgent_through)
   if is_declined { return nothing }
   Offer { ..nothing, placements: gang.placements, length: gang.length }
 }
 
-pub fn due_of(state: State, id: PieceId) -> Date {
+pub fn due_of_piece(state: State, id: PieceId) -> Date {
   state.signs.read(id.sign, sign => sign.pieces[id.piece].due)
     else panic("a placed piece has a sign")
 }

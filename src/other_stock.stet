@@ -19,7 +19,7 @@ fn movable_signs(state: State, loaded: Loaded, jobs: [Job], edit effort: Effort)
   stocks = other_stock(state, loaded)
   covered = dye_batch.new_signs_covered(jobs, stocks.map(it => copy it.spare))
   var stuck = Set<Text>()
-  for job in jobs.filter(it => covered.has(it.sign())).sorted_by(it => ganging.due_of(it.pieces)) {
+  for job in jobs.filter(it => covered.has(it.sign())).sorted_by(it => it.due()) {
     has_roll = has_roll_for(state, stocks, job, loaded.terms, edit effort)
     if effort.is_spent() { break }
     if not has_roll { _ = stuck.add(job.sign()) }
@@ -32,13 +32,7 @@ fn other_stock(state: State, loaded: Loaded) -> List<OtherStock> {
   claim result.is_empty() or has_other_stock(state, loaded.roll)
 
   roll = loaded.roll
-  var begun = Map<Text, List<Job>>()
-  for row in state.signs.all_with_key(it => it.waiting_for, roll.color) {
-    batch = row.value().batch_of(roll.color) else continue
-    pieces = waiting_pieces(row.key(), row.value(), roll.color)
-    begun.get_or_insert(batch, []).push(Job { pieces, is_begun: true })
-  }
-
+  begun = begun_jobs_by_batch(state, roll.color)
   others = other_rolls_of_color(state, roll).group_by(it => copy it.batch)
   others.map((batch, rolls) => {
     jobs = begun.get(batch) else []
@@ -80,7 +74,7 @@ fn has_roll_for(
   edit effort: Effort,
 ) -> Bool {
   // Even a sign that only fills a gap has to be cut by its own date.
-  urgent_through = max(terms.urgent_through, ganging.due_of(job.pieces))
+  urgent_through = max(terms.urgent_through, job.due())
   for stock in stocks {
     charge_for_estimate(edit effort, job, stock.rolls)
     if not stock.spare.covers(job.pieces) { continue }

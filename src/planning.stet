@@ -1,11 +1,12 @@
 // Reads the queue and the stock, and works out what a roll should cut. Nothing here edits them.
-part hold, other_stock, proofs/planning
+part queue, hold, other_stock, proofs/planning
 
 import time { Date }
-import ./dye_batch { Job, Supply }
+import ./dye_batch { Supply }
 import ./ganging { Gang, Lot, PieceId, Placement, Terms, Waiting }
+import ./job { Job }
 import ./sheet { Effort, Shape, Spot, far_y, overlap }
-import ./sign { Piece, Sign }
+import ./sign { Sign }
 import ./state { State }
 import ./vinyl { Distance, Roll }
 
@@ -217,76 +218,10 @@ fn without(rolls: [Roll], roll: Roll) -> List<Roll> {
   rolls[..at] + rolls[at + 1..]
 }
 
-// Returns the work that may be cut from this roll's color and batch.
-fn jobs_for(state: State, roll: Roll) -> List<Job> {
-  claim every job in result { is_true_job(state, roll, job) }
-  claim every piece: Waiting {
-    if is_in_queue(state, roll, piece) { dye_batch.is_in(result, piece) }
-  }
-
-  claim every id: PieceId { dye_batch.times_wanted(result, id) <= 1 }
-
-  var jobs = List<Job>()
-  for row in state.signs.all_with_key(it => it.waiting_for, roll.color) {
-    invariant every piece: Waiting {
-      if is_in_queue(state, roll, piece) {
-        dye_batch.is_in(jobs, piece) or _rest.rows_left().has(piece.id.sign)
-      }
-    }
-
-    invariant every id: PieceId {
-      dye_batch.times_wanted(jobs, id) == 0 or not _rest.rows_left().has(id.sign)
-    }
-
-    sign = row.value()
-    prove sign.is_waiting_for(roll.color)
-    if not sign.accepts_batch(roll.color, roll.batch) { continue }
-    pieces = waiting_pieces(row.key(), sign, roll.color)
-    jobs.push(Job { pieces, is_begun: sign.batch_of(roll.color) is not none })
-  }
-
-  jobs
-}
-
-// They're in an order that owes nothing to how they were typed. The packer and the estimate get all
-// their pieces from here, and their own sorts keep this order in a tie.
-pub fn waiting_pieces(sign_id: Str, sign: Sign, color: Str) -> List<Waiting> {
-  claim every found in result {
-    found.id.sign == sign_id
-      and sign.pieces.get(found.id.piece) is some(piece)
-      and piece.progress is :waiting
-      and (piece.color, piece.due, piece.shape) == (color, found.due, found.shape)
-  }
-
-  claim every id: PieceId {
-    ganging.times_in(result, id) <= if id.sign == sign_id { 1 } else { 0 }
-  }
-
-  claim result.all_distinct(found => found.id)
-  claim every i, piece in sign.pieces {
-    piece.color != color or piece.progress is not :waiting or lists(result, sign_id, i, piece)
-  }
-
-  var waiting = List<Waiting>()
-  for index, piece in sign.pieces {
-    invariant waiting.all_distinct(found => found.id)
-      and every found in waiting { found.id.piece < index }
-
-    if piece.color != color or piece.progress is not :waiting { continue }
-    waiting.push(Waiting {
-      id: PieceId { sign: sign_id, piece: index },
-      due: piece.due,
-      shape: piece.shape,
-    })
-  }
-
-  waiting.sorted_by(it => dye_batch.tie_breaker(it))
-}
-
 // Returns the colors in which no batch that the sign may use looks enough for its waiting pieces.
 pub fn colors_short_of_vinyl(state: State, sign_id: Str, sign: Sign) -> List<Text> {
   sign.colors_waiting().keys().filter(color => {
     stock = dye_batch.Stock(state.rolls.all_by(it => it.in_stock).under(color).values())
-    not stock.covers(waiting_pieces(sign_id, sign, color), sign.batch_of(color))
+    not stock.covers(Job(sign_id, sign, color))
   })
 }

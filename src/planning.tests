@@ -1,6 +1,7 @@
 import random
 import time { Date }
 import ./cutting { Ticket }
+import ./sign { Piece }
 import ./vinyl { Extent }
 
 fn march(day: Int) -> Date { Date.of(2027, 3, day) else panic("that's a date") }

@@ -52,7 +52,7 @@ fn choice_of(state: State, roll_id: Str, terms: Terms) -> Choice? {
   offer = offering.offer(state, roll_id, terms, is_urgent_only: true)
   code = try offering.code_of(state, roll_id, offer.placements)
   urgent = offer.placements
-    .map(placed => offering.due_of(state, placed.id))
+    .map(placed => offering.due_of_piece(state, placed.id))
     .filter(due => due <= terms.urgent_through)
   Choice {
     roll: roll_id,

@@ -8,6 +8,14 @@ import ./vinyl { Distance, Extent }
 // Unless it's rotated, a shape's width lies across the roll.
 pub data Shape { width: Extent, length: Extent, is_directional: Bool = false }
 
+// Returns its sizes across and along for each way that it may lie, with the shorter way first.
+pub fn Shape.ways_to_lie(self) -> [(Int, Int); 2] {
+  (width, length) = (Int(@width), Int(@length))
+  if @is_directional { return [(width, length); 2] }
+  (long, short) = (max(width, length), min(width, length))
+  [(long, short), (short, long)]
+}
+
 pub data Spot { shape: Shape, x: Distance, y: Distance, is_rotated: Bool }
 
 pub fn Spot.across(self) -> Extent {

@@ -92,7 +92,7 @@ pub fn Shop.previews(self) -> List<Preview> {
     offer = offering.offer(state, "R{number}", @terms) catch _ { panic("it's in stock") }
     cuts = offer.placements.map(it => Cut {
       sign: it.id.sign,
-      due: offering.due_of(state, it.id),
+      due: offering.due_of_piece(state, it.id),
       spot: it.spot,
     })
 

@@ -25,8 +25,8 @@ fn list_colors(_: SignedIn<Text>, request: Request, wanted: Wanted) -> ColorList
   through = urgency.last_date(wanted.urgent_through, Clock.now())
   database.read(request, state => {
     colors = board.colors(state)
-    page = colors.all().page(wanted.from, wanted.limit, ((_, color), work) => {
-      some(board.tally(state, color, work, through))
+    page = colors.all().page(wanted.from, wanted.limit, ((due, color), jobs) => {
+      some(board.tally(state, color, due, jobs, through))
     })
 
     ColorList { colors: page.items, next: page.next }

@@ -1,19 +1,11 @@
 // The terms and lemmas that lead from jobs and lots back to the stored signs.
 part of planning
 
-spec fn lists(found: [Waiting], sign_id: Str, index: Size, piece: Piece) -> Bool {
-  found.has(Waiting {
-    id: PieceId { sign: sign_id, piece: index },
-    due: piece.due,
-    shape: piece.shape,
-  })
-}
-
 // Whether a job's pieces are all waiting for this roll, and are one sign's.
 spec fn is_true_job(state: State, roll: Roll, job: Job) -> Bool {
   job.pieces.all_distinct(piece => piece.id)
     and state.signs.row(job.pieces[0].id.sign) is some(sign)
-    and job.is_begun == sign.has_begun(roll.color)
+    and job.is_begun() == sign.has_begun(roll.color)
     and every piece in job.pieces {
       is_in_queue(state, roll, piece) and piece.id.sign == job.pieces[0].id.sign
     }
