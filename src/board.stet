@@ -2,7 +2,7 @@
 import json { Json }
 import time { Date }
 import server/store
-import ./dye_batch { Stock }
+import ./estimate { Stock }
 import ./job { Job }
 import ./planning
 import ./state { State }
@@ -39,6 +39,6 @@ pub fn tally(state: State, color: Str, due: Date, jobs: [Job], urgent_through: D
     waiting: jobs.sum(job => job.pieces.size),
     urgent: jobs.sum(job => job.pieces.count(piece => piece.due <= urgent_through)),
     stock_mm: rolls.sum(roll => roll.remaining()),
-    short_signs: jobs.count(job => not stock.covers(job)),
+    short_signs: jobs.count(job => stock.is_short_for(job)),
   }
 }

@@ -2,11 +2,12 @@ import random
 import time { Date }
 import ./ganging { PieceId, Terms }
 import ./planning
+import ./sheet { Shape }
 import ./sign { Piece, Sign, Source }
 import ./state { State }
 import ./vinyl { Extent }
 
-fn covers(rolls: [Roll], pieces: [Waiting]) -> Bool { Supply(rolls).covers(pieces) }
+fn covers(rolls: [Roll], pieces: [Waiting]) -> Bool { Need(pieces).is_met_by(Supply(rolls)) }
 
 fn roll(width: Extent, length: Extent) -> Roll {
   Roll { color: "red", batch: "A", width: width + 20, margin: 10, length }

@@ -13,7 +13,7 @@ fn hold_vinyl(state: State, loaded: Loaded, jobs: [Job], usual: Gang) -> Plan {
   proved require are_true_jobs(state, loaded.roll, jobs)
     and is_right_for(state, loaded, jobs, usual)
   claim is_right_plan(state, loaded, jobs, result)
-  claim dye_batch.are_new(result.passed_over, jobs)
+  claim are_new(result.passed_over, jobs)
   claim result.passed_over.is_empty() or has_other_stock(state, loaded.roll)
 
   var here = Effort { looks_left: most_looks }
@@ -53,11 +53,11 @@ fn pass_over(
   if not usual.placements.any(placed => movable.has(placed.id.sign)) { return Plan { gang: usual } }
 
   (staying, leaving) = split(jobs, movable)
-  waiting = leaving.sorted_by(job => job.due())
+  waiting = job.earliest_first(leaving)
 
   var admitted = staying
   var best = lay_out(state, loaded, admitted, edit effort)
-  short_anyway = loaded.signs_left_short(best.placements, best.length, admitted)
+  short_anyway = loaded.begun_signs_short_after(best.placements, best.length, admitted)
   if not takes_held_vinyl(usual, loaded, jobs, movable, short_anyway) {
     return Plan { gang: usual }
   }
@@ -120,6 +120,29 @@ fn split(jobs: [Job], signs: Set<Text>) -> (List<Job>, List<Job>) {
   (outside, inside)
 }
 
+// Returns the begun signs that are short once these placements have taken `length` off the roll.
+// Those that the placements begin count like any other.
+fn Loaded.begun_signs_short_after(
+  self,
+  placements: [Placement],
+  length: Distance,
+  jobs: [Job],
+) -> Set<Text> {
+  claim result.is_empty() or any job in jobs { job.is_begun() or job.pieces.size > 1 }
+
+  placed = Set.of(placements.map(it => it.id))
+  var begun = List<Job>()
+  for job in jobs {
+    invariant begun.is_empty() or any own in jobs { own.is_begun() or own.pieces.size > 1 }
+
+    if not job.is_begun() and not job.has_any(placed) { continue }
+    rest = job.pieces_besides(placed)
+    if not rest.is_empty() { begun.push(Job { pieces: rest, begun_on: @roll.batch }) }
+  }
+
+  estimate.serve_begun(@other_rolls + [@left_after(length)], begun).short
+}
+
 // Whether a layout's movable signs leave a begun one short. They aren't to blame if it's short
 // without them, both on the layout that there would be instead and with just this one's other
 // pieces.
@@ -135,12 +158,14 @@ fn takes_held_vinyl(
   others = gang.placements.filter(placed => not movable.has(placed.id.sign))
   if others.size == gang.placements.size { return false }
 
-  short = loaded.signs_left_short(gang.placements, gang.length, jobs)
+  short = loaded.begun_signs_short_after(gang.placements, gang.length, jobs)
   if short.is_empty() { return false }
   if not short_anyway.has_all(short) { return true }
 
-  length = min(dye_batch.length_in_rows(others, jobs, loaded.roll), gang.length)
-  not loaded.signs_left_short(others, length, jobs).has_all(short)
+  placed = Set.of(others.map(it => it.id))
+  pieces = jobs.flat_map(job => job.pieces.filter(it => placed.has(it.id)))
+  length = min(estimate.length_in_rows(pieces, loaded.roll), gang.length)
+  not loaded.begun_signs_short_after(others, length, jobs).has_all(short)
 }
 
 // How many signs to try at once. A try for each would take too long, so groups double until one is

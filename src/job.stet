@@ -21,6 +21,18 @@ pub fn Job.is_begun(self) -> Bool { @begun_on is not none }
 
 pub fn Job.due(self) -> Date { ganging.earliest_due(@pieces) }
 
+pub fn Job.has_any(self, ids: Set<PieceId>) -> Bool { @pieces.any(piece => ids.has(piece.id)) }
+
+pub fn Job.pieces_besides(self, ids: Set<PieceId>) -> List<Waiting> {
+  @pieces.filter(piece => not ids.has(piece.id))
+}
+
+// Jobs that are due on one date stay in the order that they came in.
+pub fn earliest_first(take jobs: List<Job>) -> List<Job> {
+  jobs.sort_by(job => job.due())
+  jobs
+}
+
 // They're in an order that owes nothing to how they were typed. The packer and the estimate get all
 // their pieces from here, and their own sorts keep this order in a tie.
 pub fn waiting_pieces(sign_id: Str, sign: Sign, color: Str) -> List<Waiting> {

@@ -13,19 +13,24 @@ data OtherStock { rolls: List<Roll>, spare: Supply, batch: List<Roll>, begun: Li
 // Returns the signs that aren't begun, and that other stock looks enough for and could cut first.
 // They're tried earliest first. Once the work is spent, the rest go by the estimate alone.
 fn movable_signs(state: State, loaded: Loaded, jobs: [Job], edit effort: Effort) -> Set<Text> {
-  claim dye_batch.are_new(result, jobs)
+  claim are_new(result, jobs)
   claim result.is_empty() or has_other_stock(state, loaded.roll)
 
   stocks = other_stock(state, loaded)
-  covered = dye_batch.new_signs_covered(jobs, stocks.map(it => copy it.spare))
-  var stuck = Set<Text>()
-  for job in jobs.filter(it => covered.has(it.sign())).sorted_by(it => it.due()) {
+  covered = jobs.filter(job => not job.is_begun() and is_any_spare_enough(stocks, job))
+  var movable = Set.of(covered.map(job => copy job.sign()))
+  for job in job.earliest_first(covered) {
     has_roll = has_roll_for(state, stocks, job, loaded.terms, edit effort)
     if effort.is_spent() { break }
-    if not has_roll { _ = stuck.add(job.sign()) }
+    if not has_roll { _ = movable.swap_remove(job.sign()) }
   }
 
-  covered.difference(stuck)
+  movable
+}
+
+fn is_any_spare_enough(stocks: [OtherStock], job: Job) -> Bool {
+  var need = Need(job.pieces)
+  stocks.any(stock => need.is_met_by(stock.spare))
 }
 
 fn other_stock(state: State, loaded: Loaded) -> List<OtherStock> {
@@ -39,9 +44,14 @@ fn other_stock(state: State, loaded: Loaded) -> List<OtherStock> {
     if batch == roll.batch {
       // Its begun signs may need only the loaded roll, so what they leave is up to
       // `could_cut_first`.
-      OtherStock { rolls, spare: dye_batch.spare(rolls, []), batch: loaded.batch, begun: jobs }
+      OtherStock { rolls, spare: Supply(rolls), batch: loaded.batch, begun: jobs }
     } else {
-      OtherStock { rolls, spare: dye_batch.spare(rolls, jobs), batch: rolls, begun: jobs }
+      OtherStock {
+        rolls,
+        spare: estimate.serve_begun(rolls, jobs).spare,
+        batch: rolls,
+        begun: jobs,
+      }
     }
   })
 }
@@ -75,9 +85,10 @@ fn has_roll_for(
 ) -> Bool {
   // Even a sign that only fills a gap has to be cut by its own date.
   urgent_through = max(terms.urgent_through, job.due())
+  var need = Need(job.pieces)
   for stock in stocks {
     charge_for_estimate(edit effort, job, stock.rolls)
-    if not stock.spare.covers(job.pieces) { continue }
+    if not need.is_met_by(stock.spare) { continue }
     for roll in stock.rolls {
       if effort.is_spent() { return false }
       loaded = Loaded(roll, Terms { ..terms, urgent_through }, stock.batch)
@@ -124,9 +135,9 @@ fn would_be_held(
   proved require gang.length <= loaded.roll.remaining()
 
   jobs = begun + [job]
-  if loaded.signs_left_short(gang.placements, gang.length, jobs).is_empty() { return false }
+  if loaded.begun_signs_short_after(gang.placements, gang.length, jobs).is_empty() { return false }
   instead = lay_out(state, loaded, begun, edit effort)
-  short_anyway = loaded.signs_left_short(instead.placements, instead.length, begun)
+  short_anyway = loaded.begun_signs_short_after(instead.placements, instead.length, begun)
   takes_held_vinyl(gang, loaded, jobs, Set.of([copy job.sign()]), short_anyway)
 }
 
@@ -141,7 +152,7 @@ fn may_have_urgent_work_elsewhere(state: State, loaded: Loaded, edit effort: Eff
 
     other = load(state, roll, loaded.terms)
     var gang = lay_out(state, other, jobs, edit effort)
-    if not other.signs_left_short(gang.placements, gang.length, jobs).is_empty() {
+    if not other.begun_signs_short_after(gang.placements, gang.length, jobs).is_empty() {
       movable = movable_signs(state, other, jobs, edit effort)
       gang = pass_over(state, other, jobs, gang, movable, edit effort).gang
     }

@@ -2,7 +2,8 @@
 part queue, hold, other_stock, proofs/planning
 
 import time { Date }
-import ./dye_batch { Supply }
+import ./dye_batch
+import ./estimate { Need, Supply }
 import ./ganging { Gang, Lot, PieceId, Placement, Terms, Waiting }
 import ./job { Job }
 import ./sheet { Effort, Shape, Spot, far_y, overlap }
@@ -126,7 +127,7 @@ pub fn plan(state: State, roll: Roll, terms: Terms) -> Plan {
   // Each of this layout's tries has its full allowance.
   var unlimited = Effort { looks_left: 1 << 56 }
   usual = lay_out(state, loaded, jobs, edit unlimited)
-  if loaded.signs_left_short(usual.placements, usual.length, jobs).is_empty() {
+  if loaded.begun_signs_short_after(usual.placements, usual.length, jobs).is_empty() {
     return Plan { gang: usual }
   }
 
@@ -155,15 +156,6 @@ fn load(state: State, roll: Roll, terms: Terms) -> Loaded {
 
 fn Loaded.left_after(self, length: Distance) -> Roll { Roll { ..@roll, used: @roll.used + length } }
 
-fn Loaded.signs_left_short(
-  self,
-  placements: [Placement],
-  length: Distance,
-  jobs: [Job],
-) -> Set<Text> {
-  dye_batch.signs_left_short(placements, jobs, @other_rolls + [@left_after(length)])
-}
-
 // If a layout would strand signs that it begins, it's drawn up again with those kept whole. If that
 // strands others, every sign that it could strand is kept whole, so there's never a fourth try.
 // All of the work is taken off `effort`.
@@ -191,12 +183,12 @@ fn lay_out(state: State, loaded: Loaded, jobs: [Job], edit effort: Effort) -> Ga
     }
 
     left = loaded.left_after(gang.length)
-    stranded = dye_batch.signs_stranded_by(gang.placements, jobs, left, other_rolls)
+    stranded = dye_batch.signs_unsafe_to_split(gang.placements, jobs, left, other_rolls)
     if stranded.is_empty() { return gang }
     at_risk = if at_risk.is_empty() {
       stranded
     } else {
-      dye_batch.signs_it_could_strand(jobs, other_rolls)
+      dye_batch.signs_needing_loaded_roll(jobs, other_rolls)
     }
   }
 }
@@ -221,7 +213,7 @@ fn without(rolls: [Roll], roll: Roll) -> List<Roll> {
 // Returns the colors in which no batch that the sign may use looks enough for its waiting pieces.
 pub fn colors_short_of_vinyl(state: State, sign_id: Str, sign: Sign) -> List<Text> {
   sign.colors_waiting().keys().filter(color => {
-    stock = dye_batch.Stock(state.rolls.all_by(it => it.in_stock).under(color).values())
-    not stock.covers(Job(sign_id, sign, color))
+    stock = estimate.Stock(state.rolls.all_by(it => it.in_stock).under(color).values())
+    stock.is_short_for(Job(sign_id, sign, color))
   })
 }

@@ -25,6 +25,12 @@ proof fn lots_have_true_dates(state: State, roll: Roll, jobs: [Job], lots: [Lot]
   }
 }
 
+spec fn are_new(signs: Set<Text>, jobs: [Job]) -> Bool {
+  every id: Text {
+    not signs.has(id) or any job in jobs { not job.is_begun() and job.sign() == id }
+  }
+}
+
 spec fn are_true_jobs(state: State, roll: Roll, jobs: [Job]) -> Bool {
   (every job in jobs { is_true_job(state, roll, job) })
     and every id: PieceId { dye_batch.times_wanted(jobs, id) <= 1 }
