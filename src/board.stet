@@ -31,7 +31,7 @@ pub data Tally is Json {
 }
 
 pub fn tally(state: State, color: Str, due: Date, jobs: [Job], urgent_through: Date) -> Tally {
-  rolls = state.rolls.all_by(it => it.in_stock).under(color).values()
+  rolls = planning.rolls_in_stock(state, color)
   stock = Stock(rolls)
   Tally {
     color,

@@ -6,8 +6,8 @@ part of planning
 const most_looks_elsewhere = 10_000_000
 
 // One batch's `rolls`, apart from the loaded one, and what they look to have for a new sign.
-// `batch` is all of its rolls, which its `begun` signs may use.
-data OtherStock { rolls: List<Roll>, spare: Supply, batch: List<Roll>, begun: List<Job> }
+// `batch_rolls` has the loaded one too if it's of this batch, since the `begun` signs may use it.
+data OtherStock { rolls: List<Roll>, spare: Supply, batch_rolls: List<Roll>, begun: List<Job> }
   where rolls.all(roll => roll.used < roll.length)
 
 // Returns the signs that aren't begun, and that other stock looks enough for and could cut first.
@@ -44,12 +44,12 @@ fn other_stock(state: State, loaded: Loaded) -> List<OtherStock> {
     if batch == roll.batch {
       // Its begun signs may need only the loaded roll, so what they leave is up to
       // `could_cut_first`.
-      OtherStock { rolls, spare: Supply(rolls), batch: loaded.batch, begun: jobs }
+      OtherStock { rolls, spare: Supply(rolls), batch_rolls: loaded.batch_rolls, begun: jobs }
     } else {
       OtherStock {
         rolls,
         spare: estimate.serve_begun(rolls, jobs).spare,
-        batch: rolls,
+        batch_rolls: rolls,
         begun: jobs,
       }
     }
@@ -61,17 +61,7 @@ fn other_rolls_of_color(state: State, roll: Roll) -> List<Roll> {
   claim result.is_empty() or has_other_stock(state, roll)
   claim every other in result { other.used < other.length }
 
-  var rolls = List<Roll>(), own_id: Text? = none
-  for row in state.rolls.all_by(it => it.in_stock).under(roll.color) {
-    invariant own_id is not some(id) or state.rolls.row(id) == some(roll)
-
-    other = row.value()
-    prove other.is_in_stock()
-    prove other.color == roll.color
-    if other == roll and own_id is none { own_id = row.key() }
-    if own_id != row.key() { rolls.push(other) }
-  }
-
+  rolls = without(rolls_in_stock(state, roll.color), roll)
   rolls.sorted_by(it => (-it.remaining(), it.width, it.margin, it.batch[..]))
 }
 
@@ -91,7 +81,7 @@ fn has_roll_for(
     if not need.is_met_by(stock.spare) { continue }
     for roll in stock.rolls {
       if effort.is_spent() { return false }
-      loaded = Loaded(roll, Terms { ..terms, urgent_through }, stock.batch)
+      loaded = Loaded(roll, Terms { ..terms, urgent_through }, stock.batch_rolls)
       if could_cut_first(state, loaded, stock.begun, job, edit effort) { return true }
     }
   }

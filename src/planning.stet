@@ -134,24 +134,22 @@ pub fn plan(state: State, roll: Roll, terms: Terms) -> Plan {
   hold_vinyl(state, loaded, jobs, usual)
 }
 
-// The roll that a claim names and its terms, with its batch's stock, with and without that roll.
-data Loaded { roll: Roll, terms: Terms, batch: List<Roll>, other_rolls: List<Roll> }
+// The roll that a claim names, and its terms. `batch_rolls` is all of its batch that's in stock,
+// and `other_rolls` is the same without it.
+data Loaded { roll: Roll, terms: Terms, batch_rolls: List<Roll>, other_rolls: List<Roll> }
   where roll.used < roll.length
 
-fn Loaded.new(roll: Roll, terms: Terms, batch: [Roll]) -> Loaded {
+fn Loaded.new(roll: Roll, terms: Terms, batch_rolls: [Roll]) -> Loaded {
   require roll.used < roll.length
 
-  Loaded { roll, terms, batch, other_rolls: without(batch, roll) }
+  Loaded { roll, terms, batch_rolls, other_rolls: without(batch_rolls, roll) }
 }
 
 fn load(state: State, roll: Roll, terms: Terms) -> Loaded {
   require roll.used < roll.length
 
-  Loaded(
-    roll,
-    terms,
-    state.rolls.all_with_key(it => it.in_stock, (roll.color, roll.batch)).values(),
-  )
+  batch_rolls = state.rolls.all_with_key(it => it.in_stock, (roll.color, roll.batch)).values()
+  Loaded(roll, terms, batch_rolls)
 }
 
 fn Loaded.left_after(self, length: Distance) -> Roll { Roll { ..@roll, used: @roll.used + length } }
@@ -163,16 +161,16 @@ fn lay_out(state: State, loaded: Loaded, jobs: [Job], edit effort: Effort) -> Ga
   claim result.length <= loaded.roll.remaining()
   claim if are_true_jobs(state, loaded.roll, jobs) { is_right_for(state, loaded, jobs, result) }
 
-  Loaded { roll, terms, batch, other_rolls } = loaded
+  Loaded { roll, terms, batch_rolls, other_rolls } = loaded
   var at_risk = Set<Text>()
   loop {
-    lots = dye_batch.lots_for(jobs, batch, at_risk)
+    lots = dye_batch.lots_for(jobs, batch_rolls, at_risk)
 
     // It's packed in two stances, and each has an allowance of its own.
     allowance = Effort { looks_left: min(effort.looks_left / 2, Effort {}.looks_left) }
     gang = ganging.gang(roll, lots, terms, allowance)
     effort.spend(gang.looks)
-    charge_for_preparing(edit effort, jobs, batch)
+    charge_for_preparing(edit effort, jobs, batch_rolls)
 
     prove if are_true_jobs(state, roll, jobs) { is_right_for(state, loaded, jobs, gang) } by {
       placed_once(gang.placements)
@@ -210,10 +208,14 @@ fn without(rolls: [Roll], roll: Roll) -> List<Roll> {
   rolls[..at] + rolls[at + 1..]
 }
 
+pub fn rolls_in_stock(state: State, color: Str) -> List<Roll> {
+  state.rolls.all_by(it => it.in_stock).under(color).values()
+}
+
 // Returns the colors in which no batch that the sign may use looks enough for its waiting pieces.
 pub fn colors_short_of_vinyl(state: State, sign_id: Str, sign: Sign) -> List<Text> {
   sign.colors_waiting().keys().filter(color => {
-    stock = estimate.Stock(state.rolls.all_by(it => it.in_stock).under(color).values())
+    stock = estimate.Stock(rolls_in_stock(state, color))
     stock.is_short_for(Job(sign_id, sign, color))
   })
 }
