@@ -2,66 +2,77 @@
 // A sign that the layout itself begins counts as begun.
 part of planning
 
-// The allowance of work for all of the layouts that are tried, in the packer's looks.
-const most_looks = 50_000_000
+// The `usual` layout is drawn up from the whole queue. If it leaves a begun sign short, `movable`
+// has the new signs that other stock could do, and if they're to blame, `instead` replaces it.
+data Hold { usual: Gang, movable: Set<Text> = Set(), instead: Plan? = none }
 
-// A layout, and the new signs that were left out of the queue for it.
-pub data Plan { gang: Gang, passed_over: Set<Text> = Set() }
+fn Hold.into_plan(take self) -> Plan { @instead else Plan { gang: @usual } }
 
-// Returns the `usual` layout, or one without the new signs that would take a begun one's vinyl.
-fn hold_vinyl(state: State, loaded: Loaded, jobs: [Job], usual: Gang) -> Plan {
+// Works out what one roll would cut. A real claim and one that's tried on another roll both come
+// through here, so they agree.
+fn hold_vinyl(state: State, loaded: Loaded, jobs: [Job], edit budget: Budget) -> Hold {
   proved require are_true_jobs(state, loaded.roll, jobs)
-    and is_right_for(state, loaded, jobs, usual)
-  claim is_right_plan(state, loaded, jobs, result)
-  claim are_new(result.passed_over, jobs)
-  claim result.passed_over.is_empty() or has_other_stock(state, loaded.roll)
+  claim is_right_hold(state, loaded, jobs, result)
+  claim are_new(result.movable, jobs)
+  claim result.movable.is_empty()
+    or (has_other_stock(state, loaded.roll)
+      and any job in jobs { job.is_begun() or job.pieces.size > 1 })
 
-  var here = Effort { looks_left: most_looks }
-  var elsewhere = Effort { looks_left: most_looks_elsewhere }
-  var movable = movable_signs(state, loaded, jobs, edit elsewhere)
-  held = pass_over(state, loaded, jobs, usual, movable, edit here)
+  usual = lay_out(state, loaded, jobs, edit budget.for_usual())
+  if not loaded.is_any_short_after(usual, jobs) { return Hold { usual } }
 
-  // Each sign was tried on other rolls without the rest of the new ones, which may yet get it held
-  // there too. If that would leave no roll with urgent work, the first is cut as usual.
-  Terms { urgent_through, max_length, .. } = loaded.terms
-  is_deadlocked = max_length is none
-    and cuts_urgent(usual, jobs, urgent_through)
-    and not cuts_urgent(held.gang, jobs, urgent_through)
-    and not may_have_urgent_work_elsewhere(state, loaded, edit elsewhere)
-  if not is_deadlocked { return held }
-
-  _ = movable.swap_remove(usual.placements[0].id.sign)
-  pass_over(state, loaded, jobs, usual, movable, edit here)
+  movable = movable_signs(state, loaded, jobs, edit budget.other_rolls)
+  instead = pass_over(state, loaded, jobs, usual, movable, edit budget.for_passing_over())
+  Hold { usual, movable, instead }
 }
 
-// Starts from the layout with no movable sign, and lets each in, earliest first, unless that leaves
-// a begun sign short. Only the real packing can tell, so every step draws the layout up again. Once
-// the work is spent, the signs that haven't been tried are passed over too.
+// What's left if a layout is refused: the jobs that can't move, the layout of just those, and the
+// begun signs that even it leaves short.
+data Fallback { staying: List<Job>, gang: Gang, short_anyway: Set<Text> }
+
+// Judges a layout that leaves a begun sign short. Returns none if its movable signs aren't to
+// blame, and so it stands.
+fn fallback_if_refused(
+  state: State,
+  loaded: Loaded,
+  jobs: [Job],
+  gang: Gang,
+  movable: Set<Text>,
+  edit effort: Effort,
+) -> Fallback? {
+  proved require gang.length <= loaded.roll.remaining()
+
+  if not gang.placements.any(placed => movable.has(placed.id.sign)) { return none }
+
+  staying = jobs.filter(job => not movable.has(job.sign()))
+  bare = lay_out(state, loaded, staying, edit effort)
+  short_anyway = loaded.begun_signs_short_after(bare.placements, bare.length, staying)
+  if not takes_held_vinyl(gang, loaded, jobs, movable, short_anyway) { return none }
+  Fallback { staying, gang: bare, short_anyway }
+}
+
+// Returns the plan to use in place of the `usual` layout, or none if that stands. It starts from
+// the fallback, and lets each movable sign in, earliest first, unless that leaves a begun sign
+// short. Only the real packing can tell, so every step draws the layout up again. Once the work is
+// spent, the signs that haven't been tried are passed over too.
 fn pass_over(
   state: State,
   loaded: Loaded,
   jobs: [Job],
-  take usual: Gang,
+  usual: Gang,
   movable: Set<Text>,
   edit effort: Effort,
-) -> Plan {
-  proved require are_true_jobs(state, loaded.roll, jobs)
-    and is_right_for(state, loaded, jobs, usual)
-  claim is_right_plan(state, loaded, jobs, result)
-  claim every id: Text { not result.passed_over.has(id) or movable.has(id) }
-
-  if not usual.placements.any(placed => movable.has(placed.id.sign)) { return Plan { gang: usual } }
-
-  (staying, leaving) = split(jobs, movable)
-  waiting = job.earliest_first(leaving)
-
-  var admitted = staying
-  var best = lay_out(state, loaded, admitted, edit effort)
-  short_anyway = loaded.begun_signs_short_after(best.placements, best.length, admitted)
-  if not takes_held_vinyl(usual, loaded, jobs, movable, short_anyway) {
-    return Plan { gang: usual }
+) -> Plan? {
+  proved require are_true_jobs(state, loaded.roll, jobs) and usual.length <= loaded.roll.remaining()
+  claim if result is some(planned) {
+    is_right_plan(state, loaded, jobs, planned) and movable.has_all(planned.passed_over)
   }
 
+  Fallback { staying, gang, short_anyway } =
+    try fallback_if_refused(state, loaded, jobs, usual, movable, edit effort)
+  waiting = job.earliest_first(jobs.filter(it => movable.has(it.sign())))
+
+  var admitted = staying, best = gang
   var at = 0, stride = Stride {}, passed_over = Set<Text>()
   while at < waiting.size and not effort.is_spent() {
     invariant is_right_for(state, loaded, admitted, best)
@@ -102,22 +113,8 @@ fn pass_over(
   Plan { gang: best, passed_over }
 }
 
-// Returns the jobs that aren't these signs', and those that are.
-fn split(jobs: [Job], signs: Set<Text>) -> (List<Job>, List<Job>) {
-  claim every job in result.0 { jobs.has(job) }
-  claim every job in result.1 { jobs.has(job) and signs.has(job.sign()) }
-  claim every job in jobs { result.0.has(job) or result.1.has(job) }
-  claim every id: PieceId {
-    dye_batch.times_wanted(result.0, id) + dye_batch.times_wanted(result.1, id)
-      == dye_batch.times_wanted(jobs, id)
-  }
-
-  var outside = List<Job>(), inside = List<Job>()
-  for job in jobs {
-    if signs.has(job.sign()) { inside.push(job) } else { outside.push(job) }
-  }
-
-  (outside, inside)
+fn Loaded.is_any_short_after(self, gang: Gang, jobs: [Job]) -> Bool {
+  not @begun_signs_short_after(gang.placements, gang.length, jobs).is_empty()
 }
 
 // Returns the begun signs that are short once these placements have taken `length` off the roll.

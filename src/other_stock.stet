@@ -1,10 +1,6 @@
 // Finds the new signs that could be left for stock other than the loaded roll.
 part of planning
 
-// The allowance of work for all of the layouts that are tried on other rolls, in the packer's
-// looks.
-const most_looks_elsewhere = 10_000_000
-
 // One batch's `rolls`, apart from the loaded one, and what they look to have for a new sign.
 // `batch_rolls` has the loaded one too if it's of this batch, since the `begun` signs may use it.
 data OtherStock { rolls: List<Roll>, spare: Supply, batch_rolls: List<Roll>, begun: List<Job> }
@@ -98,10 +94,11 @@ fn could_cut_first(
   job: Job,
   edit effort: Effort,
 ) -> Bool {
-  Terms { urgent_through, max_length, .. } = loaded.terms
-  usual = lay_out(state, loaded, begun + [job], edit effort)
+  Terms { urgent_through, max_length } = loaded.terms
+  jobs = begun + [job]
+  usual = lay_out(state, loaded, jobs, edit effort)
   is_cut = cuts_urgent(usual, [job], urgent_through)
-  if is_cut and not would_be_held(state, loaded, begun, job, usual, edit effort) { return true }
+  if is_cut and not would_be_held(state, loaded, jobs, job, usual, edit effort) { return true }
 
   // It may yet go by itself, if what's in its way is urgent work or this cutter's limit.
   may_go_later =
@@ -110,49 +107,26 @@ fn could_cut_first(
 
   alone = lay_out(state, Loaded { ..loaded, terms: Terms { urgent_through } }, [job], edit effort)
   cuts_urgent(alone, [job], urgent_through)
-    and not would_be_held(state, loaded, begun, job, alone, edit effort)
+    and not would_be_held(state, loaded, jobs, job, alone, edit effort)
 }
 
-// Whether the hold would refuse this layout, in a queue of just these jobs.
+// Whether `hold_vinyl` would refuse this layout of these jobs, if only `job` could move.
 fn would_be_held(
   state: State,
   loaded: Loaded,
-  begun: [Job],
+  jobs: [Job],
   job: Job,
   gang: Gang,
   edit effort: Effort,
 ) -> Bool {
   proved require gang.length <= loaded.roll.remaining()
 
-  jobs = begun + [job]
-  if loaded.begun_signs_short_after(gang.placements, gang.length, jobs).is_empty() { return false }
-  instead = lay_out(state, loaded, begun, edit effort)
-  short_anyway = loaded.begun_signs_short_after(instead.placements, instead.length, begun)
-  takes_held_vinyl(gang, loaded, jobs, Set.of([copy job.sign()]), short_anyway)
+  loaded.is_any_short_after(gang, jobs)
+    and fallback_if_refused(state, loaded, jobs, gang, Set.of([copy job.sign()]), edit effort)
+      is not none
 }
 
-// Whether a claim on some other roll would get urgent work, or the work is spent before that's
-// known.
-fn may_have_urgent_work_elsewhere(state: State, loaded: Loaded, edit effort: Effort) -> Bool {
-  rolls = other_rolls_of_color(state, loaded.roll)
-  for roll in rolls {
-    jobs = jobs_for(state, roll)
-    charge_for_preparing(edit effort, jobs, rolls)
-    if effort.is_spent() { return true }
-
-    other = load(state, roll, loaded.terms)
-    var gang = lay_out(state, other, jobs, edit effort)
-    if not other.begun_signs_short_after(gang.placements, gang.length, jobs).is_empty() {
-      movable = movable_signs(state, other, jobs, edit effort)
-      gang = pass_over(state, other, jobs, gang, movable, edit effort).gang
-    }
-
-    if effort.is_spent() or cuts_urgent(gang, jobs, loaded.terms.urgent_through) { return true }
-  }
-
-  false
-}
-
+// Whether a layout has one of these jobs' pieces whose own date is by then.
 fn cuts_urgent(gang: Gang, jobs: [Job], through: Date) -> Bool {
   placed = Set.of(gang.placements.map(it => it.id))
   jobs.any(job => job.pieces.any(piece => piece.due <= through and placed.has(piece.id)))

@@ -1,7 +1,8 @@
 // Reads the queue and the stock, and works out what a roll should cut. Nothing here edits them.
-part queue, hold, other_stock, proofs/planning
+part queue, hold, other_stock, deadlock, proofs/planning
 
 import time { Date }
+import ./budget { Budget, charge_for_estimate, charge_for_preparing }
 import ./dye_batch
 import ./estimate { Need, Supply }
 import ./ganging { Gang, Lot, PieceId, Placement, Terms, Waiting }
@@ -76,6 +77,9 @@ spec fn is_fair(state: State, roll: Roll, terms: Terms, gang: Gang, piece: Waiti
     }
 }
 
+// A layout, and the new signs that were left out of the queue for it.
+pub data Plan { gang: Gang, passed_over: Set<Text> = Set() }
+
 // Returns the layout that a claim on this roll would get. It has no placements if there's no work.
 pub fn plan(state: State, roll: Roll, terms: Terms) -> Plan {
   require roll.used < roll.length
@@ -124,14 +128,13 @@ pub fn plan(state: State, roll: Roll, terms: Terms) -> Plan {
   loaded = load(state, roll, terms)
   jobs = jobs_for(state, roll)
 
-  // Each of this layout's tries has its full allowance.
-  var unlimited = Effort { looks_left: 1 << 56 }
-  usual = lay_out(state, loaded, jobs, edit unlimited)
-  if loaded.begun_signs_short_after(usual.placements, usual.length, jobs).is_empty() {
-    return Plan { gang: usual }
+  var budget = Budget {}
+  var hold = hold_vinyl(state, loaded, jobs, edit budget)
+  if is_deadlocked(state, loaded, jobs, hold, budget) {
+    break_deadlock(state, loaded, jobs, edit hold, edit budget)
   }
 
-  hold_vinyl(state, loaded, jobs, usual)
+  hold.into_plan()
 }
 
 // The roll that a claim names, and its terms. `batch_rolls` is all of its batch that's in stock,
@@ -189,17 +192,6 @@ fn lay_out(state: State, loaded: Loaded, jobs: [Job], edit effort: Effort) -> Ga
       dye_batch.signs_needing_loaded_roll(jobs, other_rolls)
     }
   }
-}
-
-// Sorting and copying a piece or a roll takes as long as 150 of the packer's looks, and the
-// estimate may look at every roll for each piece.
-fn charge_for_preparing(edit effort: Effort, jobs: [Job], rolls: [Roll]) {
-  effort.spend(150 * rolls.size)
-  for job in jobs { charge_for_estimate(edit effort, job, rolls) }
-}
-
-fn charge_for_estimate(edit effort: Effort, job: Job, rolls: [Roll]) {
-  for _ in job.pieces { effort.spend(150 + rolls.size) }
 }
 
 // Rolls that are alike in every way can stand in for each other, so it doesn't matter which goes.

@@ -72,6 +72,13 @@ spec fn is_right_plan(state: State, loaded: Loaded, jobs: [Job], planned: Plan) 
   }
 }
 
+spec fn is_right_hold(state: State, loaded: Loaded, jobs: [Job], hold: Hold) -> Bool {
+  is_right_for(state, loaded, jobs, hold.usual)
+    and (hold.instead is not some(planned)
+      or (is_right_plan(state, loaded, jobs, planned)
+        and hold.movable.has_all(planned.passed_over)))
+}
+
 proof fn goes_alone(state: State, loaded: Loaded, job: Job, lots: [Lot], gang: Gang) {
   require is_true_job(state, loaded.roll, job) and dye_batch.is_offered(job, lots)
   require every lot in lots {
