@@ -41,6 +41,13 @@ fn fallback_if_refused(
   edit effort: Effort,
 ) -> Fallback? {
   proved require gang.length <= loaded.roll.remaining()
+  claim if result is some(fallback) {
+    identical(fallback.staying, jobs.filter(job => not movable.has(job.sign())))
+  }
+
+  claim if result is some(fallback) and are_true_jobs(state, loaded.roll, jobs) {
+    is_right_for(state, loaded, fallback.staying, fallback.gang)
+  }
 
   if not gang.placements.any(placed => movable.has(placed.id.sign)) { return none }
 
@@ -71,6 +78,11 @@ fn pass_over(
   Fallback { staying, gang, short_anyway } =
     try fallback_if_refused(state, loaded, jobs, usual, movable, edit effort)
   waiting = job.earliest_first(jobs.filter(it => movable.has(it.sign())))
+
+  proof movable_or_not(jobs, movable)
+  prove every id: PieceId {
+    dye_batch.times_wanted(staying, id) + dye_batch.times_wanted(waiting, id) <= 1
+  }
 
   var admitted = staying, best = gang
   var at = 0, stride = Stride {}, passed_over = Set<Text>()

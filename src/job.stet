@@ -29,6 +29,8 @@ pub fn Job.pieces_besides(self, ids: Set<PieceId>) -> List<Waiting> {
 
 // Jobs that are due on one date stay in the order that they came in.
 pub fn earliest_first(take jobs: List<Job>) -> List<Job> {
+  claim is_permutation(result, old jobs)
+
   jobs.sort_by(job => job.due())
   jobs
 }

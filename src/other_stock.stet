@@ -14,8 +14,11 @@ fn movable_signs(state: State, loaded: Loaded, jobs: [Job], edit effort: Effort)
 
   stocks = other_stock(state, loaded)
   covered = jobs.filter(job => not job.is_begun() and is_any_spare_enough(stocks, job))
+  prove covered.is_empty() or not stocks.is_empty()
   var movable = Set.of(covered.map(job => copy job.sign()))
   for job in job.earliest_first(covered) {
+    invariant movable.is_empty() or not stocks.is_empty()
+
     has_roll = has_roll_for(state, stocks, job, loaded.terms, edit effort)
     if effort.is_spent() { break }
     if not has_roll { _ = movable.swap_remove(job.sign()) }
@@ -25,6 +28,8 @@ fn movable_signs(state: State, loaded: Loaded, jobs: [Job], edit effort: Effort)
 }
 
 fn is_any_spare_enough(stocks: [OtherStock], job: Job) -> Bool {
+  claim if result { not stocks.is_empty() }
+
   var need = Need(job.pieces)
   stocks.any(stock => need.is_met_by(stock.spare))
 }
@@ -57,7 +62,13 @@ fn other_rolls_of_color(state: State, roll: Roll) -> List<Roll> {
   claim result.is_empty() or has_other_stock(state, roll)
   claim every other in result { other.used < other.length }
 
-  rolls = without(rolls_in_stock(state, roll.color), roll)
+  // Reading them by id shows the prover that no roll comes twice.
+  by_id = state.rolls.all_by(it => it.in_stock).under(roll.color).to_map()
+  prove every id, other in by_id { state.rolls.row(id) == some(other) }
+  prove every _, other in by_id { other.color == roll.color and other.is_in_stock() }
+  proof repeat_is_twin(by_id, roll)
+
+  rolls = without(by_id.values(), roll)
   rolls.sorted_by(it => (-it.remaining(), it.width, it.margin, it.batch[..]))
 }
 

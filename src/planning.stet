@@ -196,6 +196,10 @@ fn lay_out(state: State, loaded: Loaded, jobs: [Job], edit effort: Effort) -> Ga
 
 // Rolls that are alike in every way can stand in for each other, so it doesn't matter which goes.
 fn without(rolls: [Roll], roll: Roll) -> List<Roll> {
+  claim every other in result {
+    rolls.has(other) and (other != roll or rolls.count(it => it == roll) > 1)
+  }
+
   at = rolls.find(roll) else return rolls
   rolls[..at] + rolls[at + 1..]
 }

@@ -102,3 +102,17 @@ proof fn placed_once(placements: [Placement]) {
   require every id: PieceId { ganging.times_placed(placements, id) <= 1 }
   claim placements.all_distinct(placed => placed.id)
 }
+
+proof fn movable_or_not(jobs: [Job], movable: Set<Text>) {
+  claim every id: PieceId {
+    dye_batch.times_wanted(jobs.filter(job => not movable.has(job.sign())), id)
+        + dye_batch.times_wanted(jobs.filter(job => movable.has(job.sign())), id)
+      == dye_batch.times_wanted(jobs, id)
+  }
+}
+
+proof fn repeat_is_twin(by_id: Map<Text, Roll>, roll: Roll) {
+  claim by_id.values().count(it => it == roll) <= 1 or any id: Text {
+    by_id.get(id) == some(roll) and any twin: Text { twin != id and by_id.get(twin) == some(roll) }
+  }
+}
