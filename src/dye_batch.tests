@@ -1,9 +1,9 @@
 import random
-import time { Date }
+import ./dates { march }
 import ./ganging { PieceId, Terms }
 import ./planning
 import ./sheet { Shape }
-import ./sign { Piece, Sign, Source }
+import ./shops { Order, red_piece, sign_id }
 import ./state { State }
 import ./vinyl { Extent }
 
@@ -16,8 +16,6 @@ fn roll(width: Extent, length: Extent) -> Roll {
 fn shape(width: Extent, length: Extent, is_directional: Bool = true) -> Shape {
   Shape { width, length, is_directional }
 }
-
-fn march(day: Int) -> Date { Date.of(2027, 3, day) else panic("that's a date") }
 
 fn due_on(day: Int, shape: Shape) -> Waiting {
   Waiting { id: PieceId { sign: "S", piece: 0 }, due: march(day), shape }
@@ -78,7 +76,7 @@ fn jobs_from(drawn: Drawn) -> List<Job> {
     pieces = List.filled_by(sketches.size, piece => {
       (width, length, is_directional, day) = sketches[piece]
       Waiting {
-        id: PieceId { sign: "S{number}", piece },
+        id: PieceId { sign: sign_id(number), piece },
         due: march(day),
         shape: shape(width, length, is_directional),
       }
@@ -170,29 +168,20 @@ test "the new jobs that may be split all fit the batch at once" (
   }
 }
 
-// A job that's begun has another piece at the end, which is claimed from batch A.
-fn shop_of(jobs: [Job], rolls: [Roll]) -> State {
-  var state = State {}
-  for number, vinyl in rolls { state.rolls.insert("R{number}", vinyl) }
-  for Job { pieces, begun_on } in jobs {
-    is_begun = begun_on is not none
-    var ordered = pieces.map(it => Piece { label: "", color: "red", due: it.due, shape: it.shape })
-    if is_begun { ordered.push(ordered[0]) }
-    var sign = Sign("Cafe", ordered)
-    if is_begun {
-      sign.hand_out(pieces.size, Source { layout: "earlier", batch: "A" })
-    }
+// Each job's sign has to have the id that goes with its position.
+fn state_with(jobs: [Job], rolls: [Roll]) -> State {
+  orders = jobs.map(job => Order {
+    pieces: job.pieces.map(it => red_piece(it.due, it.shape)),
+    begun_on: job.begun_on,
+  })
 
-    state.signs.insert(pieces[0].id.sign, sign)
-  }
-
-  state
+  shops.state_of(rolls, orders)
 }
 
 // Plans a layout on each roll in turn, as if it were the first. For every sign that the layout
 // begins, the search has to find room for the rest in what's left of the batch.
 fn expect_none_stranded(jobs: [Job], rolls: [Roll], max_length: Extent?) {
-  state = shop_of(jobs.map(it => Job { ..it, begun_on: none }), rolls)
+  state = state_with(jobs.map(it => Job { ..it, begun_on: none }), rolls)
   for number, loaded in rolls {
     gang = planning.plan(state, loaded, Terms { urgent_through: march(1), max_length }).gang
     var left = copy rolls
@@ -228,7 +217,7 @@ fn any_job(edit rng: random.Rng, sign: Str, is_begun: Bool) -> Job {
 test "it does so in a crowded queue too" {
   var rng = random.new(1)
   for _ in 0..3000 {
-    jobs = List.filled_by(8, number => any_job(edit rng, "S{number}", is_begun: false))
+    jobs = List.filled_by(8, number => any_job(edit rng, sign_id(number), is_begun: false))
     rolls = List.filled_by(1 + rng.below(3), _ => roll(2 + rng.below(5), 1 + rng.below(16)))
     expect_none_stranded(jobs, rolls, if rng.below(3) == 0 { 1 + rng.below(8) } else { none })
   }
@@ -236,7 +225,7 @@ test "it does so in a crowded queue too" {
 
 // Returns what a layout on the first roll leaves of batch A, and of the first job.
 fn after_claim(jobs: [Job], rolls: [Roll], terms: Terms) -> (List<Roll>, List<Waiting>) {
-  gang = planning.plan(shop_of(jobs, rolls), rolls[0], terms).gang
+  gang = planning.plan(state_with(jobs, rolls), rolls[0], terms).gang
   var left = rolls.filter(it => it.batch == "A")
   left[0].used += gang.length
   (left, jobs[0].pieces.filter(piece => not gang.placements.any(placed => placed.id == piece.id)))
@@ -253,7 +242,7 @@ fn expect_room_is_left(jobs: [Job], rolls: [Roll], terms: Terms) {
 test "new signs that another batch could do leave room to finish a begun one" {
   var rng = random.new(1)
   for _ in 0..5000 {
-    jobs = List.filled_by(6, number => any_job(edit rng, "S{number}", is_begun: number == 0))
+    jobs = List.filled_by(6, number => any_job(edit rng, sign_id(number), is_begun: number == 0))
     rolls = List.filled_by(1 + rng.below(3), _ => roll(2 + rng.below(5), 1 + rng.below(10)))
       + [Roll { ..roll(4, 100), batch: "B" }]
     expect_room_is_left(jobs, rolls, Terms { urgent_through: march(1 + rng.below(3)) })
@@ -264,7 +253,8 @@ test "new signs that another batch could do leave room to finish a begun one" {
 test "so do those that another roll of the same batch could do" {
   var rng = random.new(1)
   for _ in 0..5000 {
-    var jobs = List.filled_by(6, number => any_job(edit rng, "S{number}", is_begun: number == 0))
+    var jobs =
+      List.filled_by(6, number => any_job(edit rng, sign_id(number), is_begun: number == 0))
     for edit piece in jobs[0].pieces { piece.shape.width += rng.below(4) }
     rolls = List.filled_by(1 + rng.below(3), _ => roll(4 + rng.below(4), 1 + rng.below(10)))
       + [roll(4, 100)]

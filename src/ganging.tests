@@ -1,6 +1,5 @@
 import random
-
-fn march(day: Int) -> Date { Date.of(2027, 3, day) else panic("that's a date") }
+import ./dates { march }
 
 data Order { width: Extent, length: Extent, day: Int, is_directional: Bool = true }
 

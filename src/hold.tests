@@ -5,13 +5,14 @@ import time { Date }
 import server/scenarios { TestClient }
 import ./cutting { Ticket }
 import ./ganging { Terms }
+import ./layout { Layout }
 import ./scenes {
   are_released, band, claim_through, cut_through, enter_sign, has_just, left_on, manager, piece,
   preview, report_on, roll, rolls_listed, short_colors, stock, with_server,
 }
 import ./sheet { Shape }
-import ./shops { Shop, any_shop, any_shop_with_holds }
-import ./sign { Piece, Sign, Source }
+import ./shops { Shop, any_shop, any_shop_with_holds, red_piece }
+import ./sign { Piece }
 import ./state { State }
 import ./vinyl { Extent, Roll }
 
@@ -372,34 +373,27 @@ fn roll_of(batch: Batch, length: Extent) -> Roll {
   Roll { color: "red", batch: batch.name, width: 620, margin: 10, length }
 }
 
-// A sign's id is its position. One that's begun has another piece at the end, which is claimed.
-fn shop_of(orders: [Order], rolls: [Roll]) -> State {
-  var state = State {}
-  for vinyl in rolls { state.rolls.insert(vinyl.batch, vinyl) }
-  for number, Order { bands, begun_on } in orders {
-    pieces = (bands + if begun_on is none { [] } else { [bands[0]] }).map(it => Piece {
-      label: "",
-      color: "red",
-      due: date_of(it.day),
-      shape: Shape { width: 600, length: it.length, is_directional: true },
-    })
+fn state_with(orders: [Order], rolls: [Roll]) -> State {
+  shops.state_of(rolls, orders.map(order => shops.Order {
+    pieces: order.bands.map(it => it.piece()),
+    begun_on: order.begun_on.map(batch => Text(batch.name)),
+  }))
+}
 
-    var sign = Sign("Cafe", pieces)
-    if begun_on is some(batch) {
-      sign.hand_out(bands.size, Source { layout: "earlier", batch: batch.name })
-    }
+fn Band.piece(self) -> Piece {
+  red_piece(date_of(@day), Shape { width: 600, length: @length, is_directional: true })
+}
 
-    state.signs.insert(number.zero_pad(5), sign)
-  }
-
-  state
+// Claims on a batch's roll. Batch A's has to come first in the shop, and then B's.
+fn claim_on(edit state: State, batch: Batch, terms: Terms) -> Layout? {
+  ticket = Ticket { layout_id: "L{state.layouts.size()}", operator: "oli", now: Moment.epoch() }
+  cutting.claim_work(edit state, shops.roll_id(Int(batch)), terms, ticket)
 }
 
 // Claims on batch A's roll, and returns each piece as its sign's position and its own.
 fn claim_on_a(orders: [Order], rolls: [Roll], terms: Terms) -> List<(Int, Int)> {
-  var state = shop_of(orders, rolls)
-  ticket = Ticket { layout_id: "L", operator: "oli", now: Moment.epoch() }
-  layout = cutting.claim_work(edit state, "a", terms, ticket) else return []
+  var state = state_with(orders, rolls)
+  layout = claim_on(edit state, :a, terms) else return []
   layout.placements.map(
     it => (it.id.sign.to_int() else panic("an id is a number"), Int(it.id.piece))
   )
@@ -547,16 +541,11 @@ test "if there's plenty of another batch, every sign gets finished" {
 
     if rng.below(2) == 0 { orders[0].begun_on = Batch.a }
     needed = orders.filter(it => it.begun_on == :a).sum(it => it.bands.sum(band => band.length))
-    var state = shop_of(orders, [roll_of(:a, needed + 1 + rng.below(24)), roll_of(:b, 1000)])
-    for number, (id, day) in [
-      ("a", 1 + rng.below(3)),
-      ("a", 1 + rng.below(3)),
-      ("a", 4),
-      ("b", 4),
-    ] {
-      if state.rolls.get(id)?.is_in_stock() == false { continue }
-      ticket = Ticket { layout_id: "L{number}", operator: "oli", now: Moment.epoch() }
-      _ = cutting.claim_work(edit state, id, Terms { urgent_through: date_of(day) }, ticket)
+    var state = state_with(orders, [roll_of(:a, needed + 1 + rng.below(24)), roll_of(:b, 1000)])
+    claims = [(Batch.a, 1 + rng.below(3)), (Batch.a, 1 + rng.below(3)), (Batch.a, 4), (Batch.b, 4)]
+    for (batch, day) in claims {
+      if state.rolls.get(shops.roll_id(Int(batch)))?.is_in_stock() == false { continue }
+      _ = claim_on(edit state, batch, Terms { urgent_through: date_of(day) })
     }
 
     expect state.signs.count_by(it => it.waiting_for, "red") == 0

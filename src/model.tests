@@ -3,7 +3,8 @@
 import json { Json }
 import random
 import server/scenarios { Reply, TestClient, kill, start, wait }
-import ./scenes { enter_sign, manager, march, piece, report_on, resize, roll, stock, with_server }
+import ./dates { march }
+import ./scenes { enter_sign, manager, piece, report_on, resize, roll, stock, with_server }
 
 // Sizes are near whole hundreds, so that pieces often just fit, or miss by a millimeter.
 type Hundreds = Int where 1 <= it <= 7
@@ -247,7 +248,7 @@ fn Books.check_left_out(self, shown: Preview, ask: Ask) {
   signs = waiting.sorted_by(it => it.order.day).group_by(it => copy it.sign)
   expect shown.left_out_count == signs.size
   expect shown.left_out.map(it => (copy it.sign, copy it.due))
-    == signs.map((sign, left) => (copy sign, march(left[0].order.day)))
+    == signs.map((sign, left) => (copy sign, march(left[0].order.day).text()))
 
   for LeftOut { sign, reason, .. } in shown.left_out {
     left = waiting.filter(it => it.sign == sign)
@@ -291,7 +292,7 @@ fn Books.check_ranking(self, client: TestClient, ask: Ask) {
           batch: vinyl.batch,
           length_mm: usual.length_mm,
           urgent: days.size,
-          due: march(first),
+          due: march(first).text(),
           code: usual.code else panic("a layout has a code"),
         },
       )
@@ -538,7 +539,7 @@ fn Books.audit_board(self, client: TestClient, shortages: [Text]) {
       .map(it => Int(it.order.day))
     tallies.push(Tally {
       color,
-      due: march(days.min() else continue),
+      due: march(days.min() else continue).text(),
       waiting: days.size,
       urgent: days.count(day => day <= @today + 1),
       stock_mm: Vinyl.all.filter(it => it.color == color).sum(it => @left_on(it)),

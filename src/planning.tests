@@ -1,10 +1,8 @@
 import random
-import time { Date }
 import ./cutting { Ticket }
+import ./dates { march }
 import ./sign { Piece }
 import ./vinyl { Extent }
-
-fn march(day: Int) -> Date { Date.of(2027, 3, day) else panic("that's a date") }
 
 fn shop_with(sign: Sign, length: Extent) -> State {
   var state = State {}

@@ -1,7 +1,8 @@
 import server/scenarios { Reply, TestClient, anonymous }
+import ./dates { march }
 import ./scenes {
-  band, claim_through, claim_with_code, enter_sign, hire, manager, march, piece, preview, report_on,
-  roll, stock, with_server,
+  band, claim_through, claim_with_code, enter_sign, hire, manager, piece, preview, report_on, roll,
+  stock, with_server,
 }
 
 with scenarios

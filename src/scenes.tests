@@ -2,6 +2,7 @@
 // on Monday 2027-03-01.
 import json
 import server/scenarios { Reply, TestClient, anonymous, as_user }
+import ./dates { march }
 import ./ganging { PieceId }
 import ./main
 
@@ -42,8 +43,6 @@ pub fn roll(
     .put("length_mm", length)
     .finish()
 }
-
-pub fn march(day: Int) -> Text { "2027-03-{day.zero_pad(2)}" }
 
 // By default it's due today, so it's urgent.
 pub fn piece(

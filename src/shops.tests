@@ -1,6 +1,8 @@
-// Draws small shops that are tight for vinyl, and reads what their staff would be shown.
+// Builds a shop's state for tests that don't run the server. It also draws small shops that are
+// tight for vinyl, and reads what their staff would be shown.
 import random
 import time { Date }
+import ./dates { march }
 import ./ganging { Terms }
 import ./left_out { LeftOut }
 import ./offering
@@ -10,19 +12,40 @@ import ./sign { Piece, Sign, Source }
 import ./state { State }
 import ./vinyl { Roll }
 
-// One that's begun has another piece besides these, which is claimed.
-pub data Order { pieces: List<Piece>, begun_on: Text? }
+// A sign's waiting pieces, and the batch that it's begun on.
+pub data Order { pieces: List<Piece>, begun_on: Text? = none }
 
-// A roll's or a sign's id is its position.
+pub fn red_piece(due: Date, shape: Shape) -> Piece { Piece { label: "", color: "red", due, shape } }
+
+pub fn roll_id(number: Int) -> Text { "R{number}" }
+
+// Like real ids, these sort in the order that the signs were entered.
+pub fn sign_id(number: Int) -> Text { number.zero_pad(5) }
+
+// A roll's or a sign's id comes from its position. To begin a sign, it's given one more piece after
+// its order's, which is claimed from that batch and takes nothing off these rolls.
+pub fn state_of(rolls: [Roll], orders: [Order]) -> State {
+  var state = State {}
+  for number, vinyl in rolls { state.rolls.insert(roll_id(number), vinyl) }
+  for number, Order { pieces, begun_on } in orders {
+    var sign = Sign("Cafe", pieces + if begun_on is none { [] } else { [pieces[0]] })
+    if begun_on is some(batch) {
+      sign.hand_out(pieces.size, Source { layout: "earlier", batch })
+    }
+
+    state.signs.insert(sign_id(number), sign)
+  }
+
+  state
+}
+
 pub data Shop { rolls: List<Roll>, orders: List<Order>, terms: Terms }
-
-fn march(day: Int) -> Date { Date.of(2027, 3, day) else panic("that's a date") }
 
 // Sizes are few, so that there are many ties.
 fn any_piece(edit rng: random.Rng) -> Piece {
   width = [2, 3, 3, 6, 6, 6, 6, 8][rng.below(8)]
   shape = Shape { width, length: 1 + rng.below(6), is_directional: rng.below(4) > 0 }
-  Piece { label: "", color: "red", due: march(1 + rng.below(3)), shape }
+  red_piece(march(1 + rng.below(3)), shape)
 }
 
 fn any_roll(edit rng: random.Rng) -> Roll {
@@ -65,21 +88,6 @@ pub fn any_shop_with_holds(edit rng: random.Rng) -> Shop {
   shop
 }
 
-fn Shop.state(self) -> State {
-  var state = State {}
-  for number, vinyl in @rolls { state.rolls.insert("R{number}", vinyl) }
-  for number, Order { pieces, begun_on } in @orders {
-    var sign = Sign("Cafe", pieces + if begun_on is none { [] } else { [pieces[0]] })
-    if begun_on is some(batch) {
-      sign.hand_out(pieces.size, Source { layout: "earlier", batch })
-    }
-
-    state.signs.insert("S{number}", sign)
-  }
-
-  state
-}
-
 // A placed piece, without its number.
 pub data Cut { sign: Text, due: Date, spot: Spot }
 
@@ -87,9 +95,9 @@ pub data Preview { cuts: List<Cut>, left_out: List<LeftOut> }
 
 // Returns each roll's preview.
 pub fn Shop.previews(self) -> List<Preview> {
-  state = @state()
+  state = state_of(@rolls, @orders)
   List.filled_by(@rolls.size, number => {
-    offer = offering.offer(state, "R{number}", @terms) catch _ { panic("it's in stock") }
+    offer = offering.offer(state, roll_id(number), @terms) catch _ { panic("it's in stock") }
     cuts = offer.placements.map(it => Cut {
       sign: it.id.sign,
       due: offering.due_of_piece(state, it.id),
@@ -102,9 +110,9 @@ pub fn Shop.previews(self) -> List<Preview> {
 
 // Returns whether each sign is shown as short of vinyl.
 pub fn Shop.shortages(self) -> List<Bool> {
-  state = @state()
+  state = state_of(@rolls, @orders)
   List.filled_by(@orders.size, number => {
-    sign = state.signs.get("S{number}") else panic("an order has a sign")
-    not planning.colors_short_of_vinyl(state, "S{number}", sign).is_empty()
+    sign = state.signs.get(sign_id(number)) else panic("an order has a sign")
+    not planning.colors_short_of_vinyl(state, sign_id(number), sign).is_empty()
   })
 }

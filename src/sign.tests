@@ -1,4 +1,4 @@
-pub fn march(day: Int) -> Date { Date.of(2027, 3, day) else panic("that's a date") }
+import ./dates { march }
 
 fn piece(color: Str, day: Int = 5) -> Piece {
   Piece { label: "", color, due: march(day), shape: Shape { width: 100, length: 100 } }

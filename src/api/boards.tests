@@ -1,6 +1,7 @@
 import server/scenarios { Reply, anonymous, day, kill, start, wait }
+import /src/dates { march }
 import /src/scenes {
-  band, claim_through, enter_sign, hire, manager, march, piece, roll, stock, with_server,
+  band, claim_through, enter_sign, hire, manager, piece, roll, stock, with_server,
 }
 
 with scenarios

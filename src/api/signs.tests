@@ -31,7 +31,7 @@ test "a sign that makes no sense is refused" {
       ("pieces", sign([])),
       ("pieces", sign(List.filled(201, piece(1, 1)))),
       ("pieces[0].width_mm", sign([piece(0, 1)])),
-      ("pieces[1].due", sign([piece(1, 1), piece(1, 1, day: 32)])),
+      ("pieces[1].due", sign([piece(1, 1), piece(1, 1).replace("03-01", "03-32")])),
       ("pieces[0].color", sign([piece(1, 1, color: "")])),
     ] {
       reply = sam.post("/signs", body)
