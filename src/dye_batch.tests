@@ -76,7 +76,7 @@ test "a layout leaves enough to finish every sign that it begins" (
 }
 
 // With this many signs, keeping one whole often strands another.
-test "it does so in a crowded queue too" {
+test "a layout from a crowded queue leaves enough to finish every sign that it begins" {
   var rng = random.new(1)
   for _ in 0..3000 {
     jobs = List.filled_by(8, number => any_job(edit rng, sign_id(number), is_begun: false))

@@ -152,7 +152,7 @@ test "vinyl is held for a sign that the layout itself begins" {
   })
 }
 
-test "what that sign doesn't need goes to the next" {
+test "vinyl that a just begun sign doesn't need goes to the next sign" {
   with_server(() => {
     meg = manager()
     (x, p) = begin_x_and_enter_p(meg)
@@ -164,7 +164,7 @@ test "what that sign doesn't need goes to the next" {
   })
 }
 
-test "it's held for two that a layout begins, in whatever order they came" {
+test "vinyl is held for two signs that a layout begins, in whatever order they came" {
   with_server(() => {
     meg = manager()
     stock(meg, [roll("A", length: 1400), full_roll_of_b()])

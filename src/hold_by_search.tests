@@ -36,7 +36,7 @@ test "new signs that another batch could do leave room to finish a begun one" {
 }
 
 // The begun sign may be too wide for the long roll, and every new one fits it.
-test "so do those that another roll of the same batch could do" {
+test "new signs that another roll of the same batch could do leave room to finish a begun one" {
   var rng = random.new(1)
   for _ in 0..5000 {
     var jobs =

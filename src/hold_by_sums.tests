@@ -163,7 +163,7 @@ fn any_band(edit rng: random.Rng) -> Band {
   Band { length: 1 + rng.below(6), day: 1 + rng.below(4) }
 }
 
-test "nor is one in a crowded shop" {
+test "in a crowded shop, no begun sign is left short by a new one that another batch could do" {
   var rng = random.new(1)
   for _ in 0..5000 {
     orders = List.filled_by(2 + rng.below(8), _ => Order {

@@ -105,7 +105,7 @@ test "a sign is kept together if the layout would otherwise strand it" {
   })
 }
 
-test "the first 200 are listed, and all are counted" {
+test "the first 200 signs that are left out are listed, and all are counted" {
   with_server(() => {
     meg = manager()
     stock(meg, [roll("A", length: 10)])

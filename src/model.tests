@@ -613,7 +613,7 @@ test "the server agrees with the shop's own books" (first: Orders, actions: Acti
   run_shop([Action.enter(first)] + actions)
 }
 
-test "it agrees with them when a new sign is passed over" with scenarios {
+test "the server agrees with the shop's books when a new sign is passed over" with scenarios {
   spans = [2, 4, 6].map(hundreds => Span { hundreds, nudge: :exact })
   first = Order { width: spans[2], length: spans[0], is_blue: false, day: 1, is_directional: true }
   claim_on_end = Action.claim_work(Ask { vinyl: :red_end, through: none, most: none })
@@ -667,7 +667,7 @@ fn any_action(edit rng: random.Rng) -> Action {
 }
 
 // Generated lists are short, and seldom build up a queue or run a batch down.
-test "it agrees with them through a long, busy spell" with scenarios {
+test "the server agrees with the shop's books through a long, busy spell" with scenarios {
   set_time_limit(2m)
   var rng = random.new(each(0..12))
   run_shop(List.filled_by(90, _ => any_action(edit rng)))

@@ -31,7 +31,7 @@ test "two batches don't each pass an urgent sign over for the other" {
   })
 }
 
-test "claims that take in the later pieces finish all three" {
+test "claims that take in later pieces finish a new sign and the one begun on each batch" {
   with_server(() => {
     meg = manager()
     signs = begin_one_on_each(meg, 900)
@@ -40,7 +40,7 @@ test "claims that take in the later pieces finish all three" {
   })
 }
 
-test "it's still passed over for a batch that could cut it first" {
+test "a new sign is left for a batch that could cut it before its own begun sign" {
   with_server(() => {
     meg = manager()
     q = begin_one_on_each(meg, 50_000)[2]
@@ -60,7 +60,7 @@ fn begin_y_on_b(client: TestClient, rest: [Text], lengths: [Int]) {
   expect has_just(cut_through(client, "B0", 1), [(y, 0)])
 }
 
-test "it's held for a batch that could cut it beside a piece that's now urgent too" {
+test "a new sign is left for a batch that could cut it beside a piece that's now urgent too" {
   with_server(() => {
     meg = manager()
     _ = begin_x(meg, [])
@@ -71,7 +71,7 @@ test "it's held for a batch that could cut it beside a piece that's now urgent t
   })
 }
 
-test "it isn't held for rolls that have room for it only if no claim takes all of it" {
+test "a new sign isn't left for rolls that have room for it only if no claim takes all of it" {
   with_server(() => {
     meg = manager()
     _ = begin_x(meg, [])
@@ -81,7 +81,7 @@ test "it isn't held for rolls that have room for it only if no claim takes all o
   })
 }
 
-test "it's held for a batch that could cut it once its own urgent work is done" {
+test "a new sign is left for a batch that could cut it once its own urgent work is done" {
   with_server(() => {
     meg = manager()
     _ = begin_x(meg, [])
@@ -93,7 +93,7 @@ test "it's held for a batch that could cut it once its own urgent work is done" 
   })
 }
 
-test "it's held for a batch that could cut it only in a longer run" {
+test "a new sign is left for a batch that could cut it only in a longer run" {
   with_server(() => {
     meg = manager()
     _ = begin_x(meg, [full_roll_of_b(width: 320)])
@@ -126,7 +126,7 @@ test "narrow work is left for another roll of the same batch" {
   })
 }
 
-test "it isn't left for one that's retired" {
+test "narrow work isn't left for a retired roll of the same batch" {
   with_server(() => {
     meg = manager()
     _ = begin_wide_x(meg)

@@ -7,7 +7,8 @@ import ./scenes {
 }
 import ./shops { Order, Shop, any_shop }
 
-test "each roll gives a 400 and a 600, in whatever order they were typed" with scenarios {
+test "a sign is shared evenly over two rolls, in whatever order its pieces were typed"
+    with scenarios {
   with_server(() => {
     meg = manager()
     stock(meg, [roll("A1", length: 1150), roll("A2", length: 1150)])
@@ -66,7 +67,7 @@ test "a sign that has to start on the shorter roll is cut, whatever its id" with
   })
 }
 
-test "so is one that has to start on the longer" with scenarios {
+test "a sign that has to start on the longer roll is cut, whatever its id" with scenarios {
   with_server(() => {
     meg = manager()
     (shorter, longer) = stock_two(meg, 700, 1000)
@@ -127,7 +128,7 @@ test "the order of a sign's pieces changes no preview and no shortage" {
   }
 }
 
-test "nor do the rolls' ids" {
+test "the rolls' ids change no preview and no shortage" {
   var rng = random.new(1)
   for _ in 0..3000 {
     shop = any_shop(edit rng)
