@@ -6,11 +6,8 @@ import ./sheet { Shape }
 import ./vinyl { Distance, Roll }
 
 // What some rolls of one batch can still give. Some signs fit only if the rolls are used in one
-// order and some only in another, so it follows each order for as long as that does as well.
-pub type Supply { orders: List<RollOrder> }
-
-// `took_all` is about the last pieces that vinyl was set aside for.
-data RollOrder { strips: List<Strip>, took_all: Bool = true }
+// order and some only in another, so it may keep the same rolls in a second order too.
+pub type Supply { first_order: List<Strip>, second_order: List<Strip>? = none }
 
 // A roll between its margins, with the last row that was begun on it.
 data Strip { width: Int, length_left: Int, row_length: Int = 0, row_width_left: Int = 0 }
@@ -22,14 +19,19 @@ fn Strip.new(roll: Roll) -> Strip {
 // A second order doubles the estimate's time, and on a larger batch that's most of a claim's.
 const most_rolls_tried_twice = 100
 
-// Narrow rolls are used first, to keep the wide ones for shapes that need them. Within a width, one
-// order has the shortest roll first, and the other the longest.
+// Narrow rolls are used first, to keep the wide ones for shapes that need them. Within a width, the
+// first order starts with the shortest roll, and the second with the longest.
 pub fn Supply.new(rolls: [Roll]) -> Supply {
   strips = rolls.map(roll => Strip(roll))
-  shortest_first = RollOrder { strips: strips.sorted_by(it => (it.width, it.length_left)) }
-  longest_first = RollOrder { strips: strips.sorted_by(it => (it.width, -it.length_left)) }
-  is_tried_twice = rolls.size <= most_rolls_tried_twice and longest_first != shortest_first
-  Supply { orders: if is_tried_twice { [shortest_first, longest_first] } else { [shortest_first] } }
+  first_order = strips.sorted_by(it => (it.width, it.length_left))
+  if rolls.size > most_rolls_tried_twice { return Supply { first_order } }
+
+  second_order = strips.sorted_by(it => (it.width, -it.length_left))
+  if second_order == first_order {
+    Supply { first_order }
+  } else {
+    Supply { first_order, second_order }
+  }
 }
 
 // Sets vinyl aside for all of the pieces, or returns false and sets none aside.
@@ -40,14 +42,21 @@ pub fn Supply.set_aside(edit self, pieces: [Waiting]) -> Bool {
   true
 }
 
-// Returns whether they all fit in some order of the rolls. If so, any other order is given up.
+// Returns whether they all fit, in either order of the rolls.
 fn Supply.set_aside_what_fits(edit self, pieces: [Waiting]) -> Bool {
   shapes = in_cutting_order(pieces)
-  for edit order in @orders { order.took_all = add_what_fits(edit order.strips, shapes) }
+  fits_first = add_what_fits(edit @first_order, shapes)
+  edit second_order = @second_order else return fits_first
+  fits_second = add_what_fits(edit second_order, shapes)
 
-  do_all_fit = @orders.any(order => order.took_all)
-  if do_all_fit { @orders.retain(order => order.took_all) }
-  do_all_fit
+  // These pieces may now depend on one order, and then later ones have to keep to it.
+  match (fits_first, fits_second) {
+    (true, false) => @second_order = none
+    (false, true) => self = Supply { first_order: second_order }
+    (true, true) | (false, false) => {}
+  }
+
+  fits_first or fits_second
 }
 
 // The begun jobs in the order that they were served, the signs that the vinyl didn't stretch to,
@@ -74,11 +83,13 @@ pub fn Need.new(pieces: [Waiting]) -> Need { Need { shapes: in_cutting_order(pie
 
 // Whether a supply looks enough for all of the pieces. It sets nothing aside.
 pub fn Need.is_met_by(edit self, supply: Supply) -> Bool {
-  supply.orders.any(order => {
-    @scratch.clear()
-    @scratch.extend(order.strips)
-    @shapes.all(shape => add_to_some_strip(edit @scratch, shape))
-  })
+  @try_order(supply.first_order) or (supply.second_order is some(strips) and @try_order(strips))
+}
+
+fn Need.try_order(edit self, strips: [Strip]) -> Bool {
+  @scratch.clear()
+  @scratch.extend(strips)
+  @shapes.all(shape => add_to_some_strip(edit @scratch, shape))
 }
 
 // One color's rolls, by batch.

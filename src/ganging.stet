@@ -27,7 +27,7 @@ pub fn earliest_due(pieces: [Waiting]) -> Date {
   claim (every piece in pieces { result <= piece.due })
     and any piece in pieces { piece.due == result }
 
-  pieces.map(piece => piece.due).min() else panic("there's a piece")
+  pieces.min_by(piece => piece.due)?.due else panic("there's a piece")
 }
 
 pub data Placement { id: PieceId, spot: Spot }
