@@ -127,6 +127,11 @@ pub fn plan(state: State, roll: Roll, terms: Terms) -> Plan {
 
   loaded = load(state, roll, terms)
   jobs = jobs_for(state, roll)
+  prove every job in jobs {
+    not (job.is_begun() or job.pieces.size > 1) or has_sign_to_hold_for(state, roll)
+  } by {
+    is_one_to_hold_for(state, roll, job)
+  }
 
   var budget = Budget {}
   var hold = hold_vinyl(state, loaded, jobs, edit budget)
