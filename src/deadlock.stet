@@ -6,7 +6,9 @@ part of planning
 // Whether the hold has taken all of the urgent work off this roll, and no other roll has any. A
 // claim with a limit on its length never counts, since its sign may be waiting for a longer run.
 fn is_deadlocked(state: State, loaded: Loaded, jobs: [Job], hold: Hold, budget: Budget) -> Bool {
-  claim if result { not hold.usual.placements.is_empty() }
+  claim if result {
+    hold.instead is not none and not hold.usual.placements.is_empty()
+  }
 
   Terms { urgent_through, max_length } = loaded.terms
   max_length is none

@@ -14,7 +14,7 @@ fn hold_vinyl(state: State, loaded: Loaded, jobs: [Job], edit budget: Budget) ->
   proved require are_true_jobs(state, loaded.roll, jobs)
   claim is_right_hold(state, loaded, jobs, result)
   claim are_new(result.movable, jobs)
-  claim result.movable.is_empty()
+  claim result.instead is none
     or (has_other_stock(state, loaded.roll)
       and any job in jobs { job.is_begun() or job.pieces.size > 1 })
 
@@ -74,6 +74,8 @@ fn pass_over(
   claim if result is some(planned) {
     is_right_plan(state, loaded, jobs, planned) and movable.has_all(planned.passed_over)
   }
+
+  claim result is none or not movable.is_empty()
 
   Fallback { staying, gang, short_anyway } =
     try fallback_if_refused(state, loaded, jobs, usual, movable, edit effort)

@@ -82,11 +82,6 @@ spec fn is_right_hold(state: State, loaded: Loaded, jobs: [Job], hold: Hold) -> 
 proof fn is_one_to_hold_for(state: State, roll: Roll, job: Job) {
   require is_true_job(state, roll, job)
   claim not (job.is_begun() or job.pieces.size > 1) or has_sign_to_hold_for(state, roll)
-
-  prove is_in_queue(state, roll, job.pieces[0])
-  prove if job.pieces.size > 1 {
-    is_in_queue(state, roll, job.pieces[1]) and job.pieces[1].id.piece != job.pieces[0].id.piece
-  }
 }
 
 proof fn goes_alone(state: State, loaded: Loaded, job: Job, lots: [Lot], gang: Gang) {
